@@ -1,0 +1,21 @@
+// Angles, speeds and pulses of the rotating shaft. The limits are those of the old table format.
+
+pub const steps_per_turn = 3600
+pub const output_count = 16
+
+// A position of the shaft, in steps of a tenth of a degree.
+pub type Angle = Int where 0 <= it < steps_per_turn
+pub type Output = Int where 0 <= it < output_count
+pub type Rpm = Int where 0 <= it <= 65_535
+
+// Every speed from `slowest` to `fastest`, including both and all the fractions between.
+pub data Band { slowest: Rpm, fastest: Rpm } where slowest <= fastest
+
+// Lasts from `on` up to, but not at, `off`. If `off` is the smaller, the pulse crosses zero.
+pub data Pulse { on: Angle, off: Angle } where on != off
+
+pub Band is Shown {
+  fn text(self) -> Text { "{@slowest}-{@fastest} rpm" }
+}
+
+pub fn degrees(angle: Angle) -> Text { "{angle / 10}.{angle % 10}" }
