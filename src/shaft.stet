@@ -19,3 +19,10 @@ pub Band is Shown {
 }
 
 pub fn degrees(angle: Angle) -> Text { "{angle / 10}.{angle % 10}" }
+
+// How far the shaft turns from one angle until it next reaches another.
+pub fn distance(from: Angle, to: Angle) -> Angle {
+  if from <= to { to - from } else { to - from + steps_per_turn }
+}
+
+pub fn Pulse.length(self) -> Angle { distance(@on, @off) }
