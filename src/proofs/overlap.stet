@@ -1,0 +1,110 @@
+part of overlap
+
+// The gap from the stop of `first` to the start of `second` is a straight line in the speed.
+spec fn gap_at_rest(first: Action, second: Action, lap: Int) -> Int {
+  (second.signal.on + 3600 * lap - first.signal.on - first.signal.length()) * 100_000
+}
+
+spec fn gap_per_rpm(first: Action, second: Action) -> Int {
+  6 * (second.delays.on - first.delays.off)
+}
+
+spec fn gap_at(first: Action, second: Action, lap: Int, rpm: Int) -> Int {
+  gap_at_rest(first, second, lap) + gap_per_rpm(first, second) * rpm
+}
+
+proof fn gap_is_a_line(first: Action, first_lap: Int, second: Action, lap: Int, speed: Speed) {
+  claim starts(second, first_lap + lap, speed) - stops(first, first_lap, speed)
+    == gap_at_rest(first, second, lap) * speed.minutes + gap_per_rpm(first, second) * speed.turns
+}
+
+// A line that isn't negative at either end of the band isn't negative between them.
+proof fn line_stays_up(at_rest: Int, slope: Int, band: Band, speed: Speed) {
+  require is_in_band(speed, band)
+  require at_rest + slope * band.slowest >= 0, at_rest + slope * band.fastest >= 0
+
+  claim at_rest * speed.minutes + slope * speed.turns >= 0
+
+  if slope >= 0 {
+    mul_monotonic(band.slowest * speed.minutes, speed.turns, slope)
+    mul_nonnegative(at_rest + slope * band.slowest, speed.minutes)
+  } else {
+    mul_monotonic(speed.turns, band.fastest * speed.minutes, -slope)
+    mul_nonnegative(at_rest + slope * band.fastest, speed.minutes)
+  }
+}
+
+proof fn gap_stays_open(
+  first: Action,
+  first_lap: Int,
+  second: Action,
+  lap: Int,
+  band: Band,
+  speed: Speed,
+) {
+  require is_in_band(speed, band)
+  require gap_at(first, second, lap, band.slowest) >= 0,
+    gap_at(first, second, lap, band.fastest) >= 0
+
+  claim stops(first, first_lap, speed) <= starts(second, first_lap + lap, speed)
+
+  gap_is_a_line(first, first_lap, second, lap, speed)
+  line_stays_up(gap_at_rest(first, second, lap), gap_per_rpm(first, second), band, speed)
+}
+
+// It acts for at least a microdegree.
+proof fn acts_throughout(action: Action, lap: Int, band: Band, speed: Speed) {
+  require is_in_band(speed, band), does_act(action, band)
+
+  claim starts(action, lap, speed) + speed.minutes <= stops(action, lap, speed)
+
+  gap_is_a_line(action, lap, action, 0, speed)
+  line_stays_up(-gap_at_rest(action, action, 0) - 1, -gap_per_rpm(action, action), band, speed)
+}
+
+// Every `b` from lap `next` on is after `a`, and every earlier one is before it.
+proof fn open_gaps_keep_apart(a: Action, b: Action, next: Int, band: Band) {
+  require gap_at(a, b, next, band.slowest) >= 0, gap_at(a, b, next, band.fastest) >= 0
+  require gap_at(b, a, 1 - next, band.slowest) >= 0, gap_at(b, a, 1 - next, band.fastest) >= 0
+
+  claim stay_apart(a, b, band)
+
+  prove every speed: Speed {
+    every lap: Int {
+      if is_in_band(speed, band) { not are_together(a, b, lap, speed) }
+    }
+  } by {
+    if lap >= next {
+      gap_stays_open(a, 0, b, lap, band, speed)
+    } else {
+      gap_stays_open(b, lap, a, -lap, band, speed)
+    }
+  }
+}
+
+// At its closing speed, the two have just met, and neither is too brief to be caught.
+proof fn meet_on_closing(
+  first: Action,
+  first_lap: Int,
+  second: Action,
+  lap: Int,
+  band: Band,
+  speed: Speed,
+) {
+  require does_act(first, band), does_act(second, band)
+  require gap_at(first, second, lap, band.slowest) >= 0,
+    gap_at(first, second, lap, band.fastest) < 0
+  require speed.turns == gap_at_rest(first, second, lap) + 1,
+    speed.minutes == -gap_per_rpm(first, second)
+
+  claim is_in_band(speed, band)
+  claim max(starts(first, first_lap, speed), starts(second, first_lap + lap, speed))
+    < min(stops(first, first_lap, speed), stops(second, first_lap + lap, speed))
+
+  prove is_in_band(speed, band)
+
+  gap_is_a_line(first, first_lap, second, lap, speed)
+  prove stops(first, first_lap, speed) == starts(second, first_lap + lap, speed) + speed.minutes
+  acts_throughout(first, first_lap, band, speed)
+  acts_throughout(second, first_lap + lap, band, speed)
+}
