@@ -26,3 +26,11 @@ pub fn distance(from: Angle, to: Angle) -> Angle {
 }
 
 pub fn Pulse.length(self) -> Angle { distance(@on, @off) }
+
+pub fn Pulse.covers(self, angle: Angle) -> Bool {
+  if @on < @off { @on <= angle < @off } else { angle >= @on or angle < @off }
+}
+
+pub Pulse is Shown {
+  fn text(self) -> Text { "{degrees(@on)}-{degrees(@off)}" }
+}

@@ -1,0 +1,144 @@
+// A machine's plan, and the text file that it's read from.
+import ./shaft { Angle, Band, Output, Pulse, Rpm, distance, steps_per_turn }
+import ./timing { Delay, Delays }
+
+// `pulses` are the angles at which the device itself should be active.
+pub data Device { name: Text, output: Output, delays: Delays, pulses: List<Pulse> = [] }
+
+pub type Plan {
+  pub readonly devices: List<Device> = [],
+  pub readonly conflicts: Set<(Output, Output)> = Set(),
+  pub readonly bands: Set<Band> = Set(),
+}
+
+// `line` is none if the fault is in the plan as a whole.
+pub data InvalidPlan { line: Int?, reason: Text }
+
+type Mistake { reason: Text }
+
+type Degrees = Decimal(1)
+type Milliseconds = Decimal(3)
+
+pub fn Plan.parse(text: Str) -> Plan {
+  var plan = Plan {}
+  for index, line in text.lines() {
+    (statement, _comment) = line.cut('#')
+    plan.add(statement.words().list()) catch mistake {
+      fail InvalidPlan { line: index + 1, reason: mistake.reason }
+    }
+  }
+
+  if plan.devices.is_empty() { fail InvalidPlan { line: none, reason: "there's no device" } }
+  if plan.bands.is_empty() {
+    fail InvalidPlan { line: none, reason: "there's no speed band" }
+  }
+
+  plan
+}
+
+fn Plan.add(edit self, words: [Str]) {
+  match words {
+    [] => {}
+    ["device", name, "output", output, "delay", delay] => @add_device(name, output, delay, delay)
+    ["device", name, "output", output, "on-delay", on, "off-delay", off] =>
+      @add_device(name, output, on, off)
+    ["pulse", name, on, off] => @add_pulse(name, on, off)
+    ["forbid", first, second] => @add_conflict(first, second)
+    ["band", slowest, fastest] => @add_band(slowest, fastest)
+    [keyword, ..] => fail Mistake { reason: "expected {usage(keyword)}" }
+  }
+}
+
+table usage(keyword: Str) -> Str {
+  "device" => "device NAME output N, and then delay MS or on-delay MS off-delay MS"
+  "pulse"  => "pulse NAME ON_ANGLE OFF_ANGLE"
+  "forbid" => "forbid NAME NAME"
+  "band"   => "band SLOWEST_RPM FASTEST_RPM"
+  else     => "device, pulse, forbid or band"
+}
+
+fn Plan.add_device(edit self, name: Str, number: Str, on_delay: Str, off_delay: Str) {
+  if name.char_list().any(c => c.is_unsafe_to_print()) {
+    fail Mistake { reason: "a name can't have a control character" }
+  }
+
+  if @devices.any(device => device.name == name) {
+    fail Mistake { reason: "there's already a device named {name}" }
+  }
+
+  output = parse_output(number)
+    else fail Mistake { reason: "{number} isn't an output from 0 to 15" }
+  if @devices.first_where(device => device.output == output) is some(owner) {
+    fail Mistake { reason: "output {output} already belongs to {owner.name}" }
+  }
+
+  delays = Delays { on: parse_delay(on_delay), off: parse_delay(off_delay) }
+  @devices.push(Device { name, output, delays })
+}
+
+fn Plan.add_pulse(edit self, name: Str, on_text: Str, off_text: Str) {
+  index = @find_device(name)
+  on = parse_angle(on_text)
+  off = parse_angle(off_text)
+  if on == off {
+    fail Mistake { reason: "a pulse can't go on and off at the same angle" }
+  }
+
+  pulse = Pulse { on, off }
+  if @devices[index].pulses.first_where(other => do_touch(pulse, other)) is some(other) {
+    fail Mistake { reason: "this touches {name}'s pulse {other}, so write the two as one pulse" }
+  }
+
+  @devices[index].pulses.push(pulse)
+}
+
+fn do_touch(a: Pulse, b: Pulse) -> Bool {
+  distance(a.on, b.on) <= a.length() or distance(b.on, a.on) <= b.length()
+}
+
+fn Plan.add_conflict(edit self, first: Str, second: Str) {
+  a = @devices[@find_device(first)].output
+  b = @devices[@find_device(second)].output
+  if a == b {
+    fail Mistake { reason: "a device can't conflict with itself" }
+  }
+
+  _ = @conflicts.add((min(a, b), max(a, b)))
+}
+
+fn Plan.add_band(edit self, slowest_text: Str, fastest_text: Str) {
+  slowest = parse_rpm(slowest_text)
+  fastest = parse_rpm(fastest_text)
+  if slowest > fastest {
+    fail Mistake { reason: "a band's slowest speed comes first" }
+  }
+
+  band = Band { slowest, fastest }
+  if not @bands.add(band) { fail Mistake { reason: "there's already a band {band}" } }
+}
+
+fn Plan.find_device(self, name: Str) -> Size {
+  @devices.find_where(device => device.name == name)
+    else fail Mistake { reason: "no device above this line is named {name}" }
+}
+
+fn parse_output(text: Str) -> Output? { Output.of(try text.parse_digits(10)) }
+
+fn parse_rpm(text: Str) -> Rpm {
+  if text.parse_digits(10) is some(number) and Rpm.of(number) is some(rpm) { return rpm }
+  fail Mistake { reason: "{text} isn't a whole speed from 0 to 65535 rpm" }
+}
+
+// 360 is another name for 0.
+fn parse_angle(text: Str) -> Angle {
+  if Degrees.read(text) is some(angle) and 0 <= angle.units <= steps_per_turn {
+    return angle.units % steps_per_turn
+  }
+
+  fail Mistake { reason: "{text} isn't an angle from 0 to 360, in steps of 0.1" }
+}
+
+fn parse_delay(text: Str) -> Delay {
+  if Milliseconds.read(text) is some(ms) and Delay.of(ms.units) is some(delay) { return delay }
+  fail Mistake { reason: "{text} isn't a delay from 0 to 3600000 ms, in steps of 0.001" }
+}

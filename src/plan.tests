@@ -1,0 +1,114 @@
+const start = """
+  device glue output 0 delay 12
+  device grip output 1 delay 0
+  pulse glue 350 20
+  band 0 60
+
+  """
+
+// Why a line is refused when it follows `start`.
+fn mistake_in(line: Str) -> Text {
+  _ = Plan.parse(start + line) catch e {
+    return if e.line == 5 { e.reason } else { "the wrong line was blamed" }
+  }
+
+  "accepted"
+}
+
+test "a plan is read, with comments, tabs and the marks of a Windows editor" {
+  lines = [
+    "\u{feff}# Kartonierer",
+    "device Leimdüse\toutput 15 on-delay 12.5 off-delay 0.001  # heiß",
+    "device Greifer output 0 delay 30",
+    "",
+    "pulse Leimdüse 350.5 20",
+    "pulse Greifer 300 360",
+    "forbid Leimdüse Greifer",
+    "forbid Greifer Leimdüse",
+    "band 50 120",
+    "band 0 60",
+  ]
+
+  plan = Plan.parse(lines.join("\r\n"))
+  expect plan.devices == [
+    Device {
+      name: "Leimdüse",
+      output: 15,
+      delays: Delays { on: 12_500, off: 1 },
+      pulses: [Pulse { on: 3505, off: 200 }],
+    },
+    Device {
+      name: "Greifer",
+      output: 0,
+      delays: Delays { on: 30_000, off: 30_000 },
+      pulses: [Pulse { on: 3000, off: 0 }],
+    },
+  ]
+
+  expect plan.conflicts.keys() == [(0, 15)]
+  expect plan.bands.keys() == [Band { slowest: 50, fastest: 120 }, Band { slowest: 0, fastest: 60 }]
+}
+
+test "a plan needs a device and a band" {
+  expect Plan.parse("") fails InvalidPlan { line: none, reason: "there's no device" }
+  expect Plan.parse("device a output 0 delay 0") fails InvalidPlan {
+    line: none,
+    reason: "there's no speed band",
+  }
+}
+
+test "a line that isn't understood is never skipped" {
+  expect mistake_in("forbit glue grip") == "expected device, pulse, forbid or band"
+  expect mistake_in("forbid glue grip knife") == "expected forbid NAME NAME"
+  expect mistake_in("pulse glue 90") == "expected pulse NAME ON_ANGLE OFF_ANGLE"
+  expect mistake_in("band 60") == "expected band SLOWEST_RPM FASTEST_RPM"
+  expect mistake_in("device knife output 2").starts_with("expected device NAME output N")
+}
+
+test "each device has its own name and output" {
+  expect mistake_in("device glue output 2 delay 0") == "there's already a device named glue"
+  expect mistake_in("device knife output 1 delay 0") == "output 1 already belongs to grip"
+  expect mistake_in("device kn\u{1b}fe output 2 delay 0") == "a name can't have a control character"
+}
+
+test "a misspelled name can't lose a pulse or a conflict" {
+  expect mistake_in(each("pulse glu 90 100", "forbid glu grip", "forbid grip glu"))
+    == "no device above this line is named glu"
+  expect mistake_in("forbid glue glue") == "a device can't conflict with itself"
+}
+
+test "a device's pulses have a length, and a pause between them" {
+  expect mistake_in(each("pulse grip 90 90", "pulse grip 0 360"))
+    == "a pulse can't go on and off at the same angle"
+  expect mistake_in("pulse glue {each("20 30", "340 350", "355 5", "300 60", "350 20")}")
+    == "this touches glue's pulse 350.0-20.0, so write the two as one pulse"
+  expect mistake_in("pulse glue 20.1 349.9") == "accepted"
+}
+
+test "an angle is refused, and never rounded or wrapped" {
+  angle = each("360.1", "-0.1", "90.05", "90,5", "x", "99999999999999999999")
+  expect mistake_in("pulse grip {angle} 10")
+    == "{angle} isn't an angle from 0 to 360, in steps of 0.1"
+}
+
+test "a delay is refused, and never rounded" {
+  delay = each("3600000.001", "-1", "0.0005", "1,000", "12ms")
+  expect mistake_in("device knife output 2 on-delay 3600000 off-delay {delay}")
+    == "{delay} isn't a delay from 0 to 3600000 ms, in steps of 0.001"
+}
+
+test "outputs and bands fit the old format" {
+  expect mistake_in("device knife output 16 delay 0") == "16 isn't an output from 0 to 15"
+  expect mistake_in("band 0 65536") == "65536 isn't a whole speed from 0 to 65535 rpm"
+  expect mistake_in("band 0.5 60") == "0.5 isn't a whole speed from 0 to 65535 rpm"
+  expect mistake_in("band 61 60") == "a band's slowest speed comes first"
+  expect mistake_in("band 0 60") == "there's already a band 0-60 rpm"
+  expect mistake_in("band 65535 65535") == "accepted"
+}
+
+test "a damaged plan is read or refused, with no panic" (position: u16, new_byte: u8?) {
+  var bytes = copy (start + "forbid glue grip").bytes
+  index = Int(position) % bytes.size
+  if new_byte is some(byte) { bytes[index] = byte } else { bytes.truncate(index) }
+  _ = Plan.parse(bytes.utf8_lossy()) catch e { expect not e.reason.is_empty() }
+}
