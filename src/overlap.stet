@@ -11,6 +11,10 @@ import ./timing { Action, turn }
 // A speed as an exact fraction, since an overlap can hide between two whole rpm.
 pub data Speed { turns: Int, minutes: Int } where minutes >= 1
 
+pub Speed is Shown {
+  fn text(self) -> Text { "{(F64(@turns) / F64(@minutes)).to_fixed(1)} rpm" }
+}
+
 // The spec functions say what the machine does, and call none of the code that they judge. Their
 // positions are in microdegrees times `speed.minutes`, which keeps them whole.
 
@@ -45,10 +49,37 @@ pub spec fn stay_apart(a: Action, b: Action, band: Band) -> Bool {
   }
 }
 
+pub spec fn always_acts(action: Action, band: Band) -> Bool {
+  every speed: Speed {
+    if is_in_band(speed, band) { starts(action, 0, speed) < stops(action, 0, speed) }
+  }
+}
+
+// This goes down to a standstill, where a device is active at just the angles of its signal. So it
+// also says that the two signals don't touch in the table.
+pub spec fn always_pauses(first: Action, second: Action, lap: Int, band: Band) -> Bool {
+  every speed: Speed {
+    if is_in_band(speed, Band { slowest: 0, fastest: band.fastest }) {
+      stops(first, 0, speed) < starts(second, lap, speed)
+    }
+  }
+}
+
 // Whether the device acts at all. If it does at both ends of the band, it does throughout.
 pub fn does_act(action: Action, band: Band) -> Bool {
+  claim if result { always_acts(action, band) }
+
+  proof acting_at_ends_is_enough(action, band)
   action.start(band.slowest) < action.stop(band.slowest)
     and action.start(band.fastest) < action.stop(band.fastest)
+}
+
+// Whether `first` is over before the `second` of the given lap begins.
+pub fn does_pause(first: Action, second: Action, lap: Int, band: Band) -> Bool {
+  claim if result { always_pauses(first, second, lap, band) }
+
+  proof pausing_at_ends_is_enough(first, second, lap, band)
+  gap(first, second, lap, 0) > 0 and gap(first, second, lap, band.fastest) > 0
 }
 
 pub data Overlap { speed: Speed, lap: Int }

@@ -54,12 +54,49 @@ proof fn gap_stays_open(
 
 // It acts for at least a microdegree.
 proof fn acts_throughout(action: Action, lap: Int, band: Band, speed: Speed) {
-  require is_in_band(speed, band), does_act(action, band)
+  require is_in_band(speed, band)
+  require gap_at(action, action, 0, band.slowest) < 0, gap_at(action, action, 0, band.fastest) < 0
 
   claim starts(action, lap, speed) + speed.minutes <= stops(action, lap, speed)
 
   gap_is_a_line(action, lap, action, 0, speed)
   line_stays_up(-gap_at_rest(action, action, 0) - 1, -gap_per_rpm(action, action), band, speed)
+}
+
+proof fn acting_at_ends_is_enough(action: Action, band: Band) {
+  claim if gap_at(action, action, 0, band.slowest) < 0
+      and gap_at(action, action, 0, band.fastest) < 0 {
+    always_acts(action, band)
+  }
+
+  if gap_at(action, action, 0, band.slowest) < 0 and gap_at(action, action, 0, band.fastest) < 0 {
+    prove every speed: Speed {
+      if is_in_band(speed, band) { starts(action, 0, speed) < stops(action, 0, speed) }
+    } by {
+      acts_throughout(action, 0, band, speed)
+    }
+  }
+}
+
+proof fn pausing_at_ends_is_enough(first: Action, second: Action, lap: Int, band: Band) {
+  claim if gap_at(first, second, lap, 0) > 0 and gap_at(first, second, lap, band.fastest) > 0 {
+    always_pauses(first, second, lap, band)
+  }
+
+  from_rest = Band { slowest: 0, fastest: band.fastest }
+  if gap_at(first, second, lap, 0) > 0 and gap_at(first, second, lap, band.fastest) > 0 {
+    prove every speed: Speed {
+      if is_in_band(speed, from_rest) { stops(first, 0, speed) < starts(second, lap, speed) }
+    } by {
+      gap_is_a_line(first, 0, second, lap, speed)
+      line_stays_up(
+        gap_at_rest(first, second, lap) - 1,
+        gap_per_rpm(first, second),
+        from_rest,
+        speed,
+      )
+    }
+  }
 }
 
 // Every `b` from lap `next` on is after `a`, and every earlier one is before it.
