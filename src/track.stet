@@ -17,7 +17,7 @@ pub type Track {
   }
 
   // At no speed in the band is a pulse lost, or joined to another or to its own next turn.
-  claim every action in @actions { always_acts(action, @band) }
+  claim every action in @actions { does_act(action, @band) and always_acts(action, @band) }
   claim every i in 0..@actions.size { is_followed_by_pause(@actions, i, @band) }
 
 pub spec fn is_followed_by_pause(actions: [Action], i: Int, band: Band) -> Bool {
@@ -53,6 +53,7 @@ pub fn Track.new(device: Device, band: Band) -> Track {
     invariant every k, action in actions {
       action.delays == device.delays
         and is_on_time(action, device.pulses[k], band)
+        and does_act(action, band)
         and always_acts(action, band)
     }
 

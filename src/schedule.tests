@@ -1,0 +1,105 @@
+fn verdicts(text: Str) -> List<Text> {
+  plan = Plan.parse(text)
+  plan.bands.keys().map(band => {
+    _ = Schedule.new(plan, band) catch refusal { return "{refusal}" }
+    "safe"
+  })
+}
+
+const sealer = """
+  device glue output 3 delay 10
+  device grip output 0 delay 0
+  pulse grip 200 210
+  pulse grip 23 90
+  pulse glue 100 110
+  pulse glue 350 20
+  band 0 100
+  band 100 202
+
+  """
+
+test "each band is judged by itself" {
+  // The glue drifts by 3 degrees in the first band, and by 3.06 in the second.
+  expect verdicts(sealer + each("forbid glue grip", "forbid grip glue")) == [
+    "safe",
+    "grip (23.0-90.0) and glue (350.0-20.0) would be active together at about 201.7 rpm",
+  ]
+}
+
+test "devices that don't conflict may overlap" { expect verdicts(sealer) == ["safe", "safe"] }
+
+test "it's the devices that mustn't overlap, and not their signals" {
+  // The gripper's signal goes on 18 degrees before the glue's goes off.
+  expect verdicts("""
+    device glue output 0 delay 0
+    device grip output 1 delay 30
+    pulse glue 10 50
+    pulse grip 50 90
+    forbid glue grip
+    band 100 100
+    """)
+    == ["safe"]
+}
+
+test "a band with a pulse that would be lost is refused" {
+  expect verdicts("device glue output 0 on-delay 0 off-delay 10\npulse glue 5 6\nband 90 110")
+    == ["the pulse 5.0-6.0 of glue is too short for its delays, and would be lost"]
+}
+
+// A model of the machine, which looks at every tenth of a degree, at every whole rpm. Delays are
+// whole multiples of 50 ms, which is 0.3 degrees for each rpm, so it needs no fractions.
+
+type Tens = Int where 0 <= it < 36
+type UpToFour = Int where 0 <= it <= 4
+type SlowRpm = Int where 0 <= it <= 60
+
+// A pulse of 40 degrees or more, which starts at `on` tens of degrees.
+data Sample { on: Tens, extra_tens: UpToFour, on_delay: UpToFour, off_delay: UpToFour }
+
+fn Sample.lines(self, name: Str, output: Int) -> Text {
+  """
+    device {name} output {output} on-delay {@on_delay * 50} off-delay {@off_delay * 50}
+    pulse {name} {@on * 10} {(@on + 4 + @extra_tens) % 36 * 10}
+
+    """
+}
+
+fn Sample.activity(self, band: Band, rpm: Int) -> List<Bool> {
+  // The middle speed is half of this, and a half step rounds up.
+  speeds = band.slowest + band.fastest
+  start = @on * 100 - (3 * @on_delay * speeds + 1) / 2 + 3 * @on_delay * rpm
+  stop = (@on + 4 + @extra_tens) * 100 - (3 * @off_delay * speeds + 1) / 2 + 3 * @off_delay * rpm
+  var is_active = List.filled(3600, false)
+  for at in start..stop { is_active[at.floor_mod(3600)] = true }
+  is_active
+}
+
+// Whole rpm see every overlap here. An action lasts nearly 4 degrees at the least, and two of them
+// pass each other by at most 1.2 degrees for each rpm.
+test "a band is refused just when the model sees an overlap" (
+  a: Sample,
+  b: Sample,
+  x: SlowRpm,
+  y: SlowRpm,
+) {
+  band = Band { slowest: min(x, y), fastest: max(x, y) }
+  [verdict] = verdicts(
+    "{a.lines("a", 0)}{b.lines("b", 1)}forbid a b\nband {band.slowest} {band.fastest}"
+  ) else panic("there's one band")
+
+  // At a standstill, a device is active just where its signal is on.
+  has_signals = a.activity(band, 0).has(true) and b.activity(band, 0).has(true)
+  expect verdict.ends_with("would be lost") == not has_signals
+  if not has_signals { return }
+
+  var is_overlap_seen = false
+  for rpm in band.slowest..=band.fastest {
+    first = a.activity(band, rpm)
+    second = b.activity(band, rpm)
+    for at in 0..3600 {
+      if first[at] and second[at] { is_overlap_seen = true }
+    }
+  }
+
+  expect (verdict != "safe") == is_overlap_seen
+}
