@@ -1,45 +1,86 @@
 // The command camtab. This is the only module that uses files or prints.
 import cli
+import file_trees
 import io
 import system
+import ./cam_table { Misread }
+import ./job { Job, OutputFile }
 import ./legacy { Legacy }
+import ./plan { Plan }
 
 // Writes cam tables that allow for each device's delay.
 data Options { command: Command }
 
 type Command =
-  | show(table: cli.File)  // list a table's rows, as the old reader sees them
+  | write(plan: cli.File, folder: cli.File)  // write each speed band's table to a new folder
+  | show(table: cli.File)                    // list a table's rows, as the old reader sees them
 
 Options is cli.Cli { command as "COMMAND" }
 
-table Trouble | exit_code: u8 {
-  bad_input   | 2
-  not_written | 3
+table Trouble  | exit_code: u8 {
+  band_refused | 1
+  bad_input    | 2
+  not_written  | 3
 }
 
 type Failure { trouble: Trouble, message: Text }
 
+fn bad_input(message: Str) -> Failure { Failure { trouble: :bad_input, message } }
+
+fn not_written(message: Str) -> Failure { Failure { trouble: :not_written, message } }
+
+fn complain(message: Str) { Log.line("camtab: {system.unquoted_line(message)}") }
+
 fn print(text: Str) {
-  io.write_stdout(text) catch e {
-    fail Failure { trouble: :not_written, message: "the output is incomplete: {e}" }
+  io.write_stdout(text) catch e { fail not_written("the output is incomplete: {e}") }
+}
+
+fn read_plan(file: cli.File) -> Plan {
+  text = io.read_text(file.path()) catch e { fail bad_input(e.unquoted()) }
+  Plan.parse(text) catch e {
+    place = if e.line is some(line) { "{file.text()}:{line}" } else { "{file.text()}" }
+    fail bad_input("{place}: {e.reason}")
   }
 }
 
+// The folder has to be new or empty, or an earlier run's table could pass for that of a band which
+// is now refused. It appears whole or not at all.
+fn save(folder: cli.File, files: [OutputFile]) {
+  options = system.TreeOptions {
+    max_total_bytes: Size.largest(),
+    max_entries: Size.largest(),
+    mode: 0o666,
+    allow_empty_target: true,
+  }
+
+  file_trees.save_tree_with(folder.path(), options, (edit tree) => {
+    for file in files { tree.add_file(file.name, add => add(file.bytes)) }
+  }) catch e {
+    fail not_written("can't create the folder {folder.text()}: {e}")
+  }
+}
+
+fn write(plan_file: cli.File, folder: cli.File) -> u8 {
+  job = Job.new(read_plan(plan_file)) catch Misread(e) {
+    fail not_written("nothing was written, since the old reader disagrees: {e.reason}")
+  }
+
+  for refusal in job.refusals { complain(refusal) }
+  save(folder, job.files)
+  print(job.summary)
+  if job.refusals.is_empty() { 0 } else { Trouble.band_refused.exit_code }
+}
+
 fn show(file: cli.File) -> u8 {
-  bytes = io.read(file.path()) catch e {
-    fail Failure { trouble: :bad_input, message: e.unquoted() }
-  }
-
-  playback = Legacy.play(bytes) catch e {
-    fail Failure { trouble: :bad_input, message: "{file.text()}: {e.message}" }
-  }
-
+  bytes = io.read(file.path()) catch e { fail bad_input(e.unquoted()) }
+  playback = Legacy.play(bytes) catch e { fail bad_input("{file.text()}: {e.message}") }
   print(playback.listing())
   0
 }
 
 fn run(command: Command) -> u8 {
   match command {
+    :write(plan, folder) => write(plan, folder)
     :show(file) => show(file)
   }
 }
@@ -47,6 +88,7 @@ fn run(command: Command) -> u8 {
 fn main() -> u8 {
   options = cli.read<Options>("camtab") catch e { return cli.report(e) }
   run(options.command) catch failure {
-    io.report(failure.trouble.exit_code, "camtab: {system.unquoted_line(failure.message)}")
+    complain(failure.message)
+    failure.trouble.exit_code
   }
 }

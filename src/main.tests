@@ -1,9 +1,111 @@
 // These tests run the real main on a simulated machine, with the real C module.
-import server/scenarios { CommandResult, run_command, write_file }
+import server/scenarios {
+  CommandResult, check_all_or_nothing, check_concurrent, read_file, read_file_bytes, run_command,
+  write_file,
+}
 import ./legacy { Cam }
 import ./shaft { Band, Pulse }
 
-fn with_tool(scene: fn()) { scenarios.run(main, autostart: false, scene) }
+const safe_plan = """
+  device glue output 0 delay 10
+  device grip output 1 delay 0
+  device unused output 2 delay 500
+  pulse glue 350 20
+  pulse grip 23 90
+  forbid glue grip
+  band 0 100
+
+  """
+
+// In this plan's first band, the glue drifts into the gripper.
+const partly_safe_plan = safe_plan.replace("band 0 100", "band 0 400\nband 0 60")
+
+fn with_tool(scene: fn()) {
+  files = [("safe", safe_plan.bytes), ("partly", partly_safe_plan.bytes)]
+  scenarios.run(main, autostart: false, files: files, scene)
+}
+
+test "write makes a table that show can read" with scenarios {
+  with_tool(() => {
+    expect run_command("write safe out")
+      == CommandResult { stdout: "0-100rpm.cam: 5 rows, devices within 3.0° of the plan\n" }
+    expect run_command("show out/0-100rpm.cam").stdout == """
+      0-100 rpm
+      angle  outputs 15..0
+        0.0  0000000000000001
+       17.0  0000000000000000
+       23.0  0000000000000010
+       90.0  0000000000000000
+      347.0  0000000000000001
+
+      """
+  })
+}
+
+test "a band with a conflict gets no table, and the others do" with scenarios {
+  with_tool(() => {
+    expect run_command("write partly out") == CommandResult {
+      exit_code: 1,
+      stdout: "0-60rpm.cam: 5 rows, devices within 1.8° of the plan\n",
+      stderr: "camtab: no table for 0-400 rpm: glue (350.0-20.0) and grip (23.0-90.0) would be active together at about 250.0 rpm\n",
+    }
+
+    expect read_file_bytes("out/0-400rpm.cam") is none
+    expect read_file_bytes("out/0-60rpm.cam") is not none
+  })
+}
+
+test "one run's tables are never mixed with another's" with scenarios {
+  with_tool(() => {
+    expect run_command("write partly out").exit_code == 1
+    expect run_command("write safe out") == CommandResult {
+      exit_code: 3,
+      stderr: "camtab: can't create the folder out: it already exists\n",
+    }
+
+    expect read_file_bytes("out/0-100rpm.cam") is none
+  })
+}
+
+test "the plan can't be overwritten" with scenarios {
+  with_tool(() => {
+    expect run_command("write safe safe").exit_code == 3
+    expect read_file("safe") == safe_plan
+  })
+}
+
+test "a mistake in the plan is reported, and nothing is written" with scenarios {
+  with_tool(() => {
+    write_file("typo", safe_plan + "forbid glue grop")
+    write_file("empty", "")
+    write_file("latin1", concat([safe_plan, "# D", [0xfc], "se"]))
+    (name, message) = each(
+      ("typo", "typo:8: no device above this line is named grop"),
+      ("empty", "empty: there's no device"),
+      ("latin1", "latin1: it isn't UTF-8 text"),
+      ("gone", "gone: no such file or folder"),
+    )
+
+    expect run_command("write {name} out")
+      == CommandResult { exit_code: 2, stderr: "camtab: {message}\n" }
+    expect read_file_bytes("out/0-100rpm.cam") is none
+  })
+}
+
+test "whatever fails, the folder is whole or missing" with scenarios {
+  with_tool(() => {
+    write_file("two", safe_plan + "band 100 150")
+    check_all_or_nothing("write two out", reads: [
+      "show out/0-100rpm.cam",
+      "show out/100-150rpm.cam",
+    ])
+  })
+}
+
+test "two runs at once act as if one ran after the other" with scenarios {
+  second = each("write partly out", "show out/0-100rpm.cam")
+  with_tool(() => check_concurrent("write safe out", second, busy: ["busy"]))
+}
 
 test "show lists a table from the old writer" with scenarios {
   cam = Cam { output: 1, pulse: Pulse { on: 105, off: 200 } }

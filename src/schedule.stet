@@ -2,6 +2,7 @@
 import ./overlap { Speed, find_overlap, stay_apart }
 import ./plan { Plan }
 import ./shaft { Band, Pulse }
+import ./timing { worst_error }
 import ./track { Track, UnfitPulse }
 
 pub type Schedule {
@@ -89,4 +90,17 @@ fn find_collision(a: Track, b: Track) -> Collision? {
   }
 
   none
+}
+
+// The furthest that a device starts or stops from its planned angle in this band, in microdegrees.
+pub fn Schedule.worst_error(self) -> Int {
+  var worst = 0
+  for track in @tracks {
+    if track.actions.is_empty() { continue }
+    for delay in [track.device.delays.on, track.device.delays.off] {
+      worst = max(worst, worst_error(delay, @band))
+    }
+  }
+
+  worst
 }

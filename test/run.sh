@@ -18,6 +18,28 @@ expect_text() {
   grep -qF -- "$2" "$1" || { echo "expected '$2' in $1, but got: $(cat "$1")"; exit 1; }
 }
 
+cat > plan <<PLAN
+device glue output 0 delay 10
+device grip output 1 delay 0
+pulse glue 350 20
+pulse grip 23 90
+forbid glue grip
+band 0 100
+PLAN
+expect_exit 0 "$PROGRAM" write plan tables
+expect_exit 0 "$PROGRAM" show tables/0-100rpm.cam
+expect_text out '347.0  0000000000000001'
+
+expect_exit 3 "$PROGRAM" write plan tables
+expect_text err 'already exists'
+
+echo 'band 0 400' >> plan
+mkdir faster
+expect_exit 1 "$PROGRAM" write plan faster
+expect_text err 'no table for 0-400 rpm'
+cmp tables/0-100rpm.cam faster/0-100rpm.cam
+test ! -e faster/0-400rpm.cam
+
 echo 'no table at all' > letter
 expect_exit 2 "$PROGRAM" show letter
 expect_text err "it isn't a cam table"
