@@ -1,5 +1,6 @@
 // All that one run makes of a plan. It's worked out in full before anything is saved.
 import ./cam_table { CamTable }
+import ./chart
 import ./plan { Plan }
 import ./schedule { Schedule }
 import ./timing { step }
@@ -31,6 +32,8 @@ fn Job.add(edit self, schedule: Schedule) {
   written = CamTable.write(schedule)
   stem = "{schedule.band.slowest}-{schedule.band.fastest}rpm"
   @files.push(OutputFile { name: "{stem}.cam", bytes: written.bytes })
+  svg = chart.draw(schedule, written.playback)
+  @files.push(OutputFile { name: "{stem}.svg", bytes: svg.into_bytes() })
 
   tenths = schedule.worst_error().ceil_div(step)
   rows = written.row_count.with_noun("row", "rows")

@@ -12,7 +12,7 @@ import ./plan { Plan }
 data Options { command: Command }
 
 type Command =
-  | write(plan: cli.File, folder: cli.File)  // write each speed band's table to a new folder
+  | write(plan: cli.File, folder: cli.File)  // write each band's table and chart to a new folder
   | show(table: cli.File)                    // list a table's rows, as the old reader sees them
 
 Options is cli.Cli { command as "COMMAND" }

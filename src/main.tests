@@ -52,6 +52,8 @@ test "a band with a conflict gets no table, and the others do" with scenarios {
 
     expect read_file_bytes("out/0-400rpm.cam") is none
     expect read_file_bytes("out/0-60rpm.cam") is not none
+    expect read_file("out/0-400rpm.svg") is none
+    expect read_file("out/0-60rpm.svg") is some(svg) and svg.contains("Cam timing for 0-60 rpm")
   })
 }
 

@@ -17,7 +17,7 @@ pub data InvalidPlan { line: Int?, reason: Text }
 type Mistake { reason: Text }
 
 type Degrees = Decimal(1)
-type Milliseconds = Decimal(3)
+pub type Milliseconds = Decimal(3)
 
 pub fn Plan.parse(text: Str) -> Plan {
   var plan = Plan {}
