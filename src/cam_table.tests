@@ -2,6 +2,7 @@
 import glue
 import ./legacy { Cam }
 import ./plan { Plan }
+import ./schedule { Refusal }
 import ./shaft { Pulse }
 
 fn table_for(text: Str) -> CamTable {
@@ -92,4 +93,35 @@ test "with no delays, a table is the old writer's, byte for byte" (
   }
 
   expect table_for(text).bytes == Legacy.write(band, cams)
+}
+
+// In microseconds. These are short enough that most pulses survive them.
+data Lags { on: u16, off: u16 }
+
+test "with delays, the old reader accepts every table, and plays each pulse once" (
+  x: u8,
+  y: u8,
+  edges: Edges,
+  lags: Lags,
+) {
+  pulses = edges.pulses([])
+  var text = "band {min(x, y)} {max(x, y)}\n"
+  text.add("device d output 7 on-delay {lags.on}e-3 off-delay {lags.off}e-3\n")
+  for pulse in pulses {
+    text.add("pulse d {degrees(pulse.on)} {degrees(pulse.off)}\n")
+  }
+
+  written = table_for(text) catch Refusal(_) {
+    expect lags.on != lags.off
+    return
+  }
+
+  // At the middle speed, (x + y) / 2, the shaft turns 3 * (x + y) microdegrees in a microsecond.
+  early = (3 * (Int(x) + y) * lags.on + 50_000) / 100_000
+  var rises = List<Int>()
+  for angle, bits in written.playback.outputs {
+    if bits > written.playback.outputs[(angle + 3599) % 3600] { rises.push(angle) }
+  }
+
+  expect rises == pulses.map(pulse => (pulse.on - early).floor_mod(3600)).sorted()
 }
