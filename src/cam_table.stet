@@ -88,6 +88,8 @@ data Row { angle: Angle, outputs: u16 }
 
 // Edges at one angle share a row. No two of a track's signals touch, so each edge flips its output.
 fn rows_of(tracks: [Track]) -> List<Row> {
+  claim result.size <= steps_per_turn
+
   var flips: [u16; steps_per_turn] = [0; steps_per_turn]
   for track in tracks {
     for action in track.actions {
@@ -110,8 +112,12 @@ fn rows_of(tracks: [Track]) -> List<Row> {
 }
 
 fn pack(band: Band, rows: [Row]) -> List<u8> {
+  require rows.size <= steps_per_turn
+
   var bytes = copy "NOCK".bytes
-  for number in [band.slowest, band.fastest, rows.size] { bytes.put_le16(u16(number)) }
+  bytes.put_le16(u16(band.slowest))
+  bytes.put_le16(u16(band.fastest))
+  bytes.put_le16(u16(rows.size))
   for row in rows {
     bytes.put_le16(u16(row.angle))
     bytes.put_le16(row.outputs)

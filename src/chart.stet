@@ -3,7 +3,7 @@ import markup
 import ./legacy { Playback }
 import ./plan { Milliseconds, Plan }
 import ./schedule { Schedule }
-import ./shaft { Output, Rpm, steps_per_turn }
+import ./shaft { Angle, Output, Rpm, steps_per_turn }
 import ./timing { Action, Delay, step }
 import ./track { Track }
 
@@ -73,7 +73,7 @@ fn scale() -> List<Html> {
 fn lane(track: Track, playback: Playback, top: Int) -> Html {
   device = track.device
   delays = "on after {milliseconds(device.delays.on)}, off after {milliseconds(device.delays.off)}"
-  planned = device.pulses.map(pulse => Stretch { start: pulse.on, length: pulse.length() })
+  planned = device.pulses.map(pulse => Stretch { start: pulse.on, end: pulse.on + pulse.length() })
   slowest = track.actions.map(action => stretch_at(action, track.band.slowest))
   fastest = track.actions.map(action => stretch_at(action, track.band.fastest))
 
@@ -111,25 +111,23 @@ fn waveform(playback: Playback, output: Output) -> Text {
   path + "H{steps_per_turn}"
 }
 
-// A part of the turn, in steps. It may run on past the end.
-data Stretch { start: Int, length: Int }
+// A part of the turn, in steps. `end` is past a full turn if it crosses zero.
+data Stretch { start: Angle, end: Int }
 
 // This rounds outward, so that even the briefest action has a width.
 fn stretch_at(action: Action, rpm: Rpm) -> Stretch {
   start = action.start(rpm).floor_div(step)
-  Stretch {
-    start: start.floor_mod(steps_per_turn),
-    length: action.stop(rpm).ceil_div(step) - start,
-  }
+  length = action.stop(rpm).ceil_div(step) - start
+  angle = start.floor_mod(steps_per_turn)
+  Stretch { start: angle, end: angle + length }
 }
 
 // A bar that runs off the right edge comes back in at the left.
 fn bars(stretches: [Stretch], top: Int) -> Text {
   var path = ""
   for stretch in stretches {
-    end = stretch.start + stretch.length
-    path.add(bar(stretch.start, min(end, steps_per_turn), top))
-    if end > steps_per_turn { path.add(bar(0, end - steps_per_turn, top)) }
+    path.add(bar(stretch.start, min(stretch.end, steps_per_turn), top))
+    if stretch.end > steps_per_turn { path.add(bar(0, stretch.end - steps_per_turn, top)) }
   }
 
   path

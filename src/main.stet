@@ -1,4 +1,6 @@
 // The command camtab. This is the only module that uses files or prints.
+must only panic explicitly
+
 import cli
 import file_trees
 import io

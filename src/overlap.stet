@@ -15,6 +15,9 @@ pub Speed is Shown {
   fn text(self) -> Text { "{(F64(@turns) / F64(@minutes)).to_fixed(1)} rpm" }
 }
 
+// A number of whole turns. The longest delay at the highest speed is under four million of them.
+pub type Lap = Int where -4_000_000 <= it <= 4_000_000
+
 // The spec functions say what the machine does, and call none of the code that they judge. Their
 // positions are in microdegrees times `speed.minutes`, which keeps them whole.
 
@@ -75,24 +78,26 @@ pub fn does_act(action: Action, band: Band) -> Bool {
 }
 
 // Whether `first` is over before the `second` of the given lap begins.
-pub fn does_pause(first: Action, second: Action, lap: Int, band: Band) -> Bool {
+pub fn does_pause(first: Action, second: Action, lap: Lap, band: Band) -> Bool {
   claim if result { always_pauses(first, second, lap, band) }
 
   proof pausing_at_ends_is_enough(first, second, lap, band)
   gap(first, second, lap, 0) > 0 and gap(first, second, lap, band.fastest) > 0
 }
 
-pub data Overlap { speed: Speed, lap: Int }
+pub data Overlap { speed: Speed, lap: Lap }
 
 // From the stop of `first` to the start of `second` in the given lap.
-fn gap(first: Action, second: Action, lap: Int, rpm: Rpm) -> Int {
+fn gap(first: Action, second: Action, lap: Lap, rpm: Rpm) -> Int {
   claim result == gap_at(first, second, lap, rpm)
 
   second.start(rpm) + lap * turn - first.stop(rpm)
 }
 
 // The speed at which a gap that shrinks has closed, and become an overlap of one microdegree.
-fn closing_speed(first: Action, second: Action, lap: Int) -> Speed {
+fn closing_speed(first: Action, second: Action, lap: Lap) -> Speed {
+  require second.delays.on < first.delays.off
+
   at_rest = gap(first, second, lap, 0)
   Speed { turns: at_rest + 1, minutes: at_rest - gap(first, second, lap, 1) }
 }
