@@ -16,6 +16,7 @@ pub type CamTable {
 pub data Misread { reason: Text }
 
 pub fn CamTable.write(schedule: Schedule) -> CamTable {
+  claim if succeeds { Legacy.play(result.bytes) returned result.playback }
   claim if succeeds { plays(result.playback, schedule) }
 
   rows = rows_of(schedule.tracks)
