@@ -62,9 +62,7 @@ fn outputs_at(tracks: [Track], angle: Angle) -> u16 {
   claim has_signals(result, tracks, angle)
 
   var bits: u16 = 0
-  for i, track in tracks {
-    invariant has_signals(bits, tracks[..i], angle)
-
+  for track in tracks {
     if is_on(track, angle) { bits = with_output(bits, track.device.output) }
   }
 

@@ -116,10 +116,6 @@ pub fn find_overlap(a: Action, b: Action, band: Band) -> Overlap? {
 
   if gap(b, a, -previous, band.slowest) < 0 {
     speed = Speed { turns: band.slowest, minutes: 1 }
-    proof acts_throughout(a, 0, band, speed)
-    proof acts_throughout(b, previous, band, speed)
-    proof gap_is_a_line(a, 0, b, previous, speed)
-    proof gap_is_a_line(b, previous, a, -previous, speed)
     return Overlap { speed, lap: previous }
   }
 

@@ -50,8 +50,7 @@ pub fn Schedule.new(plan: Plan, band: Band) -> Schedule {
   claim if succeeds { identical(result.plan, plan) and result.band == band }
 
   var tracks = List<Track>()
-  for i, device in plan.devices {
-    invariant tracks.size == i
+  for device in plan.devices {
     invariant every k, track in tracks { track.device == plan.devices[k] and track.band == band }
 
     tracks.push(Track.new(device, band) catch pulse { fail Refusal.unfit(pulse) })

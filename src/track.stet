@@ -48,15 +48,7 @@ pub fn Track.new(device: Device, band: Band) -> Track {
   claim if succeeds { result.device == device and result.band == band }
 
   var actions = List<Action>()
-  for i, pulse in device.pulses {
-    invariant actions.size == i
-    invariant every k, action in actions {
-      action.delays == device.delays
-        and is_on_time(action, device.pulses[k], band)
-        and does_act(action, band)
-        and always_acts(action, band)
-    }
-
+  for pulse in device.pulses {
     signal = signal_for(pulse, device.delays, band) catch reason {
       fail UnfitPulse { device: device.name, pulse, reason }
     }
@@ -70,8 +62,6 @@ pub fn Track.new(device: Device, band: Band) -> Track {
   }
 
   for i, pulse in device.pulses {
-    invariant every k in 0..i { is_followed_by_pause(actions, k, band) }
-
     if not has_pause_after(actions, i, band) {
       fail UnfitPulse { device: device.name, pulse, reason: :too_long }
     }

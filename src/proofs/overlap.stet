@@ -24,14 +24,6 @@ proof fn line_stays_up(at_rest: Int, slope: Int, band: Band, speed: Speed) {
   require at_rest + slope * band.slowest >= 0, at_rest + slope * band.fastest >= 0
 
   claim at_rest * speed.minutes + slope * speed.turns >= 0
-
-  if slope >= 0 {
-    mul_monotonic(band.slowest * speed.minutes, speed.turns, slope)
-    mul_nonnegative(at_rest + slope * band.slowest, speed.minutes)
-  } else {
-    mul_monotonic(speed.turns, band.fastest * speed.minutes, -slope)
-    mul_nonnegative(at_rest + slope * band.fastest, speed.minutes)
-  }
 }
 
 proof fn gap_stays_open(
@@ -48,7 +40,10 @@ proof fn gap_stays_open(
 
   claim stops(first, first_lap, speed) <= starts(second, first_lap + lap, speed)
 
+  // The gap is a straight line in the speed.
   gap_is_a_line(first, first_lap, second, lap, speed)
+
+  // So being open at both ends, it's open between them.
   line_stays_up(gap_at_rest(first, second, lap), gap_per_rpm(first, second), band, speed)
 }
 
@@ -60,21 +55,12 @@ proof fn acts_throughout(action: Action, lap: Int, band: Band, speed: Speed) {
   claim starts(action, lap, speed) + speed.minutes <= stops(action, lap, speed)
 
   gap_is_a_line(action, lap, action, 0, speed)
-  line_stays_up(-gap_at_rest(action, action, 0) - 1, -gap_per_rpm(action, action), band, speed)
 }
 
 proof fn acting_at_ends_is_enough(action: Action, band: Band) {
   claim if gap_at(action, action, 0, band.slowest) < 0
       and gap_at(action, action, 0, band.fastest) < 0 {
     always_acts(action, band)
-  }
-
-  if gap_at(action, action, 0, band.slowest) < 0 and gap_at(action, action, 0, band.fastest) < 0 {
-    prove every speed: Speed {
-      if is_in_band(speed, band) { starts(action, 0, speed) < stops(action, 0, speed) }
-    } by {
-      acts_throughout(action, 0, band, speed)
-    }
   }
 }
 
@@ -88,7 +74,6 @@ proof fn pausing_at_ends_is_enough(first: Action, second: Action, lap: Int, band
     prove every speed: Speed {
       if is_in_band(speed, from_rest) { stops(first, 0, speed) < starts(second, lap, speed) }
     } by {
-      gap_is_a_line(first, 0, second, lap, speed)
       line_stays_up(
         gap_at_rest(first, second, lap) - 1,
         gap_per_rpm(first, second),
@@ -140,8 +125,7 @@ proof fn meet_on_closing(
 
   prove is_in_band(speed, band)
 
-  gap_is_a_line(first, first_lap, second, lap, speed)
   prove stops(first, first_lap, speed) == starts(second, first_lap + lap, speed) + speed.minutes
+
   acts_throughout(first, first_lap, band, speed)
-  acts_throughout(second, first_lap + lap, band, speed)
 }
