@@ -19,3 +19,15 @@
 4. With all delays at zero, a table is the old writer's, byte for byte.
 5. No table is written unless the old reader plays it back as the signals that were checked.
 6. The output folder holds one whole run, and never a stale or half-written table.
+
+## Other rules
+- An advance is rounded to the nearest 0.1°, and a tie goes to the earlier angle. It may exceed a full turn.
+- Only the timing for the middle of a band is tried. No signal is moved or trimmed to avoid an overlap.
+- A band is also refused if unequal on and off delays would lose a pulse or close a pause, either in the
+  table or at the device. A refused band gets no chart, and only its first fault is reported.
+- If every band is refused, the output folder is made, and is empty.
+- Pulses of one device may not touch or overlap in the plan, so one that crosses zero can't be given as
+  two halves. A pulse can't be empty or last a whole turn. 360° is the same angle as 0°.
+- Bands may overlap or leave gaps, but not repeat. A plan needs a device and a band.
+- A number that's out of range, or finer than its step, is refused and never rounded.
+- A device's name is one word with no `#` or control character, and upper and lower case differ.

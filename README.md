@@ -1,5 +1,66 @@
 # camtab
-Writes the timing tables of a rotary cam controller. legacy/ has the old C writer and reader.
+Writes the timing tables of a rotary cam controller, in place of the old C writer. Devices react late, so
+for each speed band it advances every signal by its device's delay, puts simultaneous changes in one row,
+and refuses the table if conflicting devices would be active together. Each table is played back by the
+old C reader before it's saved, and gets an SVG timing chart.
 
-    camtab write PLAN FOLDER    # writes a table for each speed band, as in examples/cartoner.plan
-    camtab show TABLE           # lists a table's rows, as the old reader sees them
+## Running it
+Build it with `stet release -o out/camtab`, which needs a C compiler. Ship the whole of out/.
+
+    $ out/camtab write examples/cartoner.plan tables
+    0-60rpm.cam: 10 rows, devices within 6.3° of the plan
+    60-150rpm.cam: 10 rows, devices within 9.5° of the plan
+    150-300rpm.cam: 10 rows, devices within 15.8° of the plan
+    $ out/camtab show tables/60-150rpm.cam
+    60-150 rpm
+    angle  outputs 15..0
+      0.0  0000000000000001
+     20.0  0000000000000000
+    ...
+
+`write` puts each band's .cam and .svg in a folder that has to be new or empty. A table is timed for the
+middle of its band, so narrower bands keep the devices closer to the plan, and may cure an overlap.
+
+| Exit code | Meaning |
+|-|-|
+| 0 | Every band has a table. |
+| 1 | Some band has none, and the message says why. The other bands' tables are written. |
+| 2 | The command line, the plan or the table to show is wrong or can't be read. |
+| 3 | Output couldn't be written, or the old reader disagreed with a table. |
+
+## The plan
+A UTF-8 text file, with one statement on each line. `#` begins a comment.
+
+| Statement | Meaning |
+|-|-|
+| `device glue output 0 delay 12` | A device on output 0 to 15, which reacts 12 ms late. Declare it before you use it. |
+| `device grip output 1 on-delay 35 off-delay 25` | One that starts and stops with different delays. |
+| `pulse glue 345 25` | The device itself should be active from 345° to 25°, through zero. |
+| `forbid glue grip` | These two must never be active together. |
+| `band 60 150` | Write a table for 60 to 150 rpm, including both. |
+
+Angles go from 0 to 360 in steps of 0.1, delays up to an hour in steps of 0.001 ms, and speeds are whole
+rpm up to 65535. Write decimals with a point. legacy/nock.h describes a table's bytes.
+
+## How sure it is
+**Proved,** of the signals that are worked out for an accepted band, with the shaft at a steady speed:
+- Conflicting devices are never active together, at any speed in the band, including fractions of an rpm.
+  Two pulses are only reported as overlapping if they do overlap at some speed in the band.
+- In the middle of the band, each device starts and stops within 0.05° of its planned angles.
+- Each planned pulse has one signal. At no speed in the band is it lost or joined to another, across zero
+  or anywhere else.
+- With no delay, a pulse's signal is exactly the planned pulse.
+- The Stet code in src/ never overflows or indexes out of range.
+
+**Checked on every run:** the old reader accepts each table, sees its band, and plays exactly those signals
+at all 3600 angles. Otherwise nothing is written.
+
+**Only tested:**
+- With all delays at zero, tables equal the old writer's, byte for byte.
+- Reading the plan, including that no two devices share an output.
+- That a pulse is refused as too short or too long only when it is.
+- That just the verified tables are saved, and that the folder appears whole or not at all, even after a
+  kill, a power cut or a disk fault.
+- The charts, the messages, the "within" figure and all the C code.
+
+Speeding up, braking and changing from one table to the next aren't checked. See NOTES.md.
