@@ -10,6 +10,28 @@ pub type Plan {
   pub readonly conflicts: Set<(Output, Output)> = Set(),
   pub readonly bands: Set<Band> = Set(),
 }
+  // No two devices share a name or an output.
+  claim every i, a in @devices {
+    every j, b in @devices { i == j or (a.name != b.name and a.output != b.output) }
+  }
+
+  claim every device in @devices { has_separate_pulses(device) }
+
+  // A conflict is between two of the plan's devices, with the lower output first.
+  claim every conflict in @conflicts {
+    conflict.0 < conflict.1
+      and @devices.any(device => device.output == conflict.0)
+      and @devices.any(device => device.output == conflict.1)
+  }
+
+// Each pulse is over, and has been for a step at least, when another begins.
+pub spec fn has_separate_pulses(device: Device) -> Bool {
+  every i, a in device.pulses {
+    every j, b in device.pulses {
+      i == j or (a.off - a.on).floor_mod(3600) < (b.on - a.on).floor_mod(3600)
+    }
+  }
+}
 
 // `line` is none if the fault is in the plan as a whole.
 pub data InvalidPlan { line: Int?, reason: Text }
