@@ -1,5 +1,6 @@
 // A machine's plan, and the text file that it's read from.
 import ./shaft { Angle, Band, Output, Pulse, Rpm, distance, steps_per_turn }
+import ./statement { Statement, is_same, micros, says, statement_in, tenths }
 import ./timing { Delay, Delays }
 
 // `pulses` are the angles at which the device itself should be active.
@@ -33,6 +34,31 @@ pub spec fn has_separate_pulses(device: Device) -> Bool {
   }
 }
 
+// Whether the two are never to be active together.
+pub spec fn Plan.forbids(self, a: Device, b: Device) -> Bool {
+  @conflicts.has((a.output, b.output)) or @conflicts.has((b.output, a.output))
+}
+
+pub spec fn Plan.has(self, statement: Statement) -> Bool {
+  match statement {
+    :device(name, output, on, off) => any device in @devices {
+      device.name == name
+        and device.output == output
+        and device.delays.on == on
+        and device.delays.off == off
+    }
+    :pulse(name, on, off) => any device in @devices {
+      device.name == name and any pulse in device.pulses { pulse.on == on and pulse.off == off }
+    }
+    :forbid(first, second) => any a in @devices {
+      any b in @devices { a.name == first and b.name == second and @forbids(a, b) }
+    }
+    :band(slowest, fastest) => any band in @bands {
+      band.slowest == slowest and band.fastest == fastest
+    }
+  }
+}
+
 // `line` is none if the fault is in the plan as a whole.
 pub data InvalidPlan { line: Int?, reason: Text }
 
@@ -42,10 +68,31 @@ type Degrees = Decimal(1)
 pub type Milliseconds = Decimal(3)
 
 pub fn Plan.parse(text: Str) -> Plan {
+  // No line is skipped, and the plan has just what its lines say.
+  claim if succeeds {
+    every line in text.lines() {
+      words_of(line).size == 0 or statement_in(words_of(line)) is not none
+    }
+  }
+
+  claim if succeeds {
+    every statement: Statement {
+      result.has(statement) == any line in text.lines() { says(words_of(line), statement) }
+    }
+  }
+
   var plan = Plan {}
-  for index, line in text.lines() {
-    (statement, _comment) = line.cut('#')
-    plan.add(statement.words().list()) catch mistake {
+  lines = text.lines()
+  for index, line in lines {
+    invariant every done in lines[..index] {
+      words_of(done).size == 0 or statement_in(words_of(done)) is not none
+    }
+
+    invariant every statement: Statement {
+      plan.has(statement) == any done in lines[..index] { says(words_of(done), statement) }
+    }
+
+    plan.add(words_of(line)) catch mistake {
       fail InvalidPlan { line: index + 1, reason: mistake.reason }
     }
   }
@@ -58,7 +105,28 @@ pub fn Plan.parse(text: Str) -> Plan {
   plan
 }
 
+fn words_of(line: Str) -> List<Str> {
+  claim result == line.cut('#').0.word_list()
+
+  (content, _comment) = line.cut('#')
+  content.words().list()
+}
+
+// The plan has one more statement, and is otherwise as it was.
+spec fn gains(before: Plan, after: Plan, added: Statement) -> Bool {
+  every statement: Statement {
+    after.has(statement) == (before.has(statement) or is_same(statement, added))
+  }
+}
+
 fn Plan.add(edit self, words: [Str]) {
+  claim if succeeds { words.size == 0 or statement_in(words) is not none }
+  claim if succeeds {
+    every statement: Statement {
+      @has(statement) == ((old self).has(statement) or says(words, statement))
+    }
+  }
+
   match words {
     [] => {}
     ["device", name, "output", output, "delay", delay] => @add_device(name, output, delay, delay)
@@ -80,6 +148,13 @@ table usage(keyword: Str) -> Str {
 }
 
 fn Plan.add_device(edit self, name: Str, number: Str, on_delay: Str, off_delay: Str) {
+  claim if succeeds {
+    number.parse_digits(10) is some(output)
+      and micros(on_delay) is some(on)
+      and micros(off_delay) is some(off)
+      and gains(old self, self, :device(name, output, on, off))
+  }
+
   if name.char_list().any(c => c.is_unsafe_to_print()) {
     fail Mistake { reason: "a name can't have a control character" }
   }
@@ -99,6 +174,12 @@ fn Plan.add_device(edit self, name: Str, number: Str, on_delay: Str, off_delay: 
 }
 
 fn Plan.add_pulse(edit self, name: Str, on_text: Str, off_text: Str) {
+  claim if succeeds {
+    tenths(on_text) is some(on)
+      and tenths(off_text) is some(off)
+      and gains(old self, self, :pulse(name, on, off))
+  }
+
   index = @find_device(name)
   on = parse_angle(on_text)
   off = parse_angle(off_text)
@@ -119,6 +200,8 @@ fn do_touch(a: Pulse, b: Pulse) -> Bool {
 }
 
 fn Plan.add_conflict(edit self, first: Str, second: Str) {
+  claim if succeeds { gains(old self, self, :forbid(first, second)) }
+
   a = @devices[@find_device(first)].output
   b = @devices[@find_device(second)].output
   if a == b {
@@ -129,6 +212,12 @@ fn Plan.add_conflict(edit self, first: Str, second: Str) {
 }
 
 fn Plan.add_band(edit self, slowest_text: Str, fastest_text: Str) {
+  claim if succeeds {
+    slowest_text.parse_digits(10) is some(slowest)
+      and fastest_text.parse_digits(10) is some(fastest)
+      and gains(old self, self, :band(slowest, fastest))
+  }
+
   slowest = parse_rpm(slowest_text)
   fastest = parse_rpm(fastest_text)
   if slowest > fastest {

@@ -1,0 +1,41 @@
+// What each line of a plan means, as README.md has it. Only claims use this, to judge the parser.
+
+type Tenths = Decimal(1)
+type Thousandths = Decimal(3)
+
+// Delays are in microseconds, and angles in tenths of a degree.
+pub spec type Statement =
+  | device(name: [u8], output: Int, on_delay: Int, off_delay: Int)
+  | pulse(name: [u8], on: Int, off: Int)
+  | forbid(first: [u8], second: [u8])
+  | band(slowest: Int, fastest: Int)
+
+// This is none if there are no words, or they make no sense.
+pub spec fn statement_in(words: [Str]) -> Statement? {
+  match words {
+    ["device", name, "output", output, "delay", delay] =>
+      :device(name, try output.parse_digits(10), try micros(delay), try micros(delay))
+    ["device", name, "output", output, "on-delay", on, "off-delay", off] =>
+      :device(name, try output.parse_digits(10), try micros(on), try micros(off))
+    ["pulse", name, on, off] => :pulse(name, try tenths(on), try tenths(off))
+    ["forbid", first, second] => :forbid(first, second)
+    ["band", slowest, fastest] => :band(try slowest.parse_digits(10), try fastest.parse_digits(10))
+    else => none
+  }
+}
+
+pub spec fn micros(milliseconds: Str) -> Int? { (try Thousandths.read(milliseconds)).units }
+
+pub spec fn tenths(degrees: Str) -> Int? {
+  exact = (try Tenths.read(degrees)).units
+  if exact == 3600 { 0 } else { exact }
+}
+
+// A conflict is the same whichever of its devices is named first.
+pub spec fn is_same(a: Statement, b: Statement) -> Bool {
+  a == b or (a is :forbid(first, second) and b == :forbid(second, first))
+}
+
+pub spec fn says(words: [Str], statement: Statement) -> Bool {
+  statement_in(words) is some(stated) and is_same(statement, stated)
+}
