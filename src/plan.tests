@@ -112,3 +112,57 @@ test "a damaged plan is read or refused, with no panic" (position: u16, new_byte
   if new_byte is some(byte) { bytes[index] = byte } else { bytes.truncate(index) }
   _ = Plan.parse(bytes.utf8_lossy()) catch e { expect not e.reason.is_empty() }
 }
+
+// The proofs say what an accepted plan holds. This model also says which plans are accepted. It has
+// few names, outputs and angles, so that lines often clash.
+
+type Name = glue | grip | knife
+type Few = Int where 0 <= it < 4
+type Twelfth = Int where 0 <= it <= 12
+
+type Line =
+  | device(Name, output: Few)
+  | pulse(Name, on: Twelfth, off: Twelfth)
+  | forbid(Name, Name)
+  | band(Few, Few)
+
+table Line.text(self) -> Text {
+  :device(name, output) => "device {name} output {output} delay 0"
+  :pulse(name, on, off) => "pulse {name} {on * 30} {off * 30}"
+  :forbid(a, b)         => "forbid {a} {b}"
+  :band(low, high)      => "band {low} {high}"
+}
+
+// The multiples of 30 degrees that a pulse reaches, including both of its ends.
+fn marks(on: Twelfth, off: Twelfth) -> List<Int> {
+  List.filled_by((off - on).floor_mod(12) + 1, i => (on + i) % 12)
+}
+
+fn Line.may_follow(self, above: [Line]) -> Bool {
+  names = above.filter_map(line => if line is :device(name, _) { some(name) } else { none })
+  match self {
+    :device(name, output) =>
+      not names.has(name) and not above.any(line => line is :device(_, taken) and taken == output)
+    :pulse(name, on, off) => names.has(name) and on % 12 != off % 12 and not above.any(line => {
+      line is :pulse(owner, from, to)
+        and owner == name
+        and marks(from, to).any(mark => marks(on, off).has(mark))
+    })
+    :forbid(a, b) => a != b and names.has(a) and names.has(b)
+    :band(low, high) => low <= high and not above.has(self)
+  }
+}
+
+test "a line is refused just when it's wrong, or clashes with one above" (lines: List<Line>) {
+  var accepted: List<Line> = [:device(:glue, 2), :band(0, 3)]
+  for line in lines {
+    text = (accepted + [line]).map(each_line => each_line.text()).join("\n")
+    if line.may_follow(accepted) {
+      expect Plan.parse(text) succeeds
+      accepted.push(line)
+    } else {
+      expect Plan.parse(text) fails InvalidPlan { line: some(blamed), .. }
+        and blamed == accepted.size + 1
+    }
+  }
+}
