@@ -92,6 +92,13 @@ pub fn Plan.parse(text: Str) -> Plan {
       plan.has(statement) == any done in lines[..index] { says(words_of(done), statement) }
     }
 
+    if hides_a_line(line) {
+      fail InvalidPlan {
+        line: index + 1,
+        reason: "this comment runs on past a carriage return, so end each line with LF or CR LF",
+      }
+    }
+
     plan.add(words_of(line)) catch mistake {
       fail InvalidPlan { line: index + 1, reason: mistake.reason }
     }
@@ -110,6 +117,12 @@ fn words_of(line: Str) -> List<Str> {
 
   (content, _comment) = line.cut('#')
   content.words().list()
+}
+
+// Many editors begin a new line at a lone CR. What follows would look like a statement, such as a
+// `forbid`, and be skipped as part of the comment.
+fn hides_a_line(line: Str) -> Bool {
+  line.cut('#').1 is some(comment) and comment.trim_end().has('\r')
 }
 
 // The plan has one more statement, and is otherwise as it was.

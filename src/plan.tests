@@ -77,6 +77,12 @@ test "a misspelled name can't lose a pulse or a conflict" {
   expect mistake_in("forbid glue glue") == "a device can't conflict with itself"
 }
 
+test "a comment can't hide a conflict behind a lone carriage return" {
+  expect mistake_in(each("# Keep them apart.\rforbid glue grip", "band 60 90 #\rforbid glue grip"))
+    == "this comment runs on past a carriage return, so end each line with LF or CR LF"
+  expect mistake_in("# Converted twice.\r\r\n") == "accepted"
+}
+
 test "a device's pulses have a length, and a pause between them" {
   expect mistake_in(each("pulse grip 90 90", "pulse grip 0 360"))
     == "a pulse can't go on and off at the same angle"
