@@ -21,6 +21,8 @@ pub type Lap = Int where -4_000_000 <= it <= 4_000_000
 // The spec functions say what the machine does, and call none of the code that they judge. Their
 // positions are in microdegrees times `speed.minutes`, which keeps them whole.
 
+pub spec fn at_rpm(rpm: Rpm) -> Speed { Speed { turns: rpm, minutes: 1 } }
+
 pub spec fn is_in_band(speed: Speed, band: Band) -> Bool {
   band.slowest * speed.minutes <= speed.turns <= band.fastest * speed.minutes
 }
@@ -70,18 +72,21 @@ pub spec fn always_pauses(first: Action, second: Action, lap: Int, band: Band) -
 
 // Whether the device acts at all. If it does at both ends of the band, it does throughout.
 pub fn does_act(action: Action, band: Band) -> Bool {
-  claim if result { always_acts(action, band) }
+  claim result == always_acts(action, band)
 
   proof acting_at_ends_is_enough(action, band)
+  prove is_in_band(at_rpm(band.slowest), band) and is_in_band(at_rpm(band.fastest), band)
   action.start(band.slowest) < action.stop(band.slowest)
     and action.start(band.fastest) < action.stop(band.fastest)
 }
 
 // Whether `first` is over before the `second` of the given lap begins.
 pub fn does_pause(first: Action, second: Action, lap: Lap, band: Band) -> Bool {
-  claim if result { always_pauses(first, second, lap, band) }
+  claim result == always_pauses(first, second, lap, band)
 
   proof pausing_at_ends_is_enough(first, second, lap, band)
+  spec from_rest = Band { slowest: 0, fastest: band.fastest }
+  prove is_in_band(at_rpm(0), from_rest) and is_in_band(at_rpm(band.fastest), from_rest)
   gap(first, second, lap, 0) > 0 and gap(first, second, lap, band.fastest) > 0
 }
 

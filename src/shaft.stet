@@ -25,7 +25,11 @@ pub fn distance(from: Angle, to: Angle) -> Angle {
   if from <= to { to - from } else { to - from + steps_per_turn }
 }
 
-pub fn Pulse.length(self) -> Angle { distance(@on, @off) }
+pub fn Pulse.length(self) -> Angle {
+  claim result > 0 and (@on + result) % 3600 == @off
+
+  distance(@on, @off)
+}
 
 pub fn Pulse.covers(self, angle: Angle) -> Bool {
   if @on < @off { @on <= angle < @off } else { angle >= @on or angle < @off }

@@ -27,6 +27,9 @@ pub fn Action.stop(self, rpm: Rpm) -> Int {
 // The steps by which to advance an edge. Timing it for the middle of the band makes its worst
 // error in the band as small as it can be.
 pub fn advance(delay: Delay, band: Band) -> Int {
+  // It's the nearest step, and a tie goes to the earlier angle.
+  claim -50_000 < result * 100_000 - 3 * (band.slowest + band.fastest) * delay <= 50_000
+
   (lag(delay, band.slowest) + lag(delay, band.fastest) + step) / (2 * step)
 }
 
@@ -47,12 +50,28 @@ pub spec fn is_on_time(action: Action, planned: Pulse, band: Band) -> Bool {
   (start - 2 * planned_start).abs() <= step and (stop - 2 * planned_stop).abs() <= step
 }
 
+pub spec fn signal_length(planned: Pulse, delays: Delays, band: Band) -> Int {
+  planned.length() + advance(delays.on, band) - advance(delays.off, band)
+}
+
+// Whether each edge of the signal is the planned one, advanced for its own delay.
+pub spec fn is_timed_for(action: Action, planned: Pulse, band: Band) -> Bool {
+  action.signal.on == (planned.on - advance(action.delays.on, band)).floor_mod(3600)
+    and action.signal.length() == signal_length(planned, action.delays, band)
+}
+
 // Unequal delays change a signal's length, and may leave no pulse or no pause.
 pub type Unfit = too_short | too_long
 
 // Returns the signal that makes a device act at the planned angles.
 pub fn signal_for(planned: Pulse, delays: Delays, band: Band) -> Pulse {
   claim if succeeds { is_on_time(Action { signal: result, delays }, planned, band) }
+  claim if succeeds {
+    is_timed_for(Action { signal: result, delays }, planned, band)
+  }
+
+  claim (fails :too_short) == (signal_length(planned, delays, band) <= 0)
+  claim (fails :too_long) == (signal_length(planned, delays, band) >= 3600)
   claim if delays.on == delays.off { succeeds and result.length() == planned.length() }
   claim if delays.on == 0 and delays.off == 0 { succeeds and result == planned }
 

@@ -1,0 +1,52 @@
+// When a band has to be refused. Only claims use this. It's worked out from the plan alone, and so
+// says what the code owes without looking at any signal that the code made.
+part proofs/rules
+
+import ./overlap { Speed, is_in_band, position, starts, stops }
+import ./plan { Device }
+import ./shaft { Band, Pulse }
+import ./timing { Action, Delay, Delays, advance, is_timed_for }
+
+// Where the shaft is when a device reacts to the signal that's timed for the angle `tenths`.
+pub spec fn lands(tenths: Int, delay: Delay, band: Band, speed: Speed) -> Int {
+  position(tenths - advance(delay, band), delay, speed)
+}
+
+pub spec fn begins(pulse: Pulse, lap: Int, delays: Delays, band: Band, speed: Speed) -> Int {
+  lands(pulse.on + 3600 * lap, delays.on, band, speed)
+}
+
+pub spec fn ends(pulse: Pulse, lap: Int, delays: Delays, band: Band, speed: Speed) -> Int {
+  lands(pulse.on + pulse.length() + 3600 * lap, delays.off, band, speed)
+}
+
+// At a standstill a device follows its signal exactly, so that speed stands for the table itself.
+pub spec fn is_in_band_or_still(speed: Speed, band: Band) -> Bool {
+  is_in_band(speed, band) or speed.turns == 0
+}
+
+pub spec fn is_lost(pulse: Pulse, delays: Delays, band: Band) -> Bool {
+  any speed: Speed {
+    is_in_band_or_still(speed, band)
+      and ends(pulse, 0, delays, band, speed) <= begins(pulse, 0, delays, band, speed)
+  }
+}
+
+// Whether `pulse` lasts until `next` begins. That may be the same pulse, a turn later.
+pub spec fn runs_into(pulse: Pulse, next: Pulse, delays: Delays, band: Band) -> Bool {
+  lap = if next.on <= pulse.on { 1 } else { 0 }
+  any speed: Speed {
+    is_in_band_or_still(speed, band)
+      and begins(next, lap, delays, band, speed) <= ends(pulse, 0, delays, band, speed)
+  }
+}
+
+pub spec fn is_joined(pulse: Pulse, device: Device, band: Band) -> Bool {
+  any next in device.pulses { runs_into(pulse, next, device.delays, band) }
+}
+
+pub spec fn keeps_its_pulses(device: Device, band: Band) -> Bool {
+  every pulse in device.pulses {
+    not is_lost(pulse, device.delays, band) and not is_joined(pulse, device, band)
+  }
+}
