@@ -2,8 +2,8 @@
 // says what the code owes without looking at any signal that the code made.
 part proofs/rules
 
-import ./overlap { Speed, is_in_band, position, starts, stops }
-import ./plan { Device }
+import ./overlap { Speed, at_rpm, is_in_band, position, starts, stops }
+import ./plan { Device, Plan, has_separate_pulses }
 import ./shaft { Band, Pulse }
 import ./timing { Action, Delay, Delays, advance, is_timed_for }
 
@@ -48,5 +48,31 @@ pub spec fn is_joined(pulse: Pulse, device: Device, band: Band) -> Bool {
 pub spec fn keeps_its_pulses(device: Device, band: Band) -> Bool {
   every pulse in device.pulses {
     not is_lost(pulse, device.delays, band) and not is_joined(pulse, device, band)
+  }
+}
+
+// Whether `a` is active for its pulse `x` at some instant when `b` is for its `y`, in any turn.
+pub spec fn meet_at(a: Device, x: Pulse, b: Device, y: Pulse, band: Band, speed: Speed) -> Bool {
+  any lap: Int {
+    max(begins(x, 0, a.delays, band, speed), begins(y, lap, b.delays, band, speed))
+      < min(ends(x, 0, a.delays, band, speed), ends(y, lap, b.delays, band, speed))
+  }
+}
+
+pub spec fn never_meet(a: Device, b: Device, band: Band) -> Bool {
+  every x in a.pulses {
+    every y in b.pulses {
+      every speed: Speed {
+        if is_in_band(speed, band) { not meet_at(a, x, b, y, band, speed) }
+      }
+    }
+  }
+}
+
+pub spec fn is_safe(plan: Plan, band: Band) -> Bool {
+  plan.devices.all(device => keeps_its_pulses(device, band)) and every a in plan.devices {
+    every b in plan.devices {
+      if plan.forbids(a, b) { never_meet(a, b, band) }
+    }
   }
 }

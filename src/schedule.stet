@@ -1,8 +1,11 @@
 // Every device's signals for one speed band. A Schedule only exists if it's safe to run.
-import ./overlap { Speed, find_overlap, stay_apart }
-import ./plan { Plan }
+part proofs/schedule
+
+import ./overlap { Speed, Lap, are_together, find_overlap, is_in_band, starts, stay_apart, stops }
+import ./plan { Device, Plan }
+import ./rules { begins, ends, is_safe, keeps_its_pulses, laps_back, meet_at, never_meet }
 import ./shaft { Band, Pulse }
-import ./timing { worst_error }
+import ./timing { Action, is_timed_for, worst_error }
 import ./track { Track, UnfitPulse }
 
 pub type Schedule {
@@ -20,10 +23,12 @@ pub type Schedule {
   }
 
 pub spec fn obeys_conflicts(plan: Plan, a: Track, b: Track, band: Band) -> Bool {
-  if plan.conflicts.has((a.device.output, b.device.output)) {
-    every x in a.actions {
-      every y in b.actions { stay_apart(x, y, band) }
-    }
+  if plan.forbids(a.device, b.device) { are_apart(a, b, band) }
+}
+
+pub spec fn are_apart(a: Track, b: Track, band: Band) -> Bool {
+  every x in a.actions {
+    every y in b.actions { stay_apart(x, y, band) }
   }
 }
 
@@ -35,7 +40,26 @@ pub data Collision {
   speed: Speed,
 }
 
+// Whether the two pulses that are named do overlap, at the speed that's named.
+pub spec fn Collision.is_true_of(self, a: Device, b: Device, band: Band) -> Bool {
+  @first == a.name
+    and a.pulses.has(@first_pulse)
+    and @second == b.name
+    and b.pulses.has(@second_pulse)
+    and is_in_band(@speed, band)
+    and meet_at(a, @first_pulse, b, @second_pulse, band, @speed)
+}
+
 pub type Refusal = unfit(UnfitPulse) | collision(Collision)
+
+pub spec fn Refusal.is_true_of(self, plan: Plan, band: Band) -> Bool {
+  match self {
+    :unfit(pulse) => any device in plan.devices { pulse.is_true_of(device, band) }
+    :collision(collision) => any a in plan.devices {
+      any b in plan.devices { plan.forbids(a, b) and collision.is_true_of(a, b, band) }
+    }
+  }
+}
 
 pub Refusal is Shown {
   fn text(self) -> Text {
@@ -47,17 +71,24 @@ pub Refusal is Shown {
 }
 
 pub fn Schedule.new(plan: Plan, band: Band) -> Schedule {
+  claim succeeds == is_safe(plan, band)
+  claim if fails refusal { refusal.is_true_of(plan, band) }
   claim if succeeds { identical(result.plan, plan) and result.band == band }
 
   var tracks = List<Track>()
   for device in plan.devices {
+    invariant every track in tracks { keeps_its_pulses(track.device, band) }
     invariant every k, track in tracks { track.device == plan.devices[k] and track.band == band }
 
     tracks.push(Track.new(device, band) catch pulse { fail Refusal.unfit(pulse) })
   }
 
-  for a in tracks {
-    for b in tracks {
+  for i, a in tracks {
+    invariant every done in tracks[..i] { is_clear_of(plan, done, tracks, band) }
+
+    for j, b in tracks {
+      invariant is_clear_of(plan, a, tracks[..j], band)
+
       if plan.conflicts.has((a.device.output, b.device.output))
           and find_collision(a, b) is some(found) {
         fail Refusal.collision(found)
@@ -65,19 +96,20 @@ pub fn Schedule.new(plan: Plan, band: Band) -> Schedule {
     }
   }
 
+  proof checked_tracks_are_safe(plan, band, tracks)
   Schedule { plan, band, tracks }
 }
 
 fn find_collision(a: Track, b: Track) -> Collision? {
   proved require a.band == b.band
 
-  claim (result is none) == every x in a.actions {
-    every y in b.actions { stay_apart(x, y, a.band) }
-  }
+  claim (result is none) == are_apart(a, b, a.band)
+  claim if result is some(found) { found.is_true_of(a.device, b.device, a.band) }
 
   for i, x in a.actions {
     for j, y in b.actions {
       overlap = find_overlap(x, y, a.band) else continue
+      proof overlap_is_planned(a, i, b, j, overlap.lap, overlap.speed)
       return Collision {
         first: a.device.name,
         first_pulse: a.device.pulses[i],
