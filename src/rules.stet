@@ -76,3 +76,40 @@ pub spec fn is_safe(plan: Plan, band: Band) -> Bool {
     }
   }
 }
+
+pub spec fn is_prompt(device: Device) -> Bool { device.delays.on == 0 and device.delays.off == 0 }
+
+pub spec fn has_no_delays(plan: Plan) -> Bool {
+  every device in plan.devices { is_prompt(device) }
+}
+
+pub spec fn is_inside(angle: Int, pulse: Pulse) -> Bool {
+  (angle - pulse.on).floor_mod(3600) < (pulse.off - pulse.on).floor_mod(3600)
+}
+
+pub spec fn is_planned_at(device: Device, angle: Int) -> Bool {
+  any pulse in device.pulses { is_inside(angle, pulse) }
+}
+
+pub spec fn share_an_angle(a: Device, b: Device) -> Bool {
+  any angle in 0..3600 { is_planned_at(a, angle) and is_planned_at(b, angle) }
+}
+
+// With no delays, a plan is accepted in every band, unless it puts conflicting devices on together.
+pub proof fn only_a_planned_overlap_is_refused(plan: Plan, band: Band) {
+  require has_no_delays(plan)
+
+  claim is_safe(plan, band) == every a in plan.devices {
+    every b in plan.devices { not (plan.forbids(a, b) and share_an_angle(a, b)) }
+  }
+
+  prove every device in plan.devices { keeps_its_pulses(device, band) } by {
+    prompt_device_keeps_its_pulses(device, band)
+  }
+
+  prove every a in plan.devices {
+    every b in plan.devices { never_meet(a, b, band) == not share_an_angle(a, b) }
+  } by {
+    prompt_devices_meet_as_planned(a, b, band)
+  }
+}

@@ -15,3 +15,89 @@ pub proof fn acts_as_planned(action: Action, pulse: Pulse, lap: Int, band: Band,
   claim starts(action, lap, speed) == begins(pulse, planned_lap, action.delays, band, speed)
   claim stops(action, lap, speed) == ends(pulse, planned_lap, action.delays, band, speed)
 }
+
+proof fn prompt_device_keeps_its_pulses(device: Device, band: Band) {
+  require is_prompt(device), has_separate_pulses(device)
+
+  claim keeps_its_pulses(device, band)
+
+  prove advance(0, band) == 0
+  prove every pulse in device.pulses {
+    every next in device.pulses { not runs_into(pulse, next, device.delays, band) }
+  } by {
+    prove pulse.on + pulse.length() < next.on + 3600 * if next.on <= pulse.on { 1 } else { 0 }
+  }
+}
+
+// With no delays, the speed makes no difference.
+proof fn prompt_pulses_meet_in_steps(
+  a: Device,
+  x: Pulse,
+  b: Device,
+  y: Pulse,
+  lap: Int,
+  band: Band,
+  speed: Speed,
+) {
+  require is_prompt(a), is_prompt(b)
+
+  claim (max(begins(x, 0, a.delays, band, speed), begins(y, lap, b.delays, band, speed))
+      < min(ends(x, 0, a.delays, band, speed), ends(y, lap, b.delays, band, speed)))
+    == (max(x.on, y.on + 3600 * lap) < min(x.on + x.length(), y.on + y.length() + 3600 * lap))
+
+  prove advance(0, band) == 0
+}
+
+proof fn prompt_pulses_meet(a: Device, x: Pulse, b: Device, y: Pulse, band: Band, speed: Speed) {
+  require is_prompt(a), is_prompt(b)
+
+  claim meet_at(a, x, b, y, band, speed) == (is_inside(x.on, y) or is_inside(y.on, x))
+
+  prompt_pulses_meet_in_steps(a, x, b, y, -1, band, speed)
+  prompt_pulses_meet_in_steps(a, x, b, y, 0, band, speed)
+  prompt_pulses_meet_in_steps(a, x, b, y, 1, band, speed)
+  prove every lap: Int {
+    if max(begins(x, 0, a.delays, band, speed), begins(y, lap, b.delays, band, speed))
+        < min(ends(x, 0, a.delays, band, speed), ends(y, lap, b.delays, band, speed)) {
+      is_inside(x.on, y) or is_inside(y.on, x)
+    }
+  } by {
+    prompt_pulses_meet_in_steps(a, x, b, y, lap, band, speed)
+  }
+}
+
+proof fn one_starts_inside_the_other(x: Pulse, y: Pulse, angle: Int) {
+  require 0 <= angle < 3600
+
+  claim if is_inside(angle, x) and is_inside(angle, y) { is_inside(x.on, y) or is_inside(y.on, x) }
+}
+
+proof fn prompt_devices_meet_as_planned(a: Device, b: Device, band: Band) {
+  require is_prompt(a), is_prompt(b)
+
+  claim never_meet(a, b, band) == not share_an_angle(a, b)
+
+  if never_meet(a, b, band) {
+    prove every angle in 0..3600 {
+      every x in a.pulses {
+        every y in b.pulses { not (is_inside(angle, x) and is_inside(angle, y)) }
+      }
+    } by {
+      prove is_in_band(at_rpm(band.slowest), band)
+      prompt_pulses_meet(a, x, b, y, band, at_rpm(band.slowest))
+      one_starts_inside_the_other(x, y, angle)
+    }
+  }
+
+  if not share_an_angle(a, b) {
+    prove every x in a.pulses {
+      every y in b.pulses {
+        every speed: Speed { not meet_at(a, x, b, y, band, speed) }
+      }
+    } by {
+      prompt_pulses_meet(a, x, b, y, band, speed)
+      prove is_inside(x.on, x) and is_inside(y.on, y)
+      prove is_planned_at(a, x.on) and is_planned_at(b, y.on)
+    }
+  }
+}
