@@ -3,7 +3,6 @@ import ./cam_table { CamTable }
 import ./chart
 import ./plan { Plan }
 import ./schedule { Schedule }
-import ./timing { step }
 
 pub data OutputFile { name: Text, bytes: List<u8> }
 
@@ -35,7 +34,7 @@ fn Job.add(edit self, schedule: Schedule) {
   svg = chart.draw(schedule, written.playback)
   @files.push(OutputFile { name: "{stem}.svg", bytes: svg.into_bytes() })
 
-  tenths = schedule.worst_error().ceil_div(step)
+  tenths = schedule.tolerance()
   rows = written.row_count.with_noun("row", "rows")
   @summary.add("{stem}.cam: {rows}, devices within {tenths / 10}.{tenths % 10}° of the plan\n")
 }

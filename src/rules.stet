@@ -1,11 +1,11 @@
-// When a band has to be refused. Only claims use this. It's worked out from the plan alone, and so
-// says what the code owes without looking at any signal that the code made.
+// When a band has to be refused, and how close its devices keep to the plan. Only claims use this.
+// It's worked out from the plan alone, and looks at no signal that the code made.
 part proofs/rules
 
 import ./overlap { Speed, at_rpm, is_in_band, position, starts, stops }
 import ./plan { Device, Plan, has_separate_pulses }
 import ./shaft { Band, Pulse }
-import ./timing { Action, Delay, Delays, advance, is_timed_for }
+import ./timing { Action, Delay, Delays, advance, is_timed_for, worst_error }
 
 // Where the shaft is when a device reacts to the signal that's timed for the angle `tenths`.
 pub spec fn lands(tenths: Int, delay: Delay, band: Band, speed: Speed) -> Int {
@@ -75,6 +75,29 @@ pub spec fn is_safe(plan: Plan, band: Band) -> Bool {
       if plan.forbids(a, b) { never_meet(a, b, band) }
     }
   }
+}
+
+// Whether, at every speed in the band, each pulse begins and ends no further than `limit`
+// microdegrees from its planned angles.
+pub spec fn stays_within(device: Device, band: Band, limit: Int) -> Bool {
+  every pulse in device.pulses {
+    every speed: Speed {
+      if is_in_band(speed, band) {
+        start_error = begins(pulse, 0, device.delays, band, speed) - position(pulse.on, 0, speed)
+        stop_error =
+          ends(pulse, 0, device.delays, band, speed) - position(pulse.on + pulse.length(), 0, speed)
+        max(start_error.abs(), stop_error.abs()) <= limit * speed.minutes
+      }
+    }
+  }
+}
+
+// Whether `steps` is the tightest whole number of steps that all the devices stay within.
+pub spec fn is_tolerance(steps: Int, plan: Plan, band: Band) -> Bool {
+  steps >= 0
+    and plan.devices.all(device => stays_within(device, band, steps * 100_000))
+    and (steps == 0
+      or any device in plan.devices { not stays_within(device, band, (steps - 1) * 100_000) })
 }
 
 pub spec fn is_prompt(device: Device) -> Bool { device.delays.on == 0 and device.delays.off == 0 }

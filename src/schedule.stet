@@ -3,9 +3,12 @@ part proofs/schedule
 
 import ./overlap { Speed, Lap, are_together, find_overlap, is_in_band, starts, stay_apart, stops }
 import ./plan { Device, Plan }
-import ./rules { begins, ends, is_safe, keeps_its_pulses, laps_back, meet_at, never_meet }
+import ./rules {
+  begins, ends, is_safe, is_tolerance, keeps_its_pulses, laps_back, meet_at, never_meet,
+  stays_within,
+}
 import ./shaft { Band, Pulse }
-import ./timing { Action, is_timed_for, worst_error }
+import ./timing { Action, is_timed_for, step, worst_error }
 import ./track { Track, UnfitPulse }
 
 pub type Schedule {
@@ -123,15 +126,34 @@ fn find_collision(a: Track, b: Track) -> Collision? {
   none
 }
 
-// The furthest that a device starts or stops from its planned angle in this band, in microdegrees.
-pub fn Schedule.worst_error(self) -> Int {
+// The furthest that a device starts or stops from its planned angle in this band, in steps. It's
+// rounded up, so that it never promises too much.
+pub fn Schedule.tolerance(self) -> Int {
+  claim is_tolerance(result, @plan, @band)
+
   var worst = 0
-  for track in @tracks {
-    if track.actions.is_empty() { continue }
-    for delay in [track.device.delays.on, track.device.delays.off] {
-      worst = max(worst, worst_error(delay, @band))
-    }
+  for i, device in @plan.devices {
+    invariant worst >= 0, every done in @plan.devices[..i] { worst_error_of(done, @band) <= worst }
+    invariant worst == 0 or any done in @plan.devices[..i] { worst_error_of(done, @band) == worst }
+
+    worst = max(worst, worst_error_of(device, @band))
   }
 
-  worst
+  steps = worst.ceil_div(step)
+  prove every device in @plan.devices {
+    stays_within(device, @band, steps * step)
+      and if steps > 0 and worst_error_of(device, @band) == worst {
+        not stays_within(device, @band, (steps - 1) * step)
+      }
+  } by {
+    rules.worst_error_is_the_limit(device, @band, steps * step)
+    rules.worst_error_is_the_limit(device, @band, (steps - 1) * step)
+  }
+
+  steps
+}
+
+fn worst_error_of(device: Device, band: Band) -> Int {
+  if device.pulses.is_empty() { return 0 }
+  max(worst_error(device.delays.on, band), worst_error(device.delays.off, band))
 }

@@ -19,7 +19,7 @@ proof fn gap_is_a_line(first: Action, first_lap: Int, second: Action, lap: Int, 
 }
 
 // A line that isn't negative at either end of the band isn't negative between them.
-proof fn line_stays_up(at_rest: Int, slope: Int, band: Band, speed: Speed) {
+pub proof fn line_stays_up(at_rest: Int, slope: Int, band: Band, speed: Speed) {
   require is_in_band(speed, band)
   require at_rest + slope * band.slowest >= 0, at_rest + slope * band.fastest >= 0
 

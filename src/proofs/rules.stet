@@ -101,3 +101,37 @@ proof fn prompt_devices_meet_as_planned(a: Device, b: Device, band: Band) {
     }
   }
 }
+
+// An edge's error is a straight line in the speed, so it's worst at one end of the band.
+proof fn error_is_bounded(delay: Delay, band: Band, speed: Speed, limit: Int) {
+  require is_in_band(speed, band), worst_error(delay, band) <= limit
+
+  claim lands(0, delay, band, speed).abs() <= limit * speed.minutes
+
+  ahead = advance(delay, band) * 100_000
+  overlap.line_stays_up(limit + ahead, -6 * delay, band, speed)
+  overlap.line_stays_up(limit - ahead, 6 * delay, band, speed)
+}
+
+pub proof fn worst_error_is_the_limit(device: Device, band: Band, limit: Int) {
+  claim stays_within(device, band, limit)
+    == (device.pulses.is_empty()
+      or (worst_error(device.delays.on, band) <= limit
+        and worst_error(device.delays.off, band) <= limit))
+
+  if worst_error(device.delays.on, band) <= limit
+      and worst_error(device.delays.off, band) <= limit {
+    prove every speed: Speed {
+      if is_in_band(speed, band) {
+        lands(0, device.delays.on, band, speed).abs() <= limit * speed.minutes
+          and lands(0, device.delays.off, band, speed).abs() <= limit * speed.minutes
+      }
+    } by {
+      error_is_bounded(device.delays.on, band, speed, limit)
+      error_is_bounded(device.delays.off, band, speed, limit)
+    }
+  } else if not device.pulses.is_empty() {
+    prove device.pulses.has(device.pulses[0])
+    prove is_in_band(at_rpm(band.slowest), band) and is_in_band(at_rpm(band.fastest), band)
+  }
+}
