@@ -1,9 +1,15 @@
 // The new writer. It packs a schedule in the format of legacy/nock.h, and has the old reader check
 // it.
+part proofs/cam_table
+
 import ./legacy { Legacy, Playback }
+import ./overlap { at_rpm, is_in_band }
+import ./rules { is_inside }
 import ./schedule { Schedule }
-import ./shaft { Angle, Band, Output, degrees, output_count, steps_per_turn }
-import ./track { Track }
+import ./shaft { Angle, Band, Output, Pulse, degrees, distance, output_count, steps_per_turn }
+import ./table_rules { bits_at, is_set, is_signaled_at, row_angles, turn_for }
+import ./timing { Action, advance, is_timed_for, signal_length }
+import ./track { Track, is_followed_by_pause }
 
 // The only way to get a table's bytes, so none leaves unless the old reader has played it back.
 pub type CamTable {
@@ -18,8 +24,11 @@ pub data Misread { reason: Text }
 pub fn CamTable.write(schedule: Schedule) -> CamTable {
   claim if succeeds { Legacy.play(result.bytes) returned result.playback }
   claim if succeeds { plays(result.playback, schedule) }
+  claim if succeeds {
+    result.row_count == row_angles(turn_for(schedule.plan, schedule.band)).size
+  }
 
-  rows = rows_of(schedule.tracks)
+  rows = rows_of(schedule)
   bytes = pack(schedule.band, rows)
   playback = Legacy.play(bytes) catch e { fail Misread { reason: "{e.message}" } }
   verify(playback, schedule)
@@ -35,16 +44,13 @@ pub spec fn plays(playback: Playback, schedule: Schedule) -> Bool {
 
 pub spec fn has_signals(bits: u16, tracks: [Track], angle: Int) -> Bool {
   every output in 0..output_count {
-    (((bits >> output) & 1) == 1)
+    is_set(bits, output)
       == any track in tracks { track.device.output == output and is_signaled(track, angle) }
   }
 }
 
 pub spec fn is_signaled(track: Track, angle: Int) -> Bool {
-  any action in track.actions {
-    (angle - action.signal.on).floor_mod(3600)
-      < (action.signal.off - action.signal.on).floor_mod(3600)
-  }
+  any action in track.actions { is_inside(angle, action.signal) }
 }
 
 fn verify(playback: Playback, schedule: Schedule) {
@@ -77,7 +83,7 @@ fn is_on(track: Track, angle: Angle) -> Bool {
 
 fn with_output(bits: u16, output: Output) -> u16 {
   claim every other in 0..output_count {
-    (((result >> other) & 1) == 1) == (other == output or ((bits >> other) & 1) == 1)
+    is_set(result, other) == (other == output or is_set(bits, other))
   }
 
   bits | (u16(1) << output)
@@ -85,29 +91,60 @@ fn with_output(bits: u16, output: Output) -> u16 {
 
 data Row { angle: Angle, outputs: u16 }
 
-// Edges at one angle share a row. No two of a track's signals touch, so each edge flips its output.
-fn rows_of(tracks: [Track]) -> List<Row> {
-  claim result.size <= steps_per_turn
+// The outputs that have an edge at each angle.
+fn edges_of(tracks: [Track]) -> [u16; steps_per_turn] {
+  claim every angle in 0..steps_per_turn { has_edges(result[angle], tracks, angle) }
 
-  var flips: [u16; steps_per_turn] = [0; steps_per_turn]
-  for track in tracks {
-    for action in track.actions {
-      for edge in [action.signal.on, action.signal.off] {
-        flips[edge] = with_output(flips[edge], track.device.output)
+  var edges: [u16; steps_per_turn] = [0; steps_per_turn]
+  for i, track in tracks {
+    invariant every angle in 0..steps_per_turn { has_edges(edges[angle], tracks[..i], angle) }
+
+    spec before = edges
+    for j, action in track.actions {
+      invariant every angle in 0..steps_per_turn {
+        every output in 0..output_count {
+          is_set(edges[angle], output)
+            == (is_set(before[angle], output)
+              or (output == track.device.output and has_edge(track.actions[..j], angle)))
+        }
       }
+
+      edges[action.signal.on] = with_output(edges[action.signal.on], track.device.output)
+      edges[action.signal.off] = with_output(edges[action.signal.off], track.device.output)
     }
   }
 
+  edges
+}
+
+// Edges at one angle share a row. No two of a track's signals touch, so each edge flips its output.
+fn rows_of(schedule: Schedule) -> List<Row> {
+  spec turn = turn_for(schedule.plan, schedule.band)
+  claim are_rows_of(result, turn)
+  claim result.size <= steps_per_turn
+
+  flips = edges_of(schedule.tracks)
+
   // A pulse that crosses zero is already on in the first row, and still on in the last.
-  var outputs = outputs_at(tracks, 0)
+  var outputs = outputs_at(schedule.tracks, 0)
+  proof outputs_are_as_planned(outputs, schedule, 0)
   var rows: List<Row> = [Row { angle: 0, outputs }]
   for angle in 1..steps_per_turn {
+    invariant outputs == turn[angle - 1] and are_rows_of(rows, turn[..angle])
+
+    proof flips_lead_to_the_next_angle(flips[angle], schedule, angle)
     if flips[angle] == 0 { continue }
     outputs ^= flips[angle]
     rows.push(Row { angle, outputs })
   }
 
   rows
+}
+
+spec fn are_rows_of(rows: [Row], turn: [u16]) -> Bool {
+  rows.size == row_angles(turn).size and every i, row in rows {
+    row.angle == row_angles(turn)[i] and row.outputs == turn[row.angle]
+  }
 }
 
 fn pack(band: Band, rows: [Row]) -> List<u8> {
