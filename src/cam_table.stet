@@ -7,7 +7,10 @@ import ./overlap { at_rpm, is_in_band }
 import ./rules { is_inside }
 import ./schedule { Schedule }
 import ./shaft { Angle, Band, Output, Pulse, degrees, distance, output_count, steps_per_turn }
-import ./table_rules { bits_at, is_set, is_signaled_at, row_angles, turn_for }
+import ./table_rules {
+  bits_at, crc_of, crc_shifted, is_set, is_signaled_at, packed, packed_rows, row_angles, table_for,
+  turn_for, two_bytes,
+}
 import ./timing { Action, advance, is_timed_for, signal_length }
 import ./track { Track, is_followed_by_pause }
 
@@ -22,14 +25,21 @@ pub type CamTable {
 pub data Misread { reason: Text }
 
 pub fn CamTable.write(schedule: Schedule) -> CamTable {
+  spec turn = turn_for(schedule.plan, schedule.band)
+  claim if succeeds { result.bytes == table_for(schedule.plan, schedule.band) }
+  claim if succeeds { result.row_count == row_angles(turn).size }
   claim if succeeds { Legacy.play(result.bytes) returned result.playback }
   claim if succeeds { plays(result.playback, schedule) }
-  claim if succeeds {
-    result.row_count == row_angles(turn_for(schedule.plan, schedule.band)).size
+
+  // It only fails if the old reader misreads the right table.
+  claim before Legacy.play(given) { given == table_for(schedule.plan, schedule.band) }
+  claim if fails {
+    Legacy.play failed _ or any Legacy.play(_) returned played { not plays(played, schedule) }
   }
 
   rows = rows_of(schedule)
   bytes = pack(schedule.band, rows)
+  proof rows_are_packed(rows, row_angles(turn), turn)
   playback = Legacy.play(bytes) catch e { fail Misread { reason: "{e.message}" } }
   verify(playback, schedule)
   CamTable { bytes, row_count: rows.size, playback }
@@ -54,10 +64,12 @@ pub spec fn is_signaled(track: Track, angle: Int) -> Bool {
 }
 
 fn verify(playback: Playback, schedule: Schedule) {
-  claim if succeeds { plays(playback, schedule) }
+  claim succeeds == plays(playback, schedule)
 
   if playback.band != schedule.band { fail Misread { reason: "it sees the band {playback.band}" } }
   for angle in 0..steps_per_turn {
+    proof outputs_are_as_planned(playback.outputs[angle], schedule, angle)
+    proof outputs_are_as_planned(outputs_at(schedule.tracks, angle), schedule, angle)
     if playback.outputs[angle] != outputs_at(schedule.tracks, angle) {
       fail Misread { reason: "it sees other outputs at {degrees(angle)} degrees" }
     }
@@ -150,25 +162,43 @@ spec fn are_rows_of(rows: [Row], turn: [u16]) -> Bool {
 fn pack(band: Band, rows: [Row]) -> List<u8> {
   require rows.size <= steps_per_turn
 
+  spec checked = "NOCK".bytes
+    + two_bytes(band.slowest)
+    + two_bytes(band.fastest)
+    + two_bytes(rows.size)
+    + bytes_of(rows)
+  claim result == checked + two_bytes(crc_of(checked))
+
   var bytes = copy "NOCK".bytes
   bytes.put_le16(u16(band.slowest))
   bytes.put_le16(u16(band.fastest))
   bytes.put_le16(u16(rows.size))
-  for row in rows {
+  spec header = bytes
+  for i, row in rows {
+    invariant bytes == header + bytes_of(rows[..i])
+
     bytes.put_le16(u16(row.angle))
     bytes.put_le16(row.outputs)
   }
 
+  prove bytes == checked
   bytes.put_le16(checksum(bytes))
   bytes
 }
 
 // CRC-16/MODBUS.
 fn checksum(bytes: [u8]) -> u16 {
+  claim result == crc_of(bytes)
+
   var crc: u16 = 0xffff
-  for byte in bytes {
+  for i, byte in bytes {
+    invariant crc == crc_of(bytes[..i])
+
     crc ^= byte
-    for _ in 0..8 {
+    spec before = crc
+    for times in 0..8 {
+      invariant crc == crc_shifted(before, times)
+
       crc = if (crc & 1) == 1 { (crc >> 1) ^ 0xa001 } else { crc >> 1 }
     }
   }

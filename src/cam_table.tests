@@ -5,7 +5,7 @@ import ./plan { Plan }
 import ./schedule { Refusal }
 import ./shaft { Pulse }
 
-fn table_for(text: Str) -> CamTable {
+fn table_of(text: Str) -> CamTable {
   plan = Plan.parse(text)
   CamTable.write(Schedule.new(plan, plan.bands.keys()[0]))
 }
@@ -23,7 +23,7 @@ const handover = """
 expect checksum("123456789") == 0x4b37
 
 test "changes at one angle share a row, and a pulse stays on through zero" {
-  written = table_for(handover)
+  written = table_of(handover)
   expect written.row_count == 4
   expect Legacy.play(written.bytes).listing() == """
     80-120 rpm
@@ -37,29 +37,29 @@ test "changes at one angle share a row, and a pulse stays on through zero" {
 }
 
 test "a table with no pulses has one row" {
-  written = table_for("device idle output 4 delay 5\nband 1 2")
+  written = table_of("device idle output 4 delay 5\nband 1 2")
   expect written.bytes == Legacy.write(Band { slowest: 1, fastest: 2 }, [])
 }
 
 test "there's no table if the old reader refuses it" {
   Legacy.play.answer_next(glue.LibraryError { message: "its checksum is wrong" })
-  expect table_for(handover) fails Misread { reason: "its checksum is wrong" }
+  expect table_of(handover) fails Misread { reason: "its checksum is wrong" }
 }
 
 test "there's no table if the old reader plays one wrong bit" {
-  var playback = table_for(handover).playback
+  var playback = table_of(handover).playback
   angle = each(0, 200, 3599)
   playback.outputs[angle] ^= each(1, 0x100, 0x8000)
   Legacy.play.answer_next(playback)
-  expect table_for(handover) fails Misread {
+  expect table_of(handover) fails Misread {
     reason: "it sees other outputs at {degrees(angle)} degrees",
   }
 }
 
 test "there's no table if the old reader sees another band" {
-  playback = table_for(handover).playback
+  playback = table_of(handover).playback
   Legacy.play.answer_next(Playback { ..playback, band: Band { slowest: 80, fastest: 121 } })
-  expect table_for(handover) fails Misread { reason: "it sees the band 80-121 rpm" }
+  expect table_of(handover) fails Misread { reason: "it sees the band 80-121 rpm" }
 }
 
 // Pairs up an output's edges, in order, so that its pulses never touch. If it starts on, its last
@@ -92,7 +92,7 @@ test "with no delays, a table is the old writer's, byte for byte" (
     }
   }
 
-  expect table_for(text).bytes == Legacy.write(band, cams)
+  expect table_of(text).bytes == Legacy.write(band, cams)
 }
 
 // In microseconds. These are short enough that most pulses survive them.
@@ -111,7 +111,7 @@ test "with delays, the old reader accepts every table, and plays each pulse once
     text.add("pulse d {degrees(pulse.on)} {degrees(pulse.off)}\n")
   }
 
-  written = table_for(text) catch Refusal(_) {
+  written = table_of(text) catch Refusal(_) {
     expect lags.on != lags.off
     return
   }

@@ -1,5 +1,6 @@
 // What a band's table has to be, worked out from the plan alone. Only claims use this.
 import ./plan { Device, Plan }
+import ./rules { has_no_delays, is_planned_at, is_prompt }
 import ./shaft { Band, Output }
 import ./timing { advance, signal_length }
 
@@ -58,4 +59,79 @@ pub proof fn rows_are_fewest(turn: [u16], other_angles: [Int]) {
   claim row_angles(turn).size <= other_angles.size
 
   pigeonhole(row_angles(turn), angle => angle, other_angles)
+}
+
+pub spec fn two_bytes(n: Int) -> [u8] {
+  [u8(n.floor_mod(256)), u8(n.floor_div(256).floor_mod(256))]
+}
+
+pub spec fn crc_shifted(crc: u16, times: Int) -> u16 {
+  if times <= 0 { return crc }
+  before = crc_shifted(crc, times - 1)
+  (before / 2) ^ if before % 2 == 1 { 0xa001 } else { 0 }
+}
+
+// CRC-16/MODBUS.
+pub spec fn crc_of(bytes: [u8]) -> u16 {
+  last = bytes.last() else return 0xffff
+  crc_shifted(crc_of(bytes[..bytes.size - 1]) ^ u16(last), 8)
+}
+
+pub spec fn packed_rows(angles: [Int], turn: [u16]) -> [u8] {
+  angle = angles.last() else return []
+  packed_rows(angles[..angles.size - 1], turn)
+    + two_bytes(angle)
+    + two_bytes(turn.get(angle) else 0)
+}
+
+// The format that legacy/nock.h describes.
+pub spec fn packed(band: Band, turn: [u16]) -> [u8] {
+  angles = row_angles(turn)
+  checked = "NOCK".bytes
+    + two_bytes(band.slowest)
+    + two_bytes(band.fastest)
+    + two_bytes(angles.size)
+    + packed_rows(angles, turn)
+  checked + two_bytes(crc_of(checked))
+}
+
+pub spec fn table_for(plan: Plan, band: Band) -> [u8] { packed(band, turn_for(plan, band)) }
+
+// A model of the old writer, given each of the plan's pulses as a cam. It knows nothing of delays.
+// The C code is only tested to agree with it, by way of the new writer.
+pub spec fn old_table_for(plan: Plan, band: Band) -> [u8] {
+  packed(band, range_list(0, 3600).map(angle => planned_bits_at(plan.devices, angle)))
+}
+
+pub spec fn planned_bits_at(devices: [Device], angle: Int) -> u16 {
+  last = devices.last() else return 0
+  planned_bits_at(devices[..devices.size - 1], angle)
+    | if is_planned_at(last, angle) { u16(1) << last.output } else { 0 }
+}
+
+pub proof fn no_delays_give_the_old_table(plan: Plan, band: Band) {
+  require has_no_delays(plan)
+
+  claim table_for(plan, band) == old_table_for(plan, band)
+
+  prove every angle in 0..3600 {
+    bits_at(plan.devices, band, angle) == planned_bits_at(plan.devices, angle)
+  } by {
+    prompt_bits_are_as_planned(plan.devices, band, angle)
+  }
+
+  prove turn_for(plan, band)
+    == range_list(0, 3600).map(angle => planned_bits_at(plan.devices, angle))
+}
+
+proof fn prompt_bits_are_as_planned(devices: [Device], band: Band, angle: Int) {
+  require every device in devices { is_prompt(device) }
+
+  claim bits_at(devices, band, angle) == planned_bits_at(devices, angle)
+
+  if devices.last() is some(last) {
+    prompt_bits_are_as_planned(devices[..devices.size - 1], band, angle)
+    prove advance(0, band) == 0
+    prove is_signaled_at(last, band, angle) == is_planned_at(last, angle)
+  }
 }

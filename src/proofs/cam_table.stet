@@ -133,3 +133,21 @@ proof fn flips_lead_to_the_next_angle(flips: u16, schedule: Schedule, angle: Int
 
   same_outputs_are_equal(now, before ^ flips)
 }
+
+spec fn bytes_of(rows: [Row]) -> [u8] {
+  last = rows.last() else return []
+  bytes_of(rows[..rows.size - 1]) + two_bytes(last.angle) + two_bytes(last.outputs)
+}
+
+proof fn rows_are_packed(rows: [Row], angles: [Int], turn: [u16]) {
+  require rows.size == angles.size
+  require every i, row in rows {
+    row.angle == angles[i] and turn.get(row.angle) == row.outputs
+  }
+
+  claim bytes_of(rows) == packed_rows(angles, turn)
+
+  if rows.size > 0 {
+    rows_are_packed(rows[..rows.size - 1], angles[..angles.size - 1], turn)
+  }
+}
