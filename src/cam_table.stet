@@ -29,7 +29,9 @@ pub fn CamTable.write(schedule: Schedule) -> CamTable {
   claim if succeeds { result.bytes == table_for(schedule.plan, schedule.band) }
   claim if succeeds { result.row_count == row_angles(turn).size }
   claim if succeeds { Legacy.play(result.bytes) returned result.playback }
-  claim if succeeds { plays(result.playback, schedule) }
+  claim if succeeds {
+    plays(result.playback, schedule) and result.playback.outputs == turn
+  }
 
   // It only fails if the old reader misreads the right table.
   claim before Legacy.play(given) { given == table_for(schedule.plan, schedule.band) }
@@ -42,6 +44,10 @@ pub fn CamTable.write(schedule: Schedule) -> CamTable {
   proof rows_are_packed(rows, row_angles(turn), turn)
   playback = Legacy.play(bytes) catch e { fail Misread { reason: "{e.message}" } }
   verify(playback, schedule)
+  prove every angle in 0..steps_per_turn { playback.outputs[angle] == turn[angle] } by {
+    outputs_are_as_planned(playback.outputs[angle], schedule, angle)
+  }
+
   CamTable { bytes, row_count: rows.size, playback }
 }
 

@@ -1,23 +1,94 @@
 // All that one run makes of a plan. It's worked out in full before anything is saved.
+part proofs/job
+
 import ./cam_table { CamTable }
 import ./chart
+import ./legacy { Legacy }
 import ./plan { Plan }
-import ./schedule { Schedule }
+import ./rules { is_safe, is_tolerance }
+import ./schedule { Refusal, Schedule }
+import ./shaft { Band }
+import ./table_rules { row_angles, table_for, turn_for }
 
 pub data OutputFile { name: Text, bytes: List<u8> }
 
-// `summary` has a line for each band that has a table, and `refusals` one for each of the others.
+// `tolerance` is in tenths of a degree.
+pub data Accepted { band: Band, row_count: Size, tolerance: Int }
+
+pub Accepted is Shown {
+  fn text(self) -> Text {
+    rows = @row_count.with_noun("row", "rows")
+    "{stem(@band)}.cam: {rows}, devices within {@tolerance / 10}.{@tolerance % 10}° of the plan"
+  }
+}
+
+pub data Refused { band: Band, reason: Refusal }
+
+pub Refused is Shown {
+  fn text(self) -> Text { "no table for {@band}: {@reason}" }
+}
+
 pub type Job {
   pub readonly files: List<OutputFile> = [],
-  pub readonly summary: Text = "",
-  pub readonly refusals: List<Text> = [],
+  pub readonly accepted: List<Accepted> = [],
+  pub readonly refused: List<Refused> = [],
+}
+
+pub spec fn file_name(band: Band, extension: [u8]) -> [u8] {
+  signed_decimal(band.slowest) + "-" + signed_decimal(band.fastest) + "rpm." + extension
+}
+
+// Each of `bands` has its table and then its chart, and there's no other file.
+pub spec fn are_files_for(files: [OutputFile], plan: Plan, bands: [Band]) -> Bool {
+  files.size == 2 * bands.size and every i, band in bands {
+    files[2 * i].name == file_name(band, "cam")
+      and files[2 * i].bytes == table_for(plan, band)
+      and files[2 * i + 1].name == file_name(band, "svg")
+  }
+}
+
+pub spec fn safe_bands(plan: Plan, bands: [Band]) -> List<Band> {
+  bands.filter(band => is_safe(plan, band))
+}
+
+pub spec fn Accepted.is_true_of(self, plan: Plan) -> Bool {
+  @row_count == row_angles(turn_for(plan, @band)).size and is_tolerance(@tolerance, plan, @band)
+}
+
+// Each of `bands` is either accepted or refused, once and in order, and what's said of it is true.
+pub spec fn Job.answers(self, plan: Plan, bands: [Band]) -> Bool {
+  are_files_for(@files, plan, safe_bands(plan, bands))
+    and @accepted.map(accepted => accepted.band) == safe_bands(plan, bands)
+    and @refused.map(refused => refused.band) == bands.filter(band => not is_safe(plan, band))
+    and @accepted.all(accepted => accepted.is_true_of(plan))
+    and @refused.all(refused => refused.reason.is_true_of(plan, refused.band))
+}
+
+// Whether the old reader has played this band's table back as the right band and signals.
+pub spec fn was_verified(plan: Plan, band: Band) -> Bool {
+  any Legacy.play(bytes) returned playback {
+    bytes == table_for(plan, band)
+      and playback.band == band
+      and playback.outputs == turn_for(plan, band)
+  }
 }
 
 pub fn Job.new(plan: Plan) -> Job {
+  claim if succeeds { result.answers(plan, plan.bands.keys()) }
+  claim if succeeds {
+    every accepted in result.accepted { was_verified(plan, accepted.band) }
+  }
+
+  claim if fails { CamTable.write failed _ }
+
   var job = Job {}
-  for band in plan.bands {
-    schedule = Schedule.new(plan, band) catch refusal {
-      job.refusals.push("no table for {band}: {refusal}")
+  bands = plan.bands.keys()
+  for i, band in bands {
+    invariant job.answers(plan, bands[..i])
+    invariant every accepted in job.accepted { was_verified(plan, accepted.band) }
+
+    schedule = Schedule.new(plan, band) catch reason {
+      job.refused.push(Refused { band, reason })
       continue
     }
 
@@ -28,13 +99,56 @@ pub fn Job.new(plan: Plan) -> Job {
 }
 
 fn Job.add(edit self, schedule: Schedule) {
-  written = CamTable.write(schedule)
-  stem = "{schedule.band.slowest}-{schedule.band.fastest}rpm"
-  @files.push(OutputFile { name: "{stem}.cam", bytes: written.bytes })
-  svg = chart.draw(schedule, written.playback)
-  @files.push(OutputFile { name: "{stem}.svg", bytes: svg.into_bytes() })
+  spec plan = schedule.plan
+  spec band = schedule.band
+  claim if succeeds {
+    @files.size == (old @files).size + 2
+      and (old @files).is_prefix_of(@files)
+      and are_files_for(@files[(old @files).size..], plan, [band])
+  }
 
-  tenths = schedule.tolerance()
-  rows = written.row_count.with_noun("row", "rows")
-  @summary.add("{stem}.cam: {rows}, devices within {tenths / 10}.{tenths % 10}° of the plan\n")
+  claim if succeeds {
+    @accepted.last() is some(added)
+      and @accepted == old @accepted + [added]
+      and added.band == band
+      and added.is_true_of(plan)
+  }
+
+  claim if succeeds { was_verified(plan, band) }
+
+  written = CamTable.write(schedule)
+  @files.push(OutputFile { name: "{stem(schedule.band)}.cam", bytes: written.bytes })
+  svg = chart.draw(schedule, written.playback)
+  @files.push(OutputFile { name: "{stem(schedule.band)}.svg", bytes: svg.into_bytes() })
+  @accepted.push(Accepted {
+    band: schedule.band,
+    row_count: written.row_count,
+    tolerance: schedule.tolerance(),
+  })
+}
+
+fn stem(band: Band) -> Text { "{band.slowest}-{band.fastest}rpm" }
+
+// A line for each band that has a table.
+pub fn Job.summary(self) -> Text { @accepted.map(accepted => "{accepted}\n").join("") }
+
+// Whoever loads a table by its name gets that band's own, and only if the band is safe.
+pub proof fn a_name_can_be_trusted(files: [OutputFile], plan: Plan, band: Band) {
+  require are_files_for(files, plan, safe_bands(plan, plan.bands.keys()))
+
+  claim files.any(file => file.name == file_name(band, "cam"))
+    == (plan.bands.has(band) and is_safe(plan, band))
+  claim every file in files {
+    if file.name == file_name(band, "cam") { file.bytes == table_for(plan, band) }
+  }
+
+  bands = safe_bands(plan, plan.bands.keys())
+  prove every i, file in files {
+    (file.name == file_name(band, "cam")) == (i % 2 == 0 and bands[i / 2] == band)
+  } by {
+    names_differ(band, bands[i / 2])
+  }
+
+  prove bands.has(band) == (plan.bands.has(band) and is_safe(plan, band))
+  if bands.find(band) is some(at) { prove files[2 * at].name == file_name(band, "cam") }
 }

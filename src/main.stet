@@ -67,10 +67,10 @@ fn write(plan_file: cli.File, folder: cli.File) -> u8 {
     fail not_written("nothing was written, since the old reader disagrees: {e.reason}")
   }
 
-  for refusal in job.refusals { complain(refusal) }
+  for refused in job.refused { complain(refused.text()) }
   save(folder, job.files)
-  print(job.summary)
-  if job.refusals.is_empty() { 0 } else { Trouble.band_refused.exit_code }
+  print(job.summary())
+  if job.refused.is_empty() { 0 } else { Trouble.band_refused.exit_code }
 }
 
 fn show(file: cli.File) -> u8 {
