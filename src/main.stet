@@ -6,9 +6,14 @@ import file_trees
 import io
 import system
 import ./cam_table { Misread }
-import ./job { Job, OutputFile }
+import ./job { Job, OutputFile, are_files_for, safe_bands, was_verified }
 import ./legacy { Legacy }
 import ./plan { Plan }
+import ./rules { is_safe }
+
+// There's one way to change the disk, and `write` says what's saved by it.
+claim never uses files except [files.read, save]
+claim never uses save except [write]
 
 // Writes cam tables that allow for each device's delay.
 data Options { command: Command }
@@ -38,6 +43,12 @@ fn print(text: Str) {
 }
 
 fn read_plan(file: cli.File) -> Plan {
+  claim if succeeds {
+    any io.read_text(path, _) returned text {
+      path == file.path() and Plan.parse(text) returns plan and identical(plan, result)
+    }
+  }
+
   text = io.read_text(file.path()) catch e { fail bad_input(e.unquoted()) }
   Plan.parse(text) catch e {
     place = if e.line is some(line) { "{file.text()}:{line}" } else { "{file.text()}" }
@@ -48,6 +59,8 @@ fn read_plan(file: cli.File) -> Plan {
 // The folder has to be new or empty, or an earlier run's table could pass for that of a band which
 // is now refused. It appears whole or not at all.
 fn save(folder: cli.File, files: [OutputFile]) {
+  claim if succeeds { file_trees.save_tree_with returned _ }
+
   options = system.TreeOptions {
     max_total_bytes: Size.largest(),
     max_entries: Size.largest(),
@@ -63,6 +76,23 @@ fn save(folder: cli.File, files: [OutputFile]) {
 }
 
 fn write(plan_file: cli.File, folder: cli.File) -> u8 {
+  // What's saved is the safe bands' files, and only once the old reader has played every table.
+  claim before save(to, files) {
+    to == folder and any read_plan(from) returned plan {
+      bands = safe_bands(plan, plan.bands.keys())
+      from == plan_file
+        and are_files_for(files, plan, bands)
+        and every band in bands { was_verified(plan, band) }
+    }
+  }
+
+  // The exit code is 0 just if every band has its table.
+  claim if succeeds {
+    save returned _ and any read_plan(_) returned plan {
+      result == if plan.bands.all(band => is_safe(plan, band)) { 0 } else { 1 }
+    }
+  }
+
   job = Job.new(read_plan(plan_file)) catch Misread(e) {
     fail not_written("nothing was written, since the old reader disagrees: {e.reason}")
   }
