@@ -32,3 +32,89 @@ test "there's no job if the old reader refuses a later band's table" {
   Legacy.play.answer_next(glue.LibraryError { message: "its checksum is wrong" })
   expect Job.new(plan) fails cam_table.Misread { reason: "its checksum is wrong" }
 }
+
+// A model of the machine, which runs on nothing but a table's bytes and the devices' delays. Three
+// devices take turns around the shaft, with gaps so small that a band is often only just safe.
+
+type Three = Int where 0 <= it < 3
+type Gap = Int where 1 <= it <= 60
+type SlowRpm = Int where 0 <= it <= 20
+
+// A ninth of the turn. Its owner is active for all but the last `gap` steps of it.
+data Slot { owner: Three, gap: Gap }
+
+// In units of 50 ms, in which the shaft turns 3 steps for each rpm.
+data Lags { on: Three, off: Three }
+
+const outputs = [9, 15, 0]
+
+// The stretches of steps in which a device is active at this speed, from its output's edges.
+fn activity(bits: [u16], output: Int, lags: Lags, rpm: Int) -> List<(Int, Int)> {
+  var stretches = List<(Int, Int)>()
+  for rise in 0..3600 {
+    if (bits[rise] & ~bits[(rise + 3599) % 3600] & (u16(1) << output)) == 0 { continue }
+    var fall = rise
+    while ((bits[fall % 3600] >> output) & 1) == 1 { fall += 1 }
+    stretches.push((rise + 3 * lags.on * rpm, fall + 3 * lags.off * rpm))
+  }
+
+  stretches
+}
+
+fn is_during(step: Int, stretch: (Int, Int)) -> Bool {
+  (step - stretch.0).floor_mod(3600) < stretch.1 - stretch.0
+}
+
+fn steps_apart(a: Int, b: Int) -> Int { min((a - b).floor_mod(3600), (b - a).floor_mod(3600)) }
+
+test "a machine that runs a table keeps its conflicts, its pulses and its tolerance" (
+  slots: [Slot; 9],
+  lags: [Lags; 3],
+  forbidden: Set<(Three, Three)>,
+  offset: shaft.Angle,
+  x: SlowRpm,
+  y: SlowRpm,
+) {
+  var text = "band {min(x, y)} {max(x, y)}\n"
+  for d, lag in lags {
+    text.add("device d{d} output {outputs[d]} on-delay {lag.on * 50} off-delay {lag.off * 50}\n")
+  }
+
+  var planned = List.filled(3, List<(Int, Int)>())
+  for k, slot in slots {
+    (on, off) = ((offset + 400 * k) % 3600, (offset + 400 * (k + 1) - slot.gap) % 3600)
+    text.add("pulse d{slot.owner} {on}e-1 {off}e-1\n")
+    planned[slot.owner].push((on, off))
+  }
+
+  conflicts = forbidden.keys().filter(((a, b)) => a != b)
+  for (a, b) in conflicts { text.add("forbid d{a} d{b}\n") }
+
+  job = Job.new(Plan.parse(text))
+  [accepted] = job.accepted else {
+    expect job.files.is_empty() and job.refused.size == 1
+    expect lags.any(lag => lag.on + lag.off > 0)
+    return
+  }
+
+  bits = Legacy.play(job.files[0].bytes).outputs
+  var worst = 0
+  for rpm in min(x, y)..=max(x, y) {
+    active = List.filled_by(3, d => activity(bits, outputs[d], lags[d], rpm))
+    for (a, b) in conflicts {
+      expect not active[a].any(p => active[b].any(q => is_during(p.0, q) or is_during(q.0, p)))
+    }
+
+    for d, stretches in active {
+      expect stretches.size == planned[d].size
+      for (on, off) in planned[d] {
+        // The pulse is one stretch, and only that one reaches the places where it starts and stops.
+        (start, stop) = stretches.min_by(p => steps_apart(p.0, on)) else panic("there's a stretch")
+        expect stretches.count(p => is_during(start, p) or is_during(stop, p)) == 1
+        worst = max(worst, max(steps_apart(start, on), steps_apart(stop, off)))
+      }
+    }
+  }
+
+  expect accepted.tolerance == worst
+}

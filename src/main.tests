@@ -1,4 +1,5 @@
 // These tests run the real main on a simulated machine, with the real C module.
+import glue
 import server/scenarios {
   CommandResult, check_all_or_nothing, check_concurrent, read_file, read_file_bytes, run_command,
   write_file,
@@ -55,6 +56,35 @@ test "a band with a conflict gets no table, and the others do" with scenarios {
     expect read_file("out/0-400rpm.svg") is none
     expect read_file("out/0-60rpm.svg") is some(svg) and svg.contains("Cam timing for 0-60 rpm")
   })
+}
+
+test "each file is saved under its name, with its own bytes" with scenarios {
+  text = partly_safe_plan + "band 100 150\nband 10 15\n"
+  job = Job.new(Plan.parse(text))
+  expect job.files.size == 6
+  with_tool(() => {
+    write_file("four", text)
+    result = run_command("write four out")
+    expect result.exit_code == 1 and result.stdout == job.summary()
+    for file in job.files { expect read_file_bytes("out/{file.name}") == file.bytes }
+  })
+}
+
+test "nothing is written if the old reader disagrees" with scenarios {
+  Legacy.play.answer_next(glue.LibraryError { message: "its checksum is wrong" })
+  with_tool(() => {
+    expect run_command("write safe out") == CommandResult {
+      exit_code: 3,
+      stderr: "camtab: nothing was written, since the old reader disagrees: its checksum is wrong\n",
+    }
+
+    expect read_file_bytes("out/0-100rpm.cam") is none
+  })
+}
+
+test "a wrong command line exits with 2" with scenarios {
+  command = each("write safe", "print safe", "show")
+  with_tool(() => { expect run_command(command).exit_code == 2 })
 }
 
 test "one run's tables are never mixed with another's" with scenarios {

@@ -38,7 +38,12 @@ mkdir faster
 expect_exit 1 "$PROGRAM" write plan faster
 expect_text err 'no table for 0-400 rpm'
 cmp tables/0-100rpm.cam faster/0-100rpm.cam
-test ! -e faster/0-400rpm.cam
+test "$(ls -A faster | tr '\n' ' ')" = '0-100rpm.cam 0-100rpm.svg '
+
+# If every band is refused, the folder is made, and is empty.
+grep -v 'band 0 100' plan > unsafe
+expect_exit 1 "$PROGRAM" write unsafe none
+rmdir none
 
 echo 'no table at all' > letter
 expect_exit 2 "$PROGRAM" show letter
