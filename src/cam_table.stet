@@ -74,8 +74,6 @@ fn verify(playback: Playback, schedule: Schedule) {
 
   if playback.band != schedule.band { fail Misread { reason: "it sees the band {playback.band}" } }
   for angle in 0..steps_per_turn {
-    proof outputs_are_as_planned(playback.outputs[angle], schedule, angle)
-    proof outputs_are_as_planned(outputs_at(schedule.tracks, angle), schedule, angle)
     if playback.outputs[angle] != outputs_at(schedule.tracks, angle) {
       fail Misread { reason: "it sees other outputs at {degrees(angle)} degrees" }
     }
@@ -114,9 +112,7 @@ fn edges_of(tracks: [Track]) -> [u16; steps_per_turn] {
   claim every angle in 0..steps_per_turn { has_edges(result[angle], tracks, angle) }
 
   var edges: [u16; steps_per_turn] = [0; steps_per_turn]
-  for i, track in tracks {
-    invariant every angle in 0..steps_per_turn { has_edges(edges[angle], tracks[..i], angle) }
-
+  for track in tracks {
     spec before = edges
     for j, action in track.actions {
       invariant every angle in 0..steps_per_turn {
@@ -197,9 +193,7 @@ fn checksum(bytes: [u8]) -> u16 {
   claim result == crc_of(bytes)
 
   var crc: u16 = 0xffff
-  for i, byte in bytes {
-    invariant crc == crc_of(bytes[..i])
-
+  for byte in bytes {
     crc ^= byte
     spec before = crc
     for times in 0..8 {

@@ -146,7 +146,9 @@ pub fn Schedule.tolerance(self) -> Int {
         not stays_within(device, @band, (steps - 1) * step)
       }
   } by {
+    // These steps are enough for every device, and one fewer isn't for the worst.
     rules.worst_error_is_the_limit(device, @band, steps * step)
+
     rules.worst_error_is_the_limit(device, @band, (steps - 1) * step)
   }
 

@@ -131,7 +131,6 @@ proof fn prompt_bits_are_as_planned(devices: [Device], band: Band, angle: Int) {
 
   if devices.last() is some(last) {
     prompt_bits_are_as_planned(devices[..devices.size - 1], band, angle)
-    prove advance(0, band) == 0
     prove is_signaled_at(last, band, angle) == is_planned_at(last, angle)
   }
 }

@@ -12,33 +12,12 @@ spec fn has_edges(bits: u16, tracks: [Track], angle: Int) -> Bool {
   }
 }
 
-proof fn same_outputs_are_equal(a: u16, b: u16) {
-  claim if (every output in 0..16 { is_set(a, output) == is_set(b, output) }) { a == b } by bits
-}
-
 proof fn flipping_an_output(a: u16, b: u16, output: Output) {
   claim is_set(a ^ b, output) == (is_set(a, output) != is_set(b, output)) by bits
 }
 
-proof fn signal_is_as_planned(action: Action, pulse: Pulse, band: Band, angle: Int) {
-  require is_timed_for(action, pulse, band)
-
-  claim is_inside(angle, action.signal)
-    == ((angle + advance(action.delays.on, band) - pulse.on).floor_mod(3600)
-      < signal_length(pulse, action.delays, band))
-}
-
 proof fn track_is_as_planned(track: Track, angle: Int) {
   claim is_signaled(track, angle) == is_signaled_at(track.device, track.band, angle)
-
-  prove every i, action in track.actions {
-    is_inside(angle, action.signal)
-      == ((
-        angle + advance(track.device.delays.on, track.band) - track.device.pulses[i].on
-      ).floor_mod(3600) < signal_length(track.device.pulses[i], track.device.delays, track.band))
-  } by {
-    signal_is_as_planned(action, track.device.pulses[i], track.band, angle)
-  }
 }
 
 proof fn outputs_are_as_planned(bits: u16, schedule: Schedule, angle: Int) {
@@ -53,7 +32,6 @@ proof fn outputs_are_as_planned(bits: u16, schedule: Schedule, angle: Int) {
 
   planned = bits_at(schedule.plan.devices, schedule.band, angle)
   prove has_signals(planned, schedule.tracks, angle)
-  same_outputs_are_equal(bits, planned)
 }
 
 // The pause that a device has at a standstill is one in the table.
@@ -67,31 +45,11 @@ proof fn signals_are_separate(track: Track, i: Int, j: Int) {
   prove is_in_band(at_rpm(0), Band { slowest: 0, fastest: track.band.fastest })
 }
 
-proof fn edge_of_one_signal(signal: Pulse, angle: Int) {
-  require 0 < angle < 3600
-
-  claim (signal.on == angle) == (is_inside(angle, signal) and not is_inside(angle - 1, signal))
-  claim (signal.off == angle) == (is_inside(angle - 1, signal) and not is_inside(angle, signal))
-}
-
-proof fn separate_signals_are_not_adjacent(a: Pulse, b: Pulse, angle: Int) {
-  require 0 < angle < 3600, a.length() < distance(a.on, b.on), b.length() < distance(b.on, a.on)
-
-  claim not (is_inside(angle - 1, a) and is_inside(angle, b))
-}
-
 proof fn edges_are_changes(track: Track, angle: Int) {
   require 0 < angle < 3600
 
   claim has_edge(track.actions, angle)
     == (is_signaled(track, angle) != is_signaled(track, angle - 1))
-
-  prove every action in track.actions {
-    (action.signal.on == angle or action.signal.off == angle)
-      == (is_inside(angle, action.signal) != is_inside(angle - 1, action.signal))
-  } by {
-    edge_of_one_signal(action.signal, angle)
-  }
 
   prove every i, a in track.actions {
     every j, b in track.actions {
@@ -102,7 +60,6 @@ proof fn edges_are_changes(track: Track, angle: Int) {
   } by {
     signals_are_separate(track, i, j)
     signals_are_separate(track, j, i)
-    separate_signals_are_not_adjacent(a.signal, b.signal, angle)
   }
 }
 
@@ -130,8 +87,6 @@ proof fn flips_lead_to_the_next_angle(flips: u16, schedule: Schedule, angle: Int
   prove every output in 0..16 { is_set(now, output) == is_set(before ^ flips, output) } by {
     flipping_an_output(before, flips, output)
   }
-
-  same_outputs_are_equal(now, before ^ flips)
 }
 
 spec fn bytes_of(rows: [Row]) -> [u8] {

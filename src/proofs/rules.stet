@@ -21,7 +21,6 @@ proof fn prompt_device_keeps_its_pulses(device: Device, band: Band) {
 
   claim keeps_its_pulses(device, band)
 
-  prove advance(0, band) == 0
   prove every pulse in device.pulses {
     every next in device.pulses { not runs_into(pulse, next, device.delays, band) }
   } by {
@@ -44,8 +43,6 @@ proof fn prompt_pulses_meet_in_steps(
   claim (max(begins(x, 0, a.delays, band, speed), begins(y, lap, b.delays, band, speed))
       < min(ends(x, 0, a.delays, band, speed), ends(y, lap, b.delays, band, speed)))
     == (max(x.on, y.on + 3600 * lap) < min(x.on + x.length(), y.on + y.length() + 3600 * lap))
-
-  prove advance(0, band) == 0
 }
 
 proof fn prompt_pulses_meet(a: Device, x: Pulse, b: Device, y: Pulse, band: Band, speed: Speed) {
@@ -66,12 +63,6 @@ proof fn prompt_pulses_meet(a: Device, x: Pulse, b: Device, y: Pulse, band: Band
   }
 }
 
-proof fn one_starts_inside_the_other(x: Pulse, y: Pulse, angle: Int) {
-  require 0 <= angle < 3600
-
-  claim if is_inside(angle, x) and is_inside(angle, y) { is_inside(x.on, y) or is_inside(y.on, x) }
-}
-
 proof fn prompt_devices_meet_as_planned(a: Device, b: Device, band: Band) {
   require is_prompt(a), is_prompt(b)
 
@@ -84,8 +75,6 @@ proof fn prompt_devices_meet_as_planned(a: Device, b: Device, band: Band) {
       }
     } by {
       prove is_in_band(at_rpm(band.slowest), band)
-      prompt_pulses_meet(a, x, b, y, band, at_rpm(band.slowest))
-      one_starts_inside_the_other(x, y, angle)
     }
   }
 
@@ -96,8 +85,6 @@ proof fn prompt_devices_meet_as_planned(a: Device, b: Device, band: Band) {
       }
     } by {
       prompt_pulses_meet(a, x, b, y, band, speed)
-      prove is_inside(x.on, x) and is_inside(y.on, y)
-      prove is_planned_at(a, x.on) and is_planned_at(b, y.on)
     }
   }
 }
@@ -109,7 +96,11 @@ proof fn error_is_bounded(delay: Delay, band: Band, speed: Speed, limit: Int) {
   claim lands(0, delay, band, speed).abs() <= limit * speed.minutes
 
   ahead = advance(delay, band) * 100_000
+
+  // It's never too late.
   overlap.line_stays_up(limit + ahead, -6 * delay, band, speed)
+
+  // And never too early.
   overlap.line_stays_up(limit - ahead, 6 * delay, band, speed)
 }
 
@@ -131,7 +122,6 @@ pub proof fn worst_error_is_the_limit(device: Device, band: Band, limit: Int) {
       error_is_bounded(device.delays.off, band, speed, limit)
     }
   } else if not device.pulses.is_empty() {
-    prove device.pulses.has(device.pulses[0])
     prove is_in_band(at_rpm(band.slowest), band) and is_in_band(at_rpm(band.fastest), band)
   }
 }

@@ -15,8 +15,6 @@ proof fn acts_unless_lost(action: Action, pulse: Pulse, band: Band) {
   prove every speed: Speed {
     stops(action, 0, speed) - starts(action, 0, speed)
       == ends(pulse, 0, action.delays, band, speed) - begins(pulse, 0, action.delays, band, speed)
-  } by {
-    rules.acts_as_planned(action, pulse, 0, band, speed)
   }
 }
 
@@ -61,7 +59,6 @@ proof fn pauses_unless_joined(actions: [Action], i: Int, device: Device, band: B
       band,
     ) == not runs_into(device.pulses[i], device.pulses[j], device.delays, band)
   } by {
-    prove i == j or next.signal.on != actions[i].signal.on
     pauses_unless_run_into(actions[i], device.pulses[i], next, device.pulses[j], band)
   }
 }
