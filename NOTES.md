@@ -19,6 +19,8 @@
 4. With all delays at zero, a table is the old writer's, byte for byte.
 5. No table is written unless the old reader plays it back as the signals that were checked.
 6. The output folder holds one whole run, and never a stale or half-written table.
+7. Each band gets either its own table, under its own name, or a refusal that's true of the plan.
+8. No device strays further from the plan than the "within" figure, at any speed in the band.
 
 ## Other rules
 - An advance is rounded to the nearest 0.1°, and a tie goes to the earlier angle. It may exceed a full turn.

@@ -43,24 +43,34 @@ Angles go from 0 to 360 in steps of 0.1, delays up to an hour in steps of 0.001 
 rpm up to 65535. Write decimals with a point. legacy/nock.h describes a table's bytes.
 
 ## How sure it is
-**Proved,** of the signals that are worked out for an accepted band, with the shaft at a steady speed:
-- Conflicting devices are never active together, at any speed in the band, including fractions of an rpm.
-  Two pulses are only reported as overlapping if they do overlap at some speed in the band.
+The proofs judge the code against three modules that are never run: src/statement.stet says what a line of
+the plan means, src/rules.stet when a band is safe, and src/table_rules.stet what its table has to be.
+
+**Proved,** with the shaft at a steady speed:
+- A plan that's accepted holds just what its lines say. No `forbid`, pulse, device or band is dropped or
+  added, and no two devices share an output or a name.
+- In an accepted band, conflicting devices are never active together, at any speed, including fractions of
+  an rpm. Each planned pulse has one signal, and is never lost or joined to another, across zero or elsewhere.
 - In the middle of the band, each device starts and stops within 0.05° of its planned angles.
-- Each planned pulse has one signal. At no speed in the band is it lost or joined to another, across zero
-  or anywhere else.
-- With no delay, a pulse's signal is exactly the planned pulse.
+- The "within" figure holds for every start and stop at every speed in the band, and 0.1° less wouldn't.
+- A band is refused only if, timed for its middle, it would have such an overlap, or would lose or join a
+  pulse in the table or at the device. The pulses that are blamed do have that fault. With no delays, a band
+  is refused just when the plan itself has conflicting devices on at one angle.
+- A table holds exactly those signals, in the fewest rows, with simultaneous changes in one row.
+- With all delays at zero, a table equals that of a model of the old writer, byte for byte.
+- Each band gets either a refusal, or its own table under a name that no other band has. Only those tables
+  and a chart for each are handed over to be saved, after the old reader has played every table. The
+  program has no other way to change a file.
 - The Stet code in src/ never overflows or indexes out of range.
 
 **Checked on every run:** the old reader accepts each table, sees its band, and plays exactly those signals
 at all 3600 angles. Otherwise nothing is written.
 
-**Only tested:**
-- With all delays at zero, tables equal the old writer's, byte for byte.
-- Reading the plan, including that no two devices share an output.
-- That a pulse is refused as too short or too long only when it is.
-- That just the verified tables are saved, and that the folder appears whole or not at all, even after a
-  kill, a power cut or a disk fault.
-- The charts, the messages, the "within" figure and all the C code.
+**Only tested,** which is where the proofs stop:
+- That the real C writer agrees with its model, and all the rest of the C code.
+- That a well-formed plan gets past the parser, and which line is blamed if one doesn't.
+- That the files which are handed over reach the disk unchanged, and that the folder appears whole or not at
+  all, even after a kill, a power cut or a disk fault.
+- What the charts show, the exit codes, and the wording of messages, including how their numbers are printed.
 
 Speeding up, braking and changing from one table to the next aren't checked. See NOTES.md.
