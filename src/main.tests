@@ -124,6 +124,16 @@ test "a mistake in the plan is reported, and nothing is written" with scenarios 
   })
 }
 
+test "no table is written if a comment hides a conflict behind a line break" with scenarios {
+  line_break = each("\u{b}", "\u{c}", "\u{85}", "\u{2028}", "\u{2029}")
+  with_tool(() => {
+    write_file("hidden", partly_safe_plan.replace("forbid", "# Keep them apart.{line_break}forbid"))
+    result = run_command("write hidden out")
+    expect read_file_bytes("out/0-400rpm.cam") is none
+    expect result.exit_code == 2 and result.stderr.starts_with("camtab: hidden:6: this comment ")
+  })
+}
+
 test "whatever fails, the folder is whole or missing" with scenarios {
   with_tool(() => {
     write_file("two", safe_plan + "band 100 150")
