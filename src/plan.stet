@@ -1,6 +1,8 @@
 // A machine's plan, and the text file that it's read from.
 import ./shaft { Angle, Band, Output, Pulse, Rpm, distance, steps_per_turn }
-import ./statement { Statement, is_same, micros, says, statement_in, tenths }
+import ./statement {
+  Statement, has_comment_on_one_line, is_same, micros, says, statement_in, tenths,
+}
 import ./timing { Delay, Delays }
 
 // `pulses` are the angles at which the device itself should be active.
@@ -81,6 +83,11 @@ pub fn Plan.parse(text: Str) -> Plan {
     }
   }
 
+  // What a person sees as a line of its own is never skipped as part of a comment.
+  claim if succeeds {
+    every line in text.lines() { has_comment_on_one_line(line) }
+  }
+
   var plan = Plan {}
   lines = text.lines()
   for index, line in lines {
@@ -91,6 +98,8 @@ pub fn Plan.parse(text: Str) -> Plan {
     invariant every statement: Statement {
       plan.has(statement) == any done in lines[..index] { says(words_of(done), statement) }
     }
+
+    invariant every done in lines[..index] { has_comment_on_one_line(done) }
 
     if hides_a_line(line) {
       fail InvalidPlan {

@@ -39,3 +39,13 @@ pub spec fn is_same(a: Statement, b: Statement) -> Bool {
 pub spec fn says(words: [Str], statement: Statement) -> Bool {
   statement_in(words) is some(stated) and is_same(statement, stated)
 }
+
+// Unicode's line breaks: LF, VT, FF, CR, NEL, and the line and paragraph separators.
+spec fn is_line_break(c: Char) -> Bool { c is '\n'..='\r' | '\u{85}' | '\u{2028}' | '\u{2029}' }
+
+// Whether no editor would show part of the line's comment below it, where it could pass for a
+// statement.
+pub spec fn has_comment_on_one_line(line: Str) -> Bool {
+  comment = line.cut('#').1 else return true
+  every c in comment.trim_end().char_list() { not is_line_break(c) }
+}
