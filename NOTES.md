@@ -33,4 +33,5 @@
 - Bands may overlap or leave gaps, but not repeat. A plan needs a device and a band.
 - A number that's out of range, or finer than its step, is refused and never rounded.
 - A device's name is one word with no `#` or control character, and upper and lower case differ.
-- A line ends with LF or CR LF. A comment that runs on past a lone CR is refused, since it could hide a statement.
+- A line ends with LF or CR LF. A comment is refused if it has any other line break, a mark that changes the
+  direction of text, or a control character other than a tab, since that could hide a statement.

@@ -49,6 +49,7 @@ the plan means, src/rules.stet when a band is safe, and src/table_rules.stet wha
 **Proved,** with the shaft at a steady speed:
 - A plan that's accepted holds just what its lines say. No `forbid`, pulse, device or band is dropped or
   added, and no two devices share an output or a name.
+- No comment runs on past a line break of any kind, where it could pass for a statement.
 - In an accepted band, conflicting devices are never active together, at any speed, including fractions of
   an rpm. Each planned pulse has one signal, and is never lost or joined to another, across zero or elsewhere.
 - In the middle of the band, each device starts and stops within 0.05° of its planned angles.

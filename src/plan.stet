@@ -101,10 +101,10 @@ pub fn Plan.parse(text: Str) -> Plan {
 
     invariant every done in lines[..index] { has_comment_on_one_line(done) }
 
-    if hides_a_line(line) {
+    if control_in_comment(line) is some(control) {
       fail InvalidPlan {
         line: index + 1,
-        reason: "this comment runs on past a carriage return, so end each line with LF or CR LF",
+        reason: "this comment has the control character {code_point(control)}, which could hide a statement. Remove it, or end the line with LF or CR LF",
       }
     }
 
@@ -128,11 +128,16 @@ fn words_of(line: Str) -> List<Str> {
   content.words().list()
 }
 
-// Many editors begin a new line at a lone CR. What follows would look like a statement, such as a
-// `forbid`, and be skipped as part of the comment.
-fn hides_a_line(line: Str) -> Bool {
-  line.cut('#').1 is some(comment) and comment.trim_end().has('\r')
+// An editor or a terminal may break the line at such a character, or move the text after it. That
+// text would look like a statement, such as a `forbid`, and be skipped as part of the comment.
+fn control_in_comment(line: Str) -> Char? {
+  claim if result is none { has_comment_on_one_line(line) }
+
+  comment = try line.cut('#').1
+  comment.trim_end().char_list().first_where(c => c != '\t' and c.is_unsafe_to_print())
 }
+
+fn code_point(c: Char) -> Text { "U+{Int(c).hex(4).upper_ascii()}" }
 
 // The plan has one more statement, and is otherwise as it was.
 spec fn gains(before: Plan, after: Plan, added: Statement) -> Bool {

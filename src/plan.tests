@@ -79,8 +79,18 @@ test "a misspelled name can't lose a pulse or a conflict" {
 
 test "a comment can't hide a conflict behind a lone carriage return" {
   expect mistake_in(each("# Keep them apart.\rforbid glue grip", "band 60 90 #\rforbid glue grip"))
-    == "this comment runs on past a carriage return, so end each line with LF or CR LF"
+    == "this comment has the control character U+000D, which could hide a statement. Remove it, or end the line with LF or CR LF"
   expect mistake_in("# Converted twice.\r\r\n") == "accepted"
+}
+
+test "a comment can't move its text to where a statement would be" {
+  control = each("\u{8}", "\u{1b}[G", "\u{200f}", "\u{202e}")
+  expect mistake_in("#{control} forbid glue grip").starts_with("this comment has the control")
+}
+
+test "a comment may hold any ordinary text" {
+  expect mistake_in("#\tDüse #2 – „heiß“, 180\u{a0}°C, Kleb\u{ad}stoff, 胶水 ⚠\u{fe0f}")
+    == "accepted"
 }
 
 test "a device's pulses have a length, and a pause between them" {
