@@ -134,6 +134,30 @@ test "no table is written if a comment hides a conflict behind a line break" wit
   })
 }
 
+test "no table is written if a conflict could mean either of two devices" with scenarios {
+  twin = each("Du\u{308}se", "Dü\u{ad}se", "Düse\u{a0}")
+  with_tool(() => {
+    write_file(
+      "twins",
+      """
+        device Düse output 0 delay 0
+        device {twin} output 1 delay 0
+        device Greifer output 2 delay 0
+        pulse {twin} 10 50
+        pulse Greifer 20 60
+        forbid Düse Greifer
+        band 0 60
+        """,
+    )
+    expect run_command("write twins out") == CommandResult {
+      exit_code: 2,
+      stderr: "camtab: twins:2: there's already a device named Düse\n",
+    }
+
+    expect read_file_bytes("out/0-60rpm.cam") is none
+  })
+}
+
 test "whatever fails, the folder is whole or missing" with scenarios {
   with_tool(() => {
     write_file("two", safe_plan + "band 100 150")
