@@ -182,3 +182,57 @@ test "a line is refused just when it's wrong, or clashes with one above" (lines:
     }
   }
 }
+
+// A name as a person sees it is a row of letters. Each can be typed in two ways, and followed by
+// something that leaves no ink.
+
+table Letter | whole: Str | in_parts: Str {
+  u          | "u"        | "u"
+  capital_u  | "U"        | "U"
+  u_umlaut   | "\u{fc}"   | "u\u{308}"
+  u_acute    | "\u{fa}"   | "u\u{301}"
+  two        | "2"        | "2"
+  raised_two | "²"        | "²"
+}
+
+table Blank        | text: Str {
+  nothing          | ""
+  soft_hyphen      | "\u{ad}"
+  no_break_space   | "\u{a0}"
+  narrow_space     | "\u{202f}"
+  zero_width_space | "\u{200b}"
+  byte_order_mark  | "\u{feff}"
+  emoji_selector   | "\u{fe0f}"
+}
+
+data Typed { letter: Letter, is_whole: Bool, after: Blank }
+
+fn name_of(letters: [Typed]) -> Text {
+  var name = ""
+  for typed in letters {
+    name.add(if typed.is_whole { typed.letter.whole } else { typed.letter.in_parts })
+    name.add(typed.after.text)
+  }
+
+  name
+}
+
+test "a second device is refused just when its name has the same letters as the first's" (
+  first: [Typed; 2],
+  second: [Typed; 2],
+) {
+  // The first name again, but typed as the second is.
+  retyped = List.filled_by(2, i => Typed { ..second[i], letter: first[i].letter })
+  for other in [retyped, copy second[..]] {
+    text = """
+      device {name_of(first)} output 0 delay 0
+      device {name_of(other)} output 1 delay 0
+      band 0 60
+      """
+    if other.map(typed => typed.letter) == first.map(typed => typed.letter) {
+      expect Plan.parse(text) fails InvalidPlan { line: 2, .. }
+    } else {
+      expect Plan.parse(text) succeeds
+    }
+  }
+}
