@@ -33,5 +33,8 @@
 - Bands may overlap or leave gaps, but not repeat. A plan needs a device and a band.
 - A number that's out of range, or finer than its step, is refused and never rounded.
 - A device's name is one word with no `#` or control character, and upper and lower case differ.
+- Two devices' names may not differ only in invisible characters, in special spaces, or in whether an accent
+  is a character of its own. Letters of different alphabets differ, even if they look alike. Later lines have
+  to spell a name exactly as it was declared.
 - A line ends with LF or CR LF. A comment is refused if it has any other line break, a mark that changes the
   direction of text, or a control character other than a tab, since that could hide a statement.

@@ -1,4 +1,5 @@
 // A machine's plan, and the text file that it's read from.
+import unicode
 import ./shaft { Angle, Band, Output, Pulse, Rpm, distance, steps_per_turn }
 import ./statement {
   Statement, has_comment_on_one_line, is_same, micros, says, statement_in, tenths,
@@ -186,8 +187,8 @@ fn Plan.add_device(edit self, name: Str, number: Str, on_delay: Str, off_delay: 
     fail Mistake { reason: "a name can't have a control character" }
   }
 
-  if @devices.any(device => device.name == name) {
-    fail Mistake { reason: "there's already a device named {name}" }
+  if @devices.first_where(device => look_alike(device.name, name)) is some(twin) {
+    fail Mistake { reason: "there's already a device named {twin.name}" }
   }
 
   output = parse_output(number)
@@ -198,6 +199,19 @@ fn Plan.add_device(edit self, name: Str, number: Str, on_delay: Str, off_delay: 
 
   delays = Delays { on: parse_delay(on_delay), off: parse_delay(off_delay) }
   @devices.push(Device { name, output, delays })
+}
+
+// If two devices had such names, nobody could see which of them a `forbid` was about.
+fn look_alike(a: Str, b: Str) -> Bool { letters_of(a) == letters_of(b) }
+
+// A name without its blank characters, and with each accented letter in one piece.
+fn letters_of(name: Str) -> Text {
+  var letters = ""
+  for c in name.chars {
+    if not c.is_space() and not unicode.is_default_ignorable(c) { letters.push_char(c) }
+  }
+
+  unicode.nfc(letters)
 }
 
 fn Plan.add_pulse(edit self, name: Str, on_text: Str, off_text: Str) {
