@@ -18,6 +18,13 @@ grep -q '^0-65535rpm.cam: 3,600 rows' summary
 test "$(grep -c '[02468]  0101010101010101$' rows)" = 1800
 test "$(grep -c '[13579]  1010101010101010$' rows)" = 1800
 
+# No table is larger than that one, so show gives up on a disk image without reading it all.
+code=0
+{ head -c 100000000 /dev/zero && touch all_read; } | "$PROGRAM" show /dev/stdin 2> err || code=$?
+test ! -e all_read || { echo 'show read all 100 MB'; exit 1; }
+test "$code" = 2
+grep -q "too large to be a cam table" err
+
 # A band for each rpm up to 1000.
 awk 'BEGIN {
   print "device glue output 0 on-delay 12 off-delay 8\ndevice grip output 1 delay 30"
