@@ -2,6 +2,9 @@
 import glue
 import ./shaft { Band, Output, Pulse, degrees, output_count, steps_per_turn }
 
+// NOCK_MAX_BYTES in nock.h: a header, a row for every step, and a checksum.
+pub const max_table_bytes = 10 + 4 * steps_per_turn + 2
+
 pub data Cam { output: Output, pulse: Pulse }
 
 // What the old reader makes of a table: its band, and the output bits at each angle of one turn.

@@ -7,7 +7,7 @@ import io
 import system
 import ./cam_table { Misread }
 import ./job { Job, OutputFile, are_files_for, safe_bands, was_verified }
-import ./legacy { Legacy }
+import ./legacy { Legacy, max_table_bytes }
 import ./plan { Plan }
 import ./rules { is_safe }
 
@@ -104,7 +104,14 @@ fn write(plan_file: cli.File, folder: cli.File) -> u8 {
 }
 
 fn show(file: cli.File) -> u8 {
-  bytes = io.read(file.path()) catch e { fail bad_input(e.unquoted()) }
+  bytes = io.read(file.path(), max_bytes: max_table_bytes) catch e {
+    if e.reason is :too_large {
+      fail bad_input("{file.text()}: it's too large to be a cam table")
+    }
+
+    fail bad_input(e.unquoted())
+  }
+
   playback = Legacy.play(bytes) catch e { fail bad_input("{file.text()}: {e.message}") }
   print(playback.listing())
   0
