@@ -1,4 +1,6 @@
 import ./cam_table { CamTable }
+import ./shaft { Band, Pulse }
+import ./timing { advance }
 
 fn chart_for(text: Str) -> Text {
   plan = Plan.parse(text)
@@ -42,4 +44,49 @@ test "a chart names its band, the delays and the conflicts" {
 test "a name can't break the chart" {
   svg = chart_for(sealer.replace("glue", "<Düse&Co>"))
   expect svg.contains("&lt;Düse&amp;Co&gt;") and not svg.contains("<Düse")
+}
+
+// The bars of each path of this class, from the top lane down, as their left and right edges.
+fn bars_in(svg: Str, class: Str) -> List<List<(Int, Int)>> {
+  var lanes = List<List<(Int, Int)>>()
+  for line in svg.lines() {
+    path = line.cut_text("class=\"{class}\" d=\"").1 else continue
+    lanes.push(path.split('M').filter_map(piece => {
+      (left, rest) = piece.cut(' ')
+      right = (try (try rest).cut('H').1).cut('v').0
+      (try left.to_int(), try right.to_int())
+    }))
+  }
+
+  lanes
+}
+
+test "every device has a lane, whose bars cover just the steps in which it's ever active" (
+  devices: [(Pulse, Delay); 16],
+  band: Band,
+) {
+  var text = "band {band.slowest} {band.fastest}\n"
+  for output, (pulse, delay) in devices {
+    text.add("device d{output} output {output} delay {delay}e-3\n")
+    text.add("pulse d{output} {pulse.on}e-1 {pulse.off}e-1\n")
+  }
+
+  svg = chart_for(text)
+  for (class, rpm) in [("slowest", band.slowest), ("fastest", band.fastest)] {
+    lanes = bars_in(svg, class)
+    expect lanes.size == 16
+    for output, (pulse, delay) in devices {
+      // In microdegrees, of which a step has 100,000.
+      start = (pulse.on - advance(delay, band)) * 100_000 + 6 * rpm * delay
+      first = start.floor_div(100_000).floor_mod(3600)
+      end = first + pulse.length() + if start % 100_000 == 0 { 0 } else { 1 }
+      expected: List<(Int, Int)> = if end <= 3600 {
+        [(first, end)]
+      } else {
+        [(first, 3600), (0, end - 3600)]
+      }
+
+      expect lanes[output] == expected
+    }
+  }
 }
