@@ -10,6 +10,9 @@
   acceleration and no rule for the change.
 - **Do conflicting devices need a safety margin?** None is added: one may start at the very instant that
   the other stops.
+- **Should an empty output folder be filled in place?** It's replaced, so that the tables appear all at once.
+  So `.` and a link are refused, and a folder that was set up for a group is no longer that group's. Filling it
+  in place would cure those, but a crash could leave only some of the tables.
 
 ## Rules that must always hold
 1. No table lets two conflicting devices be active together, at any speed in its band.

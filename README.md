@@ -18,8 +18,11 @@ Build it with `stet release -o out/camtab`, which needs a C compiler. Ship the w
      20.0  0000000000000000
     ...
 
-`write` puts each band's .cam and .svg in a folder that has to be new or empty. A table is timed for the
-middle of its band, so narrower bands keep the devices closer to the plan, and may cure an overlap.
+`write` puts each band's .cam and .svg in a folder that has to be new or empty. An empty folder is replaced
+by a new one, so it can't be `.` or a link, and it doesn't keep its group or access list.
+
+A table is timed for the middle of its band, so narrower bands keep the devices closer to the plan, and may
+cure an overlap.
 
 | Exit code | Meaning |
 |-|-|

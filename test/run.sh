@@ -45,6 +45,13 @@ grep -v 'band 0 100' plan > unsafe
 expect_exit 1 "$PROGRAM" write unsafe none
 rmdir none
 
+# An empty folder is replaced, so it can't be named by a link or a dot. Nothing is written then.
+mkdir empty
+ln -s empty link
+expect_exit 3 "$PROGRAM" write plan link
+expect_exit 3 "$PROGRAM" write plan empty/.
+rmdir empty
+
 echo 'no table at all' > letter
 expect_exit 2 "$PROGRAM" show letter
 expect_text err "it isn't a cam table"
