@@ -1,13 +1,20 @@
 # Notes
 
 ## Open questions
+- **What does the controller do below a table's band, as in an emergency stop?** A table is only checked
+  inside its band, as SPEC.md asks, and may signal conflicting devices at once. The example's 150-300 rpm
+  table does from 52.7° to 59.2°, so if it's still in use at 40 rpm or less, Leimdüse and Greifer are active
+  together. Every table could be checked down to a standstill instead, which would refuse that one. Speeding
+  up and braking inside a band add no overlap, since the average speed between two signals is in the band too.
+- **When does the controller change tables?** SPEC.md gives no rule, so the change isn't checked, and it can
+  do harm even at zero. Take `band 0 60` and `band 60 150`, and a change at 0° and 60 rpm. Glue with
+  `delay 50` and a pulse from 20° to 30° misses a turn on the way up, and fires twice on the way down. With a
+  pulse from 330° to 8°, it overlaps a gripper with `delay 40` and a pulse from 20° to 90° for 7 ms, on the way
+  up. Given the controller's rule, each pair of neighboring tables could be checked.
 - **Is the table format the line's own?** SPEC.md gives none, so legacy/nock.h defines one: 16 outputs,
   tenths of a degree and whole rpm. Compare it with the real controller before loading a table.
 - **Does a conflict in one band stop the other bands' tables?** SPEC.md says "its speed band", so only
   that band's table is left out, and the command exits with 1.
-- **Must the shaft's speed be steady?** Overlaps are checked at every steady speed in a band. Speeding up,
-  braking and the moment when the controller changes tables aren't modeled, since SPEC.md gives no
-  acceleration and no rule for the change.
 - **Do conflicting devices need a safety margin?** None is added: one may start at the very instant that
   the other stops.
 - **Should an empty output folder be filled in place?** It's replaced, so that the tables appear all at once.
@@ -30,6 +37,7 @@
 - Only the timing for the middle of a band is tried. No signal is moved or trimmed to avoid an overlap.
 - A band is also refused if unequal on and off delays would lose a pulse or close a pause, either in the
   table or at the device. A refused band gets no chart, and only its first fault is reported.
+- A chart's bars are rounded outward to 0.1°, so two that only come close can seem to touch or overlap.
 - If every band is refused, the output folder is made, and is empty.
 - Pulses of one device may not touch or overlap in the plan, so one that crosses zero can't be given as
   two halves. A pulse can't be empty or last a whole turn. 360° is the same angle as 0°.

@@ -24,6 +24,10 @@ by a new one, so it can't be `.` or a link, and it doesn't keep its group or acc
 A table is timed for the middle of its band, so narrower bands keep the devices closer to the plan, and may
 cure an overlap.
 
+**A table is only safe inside its band.** Running it at another speed, as in a stop, or changing from one
+table to the next, can put conflicting devices on together, or lose or repeat a pulse. camtab checks neither.
+NOTES.md has examples.
+
 | Exit code | Meaning |
 |-|-|
 | 0 | Every band has a table. |
@@ -73,8 +77,7 @@ at all 3600 angles. Otherwise nothing is written.
 **Only tested,** which is where the proofs stop:
 - That the real C writer agrees with its model, and all the rest of the C code.
 - That a well-formed plan gets past the parser, and which line is blamed if one doesn't.
+- That two names are refused if they differ only in invisible characters or in how an accent was typed.
 - That the files which are handed over reach the disk unchanged, and that the folder appears whole or not at
   all, even after a kill, a power cut or a disk fault.
 - What the charts show, the exit codes, and the wording of messages, including how their numbers are printed.
-
-Speeding up, braking and changing from one table to the next aren't checked. See NOTES.md.
