@@ -1,25 +1,11 @@
 # Notes
 
 ## Open questions
-- **What does the controller do below a table's band, as in an emergency stop?** A table is only checked
-  inside its band, as SPEC.md asks, and may signal conflicting devices at once. The example's 150-300 rpm
-  table does from 52.7° to 59.2°, so if it's still in use at 40 rpm or less, Leimdüse and Greifer are active
-  together. Every table could be checked down to a standstill instead, which would refuse that one. Speeding
-  up and braking inside a band add no overlap, since the average speed between two signals is in the band too.
-- **When does the controller change tables?** SPEC.md gives no rule, so the change isn't checked, and it can
-  do harm even at zero. Take `band 0 60` and `band 60 150`, and a change at 0° and 60 rpm. Glue with
-  `delay 50` and a pulse from 20° to 30° misses a turn on the way up, and fires twice on the way down. With a
-  pulse from 330° to 8°, it overlaps a gripper with `delay 40` and a pulse from 20° to 90° for 7 ms, on the way
-  up. Given the controller's rule, each pair of neighboring tables could be checked.
-- **Is the table format the line's own?** SPEC.md gives none, so legacy/nock.h defines one: 16 outputs,
-  tenths of a degree and whole rpm. Compare it with the real controller before loading a table.
-- **Does a conflict in one band stop the other bands' tables?** SPEC.md says "its speed band", so only
-  that band's table is left out, and the command exits with 1.
-- **Do conflicting devices need a safety margin?** None is added: one may start at the very instant that
-  the other stops.
-- **Should an empty output folder be filled in place?** It's replaced, so that the tables appear all at once.
-  So `.` and a link are refused, and a folder that was set up for a group is no longer that group's. Filling it
-  in place would cure those, but a crash could leave only some of the tables.
+- **Is it harm if two conflicting devices act in the wrong order, but never together?** In a change of tables,
+  one short pulse can pass right over another. The ticket's list of harms doesn't have that, so such an angle
+  counts as safe. Take `device glue output 0 delay 500` with `pulse glue 150 151`, a conflicting
+  `device grip output 1 delay 400` with `pulse grip 155 156`, `band 50 60` and `band 60 70`. Going up, a change
+  from 345.1° to 358.9° has the gripper act at 143° and the glue at 165°.
 
 ## Rules that must always hold
 1. No table lets two conflicting devices be active together, at any speed in its band.
@@ -31,8 +17,22 @@
 6. The output folder holds one whole run, and never a stale or half-written table.
 7. Each band gets either its own table, under its own name, or a refusal that's true of the plan.
 8. No device strays further from the plan than the "within" figure, at any speed in the band.
+9. Changing tables at an angle that's reported as safe never puts conflicting devices on together, and never
+   loses, repeats, splits or joins a pulse.
+10. The run of angles that's reported is the longest safe one, and `no safe angle` is said only when there is none.
 
 ## Other rules
+- A table is checked inside its own band only, and a conflict drops only its own band.
+- There's no safety margin. One device may start at the very instant that a conflicting one stops, also in a
+  change of tables. But a pulse or a pause that shrinks to an instant is lost.
+- The tables that were written are put in order of lowest speed, and then of highest, and each is paired with
+  the next. No other two tables are checked for a change.
+- A start or stop whose rounded advance differs between a pair's tables rules out every angle that it moves
+  over, both ends included. One that doesn't move rules out none, and nor does a device with no pulses.
+- A change has to be harmless in both directions, at every steady speed that both bands include, even turns later.
+- Of equally long runs of safe angles, the one whose first angle is smallest is reported. A run that passes
+  through zero counts as one, and its first angle is the one before zero.
+- The lines on changing tables are advice. They refuse nothing, and don't affect the exit code.
 - An advance is rounded to the nearest 0.1°, and a tie goes to the earlier angle. It may exceed a full turn.
 - Only the timing for the middle of a band is tried. No signal is moved or trimmed to avoid an overlap.
 - A band is also refused if unequal on and off delays would lose a pulse or close a pause, either in the
