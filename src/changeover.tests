@@ -1,0 +1,49 @@
+import ./schedule { Schedule }
+
+// The answer for a plan's two bands. Both have to be accepted, and their order mustn't matter.
+fn safe_run(text: Str) -> FreeRun? {
+  plan = Plan.parse(text)
+  [a, b] = plan.bands.keys() else panic("there should be two bands")
+  _ = Schedule.new(plan, a)
+  _ = Schedule.new(plan, b)
+  run = safe_angles(plan, a, b)
+  if run != safe_angles(plan, b, a) { panic("the order mattered") }
+  run
+}
+
+fn glue_with(delays: Str) -> Text { "device glue output 0 {delays}\npulse glue 20 30\n" }
+
+test "bands need a speed in common, and one is enough" {
+  expect safe_run(glue_with("delay 0") + "band 0 60\nband 61 150") is none
+  expect safe_run(glue_with("delay 0") + "band 0 60\nband 60 150") == :whole_turn
+  expect safe_run(glue_with("delay 0") + "band 0 0\nband 0 150") == :whole_turn
+}
+
+test "a signal rules out the angles that it moves over, with both ends, also through zero" {
+  // The start moves from 11° back to 348.5°, and the stop from 21° to 358.5°.
+  expect safe_run(glue_with("delay 50") + "band 0 60\nband 60 150") == :between(211, 3484)
+}
+
+test "a signal that doesn't move rules out nothing" {
+  expect safe_run(glue_with("on-delay 20 off-delay 0") + "band 0 60\nband 60 150")
+    == :between(165, 73)
+
+  // These bands have the same middle.
+  expect safe_run(glue_with("delay 50") + "band 0 100\nband 40 60") == :whole_turn
+}
+
+test "it's the rounded advance that has to differ" {
+  // 0.018° and 0.045° both round to nothing, but 0.063° doesn't.
+  expect safe_run(glue_with("delay 0.1") + "band 0 60\nband 60 90") == :whole_turn
+  expect safe_run(glue_with("delay 0.1") + "band 0 60\nband 60 150") == :between(301, 198)
+}
+
+test "a move of a full turn or more rules out every angle" {
+  // A second is 6° for each rpm, so the tables of the first pair are the same.
+  expect safe_run(glue_with("delay 1000") + "band 0 60\nband 60 {each(120, 130, 65_535)}")
+    == :nothing
+}
+
+test "a device with no pulses has no signal to move" {
+  expect safe_run("device idle output 0 delay 1000\nband 0 60\nband 60 130") == :whole_turn
+}
