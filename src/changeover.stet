@@ -1,17 +1,26 @@
 // The angles at which the controller can safely change between two tables.
 import ./angle_set { AngleSet, FreeRun, Place }
+import ./overlap { Lap }
 import ./plan { Device, Plan }
-import ./shaft { Band, Pulse }
-import ./timing { Delay, advance }
+import ./shaft { Band, Pulse, steps_per_turn }
+import ./timing { Delay, advance, step }
 
 // Returns the longest run of safe angles, or none if the bands share no speed.
 pub fn safe_angles(plan: Plan, a: Band, b: Band) -> FreeRun? {
-  if max(a.slowest, b.slowest) > min(a.fastest, b.fastest) { return none }
+  (slowest, fastest) = (max(a.slowest, b.slowest), min(a.fastest, b.fastest))
+  if slowest > fastest { return none }
 
   var unsafe = AngleSet.new()
   for device in plan.devices { add_moves(edit unsafe, device, a, b) }
+
+  speeds = Band { slowest, fastest }
+  add_harm(edit unsafe, plan, Change { from: a, to: b, speeds })
+  add_harm(edit unsafe, plan, Change { from: b, to: a, speeds })
   unsafe.longest_free_run()
 }
+
+// A change in one direction, at any of `speeds`.
+data Change { from: Band, to: Band, speeds: Band }
 
 // Where the plan has a device start or stop, in steps from the zero of some turn.
 type Planned = Int where -100_000_000_000 <= it <= 100_000_000_000
@@ -21,24 +30,66 @@ data Edge { planned: Planned, delay: Delay }
 
 fn Edge.signal(self, band: Band) -> Place { @planned - advance(@delay, band) }
 
-fn start_of(pulse: Pulse, device: Device) -> Edge {
-  Edge { planned: pulse.on, delay: device.delays.on }
+fn start_of(pulse: Pulse, lap: Lap, device: Device) -> Edge {
+  Edge { planned: pulse.on + lap * steps_per_turn, delay: device.delays.on }
 }
 
-fn stop_of(pulse: Pulse, device: Device) -> Edge {
-  Edge { planned: pulse.on + pulse.length(), delay: device.delays.off }
+fn stop_of(pulse: Pulse, lap: Lap, device: Device) -> Edge {
+  Edge { planned: pulse.on + pulse.length() + lap * steps_per_turn, delay: device.delays.off }
 }
 
 // A change where a signal moves would skip that signal in one direction, and repeat it in the
 // other.
 fn add_moves(edit unsafe: AngleSet, device: Device, a: Band, b: Band) {
   for pulse in device.pulses {
-    add_move(edit unsafe, start_of(pulse, device), a, b)
-    add_move(edit unsafe, stop_of(pulse, device), a, b)
+    add_move(edit unsafe, start_of(pulse, 0, device), a, b)
+    add_move(edit unsafe, stop_of(pulse, 0, device), a, b)
   }
 }
 
 fn add_move(edit unsafe: AngleSet, edge: Edge, a: Band, b: Band) {
   (here, there) = (edge.signal(a), edge.signal(b))
   if here != there { unsafe.add(min(here, there), max(here, there)) }
+}
+
+// Where the controller gives this edge's signal, if it changes tables at the place `at`.
+fn Change.signal(self, edge: Edge, at: Place) -> Place {
+  edge.signal(if edge.signal(@from) < at { @from } else { @to })
+}
+
+// In microdegrees, the least by which the delays widen the gap from `first` to `second`. That's a
+// straight line in the speed, so it's least at the slowest or the fastest.
+fn Change.least_drift(self, first: Edge, second: Edge) -> Int {
+  per_rpm = 6 * (second.delay - first.delay)
+  min(per_rpm * @speeds.slowest, per_rpm * @speeds.fastest)
+}
+
+// In microdegrees, the least that the shaft turns from when `first` takes effect until `second`
+// does.
+fn Change.least_gap(self, first: Edge, second: Edge, at: Place) -> Int {
+  (@signal(second, at) - @signal(first, at)) * step + @least_drift(first, second)
+}
+
+// Each table is safe by itself, so harm needs an edge from each. The places of a change are counted
+// from the turn of one pulse, and may be many turns from it.
+fn add_harm(edit unsafe: AngleSet, plan: Plan, change: Change) {
+  for device in plan.devices { add_broken_pulses(edit unsafe, device, change) }
+}
+
+// A pulse has to start before it stops, and stop before any later one starts.
+fn add_broken_pulses(edit unsafe: AngleSet, device: Device, change: Change) {
+  for pulse in device.pulses {
+    stop = stop_of(pulse, 0, device)
+    add_disorder(edit unsafe, start_of(pulse, 0, device), stop, change)
+    for next in device.pulses {
+      lap = if next.on <= pulse.on { 1 } else { 0 }
+      add_disorder(edit unsafe, stop, start_of(next, lap, device), change)
+    }
+  }
+}
+
+// Adds the changes between two signals, if `second` could then take effect no later than `first`.
+fn add_disorder(edit unsafe: AngleSet, first: Edge, second: Edge, change: Change) {
+  last = second.signal(change.from)
+  if change.least_gap(first, second, last) <= 0 { unsafe.add(first.signal(change.from) + 1, last) }
 }

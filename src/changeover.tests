@@ -47,3 +47,28 @@ test "a move of a full turn or more rules out every angle" {
 test "a device with no pulses has no signal to move" {
   expect safe_run("device idle output 0 delay 1000\nband 0 60\nband 60 130") == :whole_turn
 }
+
+const heater = "device heater output 3 on-delay 700 off-delay 100\nband 50 60\nband 60 70\n"
+
+test "a change may not lose a pulse at the device" {
+  // Going up, the old start comes 21° late and the new stop 3° early. Changing between their
+  // signals, from 69.1° on, loses a pulse of 24° or less.
+  expect safe_run(heater + "pulse heater 300 324") == :between(2911, 269)
+  expect safe_run(heater + "pulse heater 300 324.1") == :between(691, 2850)
+}
+
+test "a change may not close a pause at the device" {
+  cooler = heater.replace("on-delay 700 off-delay 100", "on-delay 100 off-delay 700")
+
+  // These are the same edges as above.
+  expect safe_run(cooler + "pulse heater 324 300") == :between(2911, 269)
+  expect safe_run(cooler + "pulse heater 324.1 300") == :between(691, 2850)
+}
+
+test "a change may not join two pulses" {
+  // Going up, an old stop comes 12° late and a new start 3° early. One of the pauses crosses zero.
+  cooler = heater.replace("on-delay 700 off-delay 100", "on-delay 100 off-delay 400")
+  expect safe_run(cooler + "pulse heater 180 345\npulse heater 0 165") == :between(1471, 1889)
+  expect safe_run(cooler + "pulse heater 180 345\npulse heater 0 164.9") == :between(330, 1409)
+  expect safe_run(cooler + "pulse heater 180 344.9\npulse heater 0 165") == :between(2130, 3209)
+}
