@@ -3,9 +3,9 @@
 ## Open questions
 - **Is it harm if two conflicting devices act in the wrong order, but never together?** In a change of tables,
   one short pulse can pass right over another. The ticket's list of harms doesn't have that, so such an angle
-  counts as safe. Take `device glue output 0 delay 500` with `pulse glue 150 151`, a conflicting
-  `device grip output 1 delay 400` with `pulse grip 155 156`, `band 50 60` and `band 60 70`. Going up, a change
-  from 345.1° to 358.9° has the gripper act at 143° and the glue at 165°.
+  counts as safe. Take `device glue output 0 delay 700` with `pulse glue 150 151`, a conflicting
+  `device grip output 1 delay 100` with `pulse grip 169 170`, `band 50 60` and `band 60 70`. Going up, a change
+  in the reported run, from 280.1° to 129.9°, has the gripper act at 166° and the glue at 171°.
 
 ## Rules that must always hold
 1. No table lets two conflicting devices be active together, at any speed in its band.

@@ -3,7 +3,7 @@ import ./angle_set { AngleSet, FreeRun, Place }
 import ./overlap { Lap }
 import ./plan { Device, Plan }
 import ./shaft { Band, Pulse, steps_per_turn }
-import ./timing { Delay, advance, step }
+import ./timing { Delay, advance, step, turn }
 
 // Returns the longest run of safe angles, or none if the bands share no speed.
 pub fn safe_angles(plan: Plan, a: Band, b: Band) -> FreeRun? {
@@ -74,6 +74,11 @@ fn Change.least_gap(self, first: Edge, second: Edge, at: Place) -> Int {
 // from the turn of one pulse, and may be many turns from it.
 fn add_harm(edit unsafe: AngleSet, plan: Plan, change: Change) {
   for device in plan.devices { add_broken_pulses(edit unsafe, device, change) }
+  for a in plan.devices {
+    for b in plan.devices {
+      if plan.conflicts.has((a.output, b.output)) { add_collisions(edit unsafe, a, b, change) }
+    }
+  }
 }
 
 // A pulse has to start before it stops, and stop before any later one starts.
@@ -92,4 +97,55 @@ fn add_broken_pulses(edit unsafe: AngleSet, device: Device, change: Change) {
 fn add_disorder(edit unsafe: AngleSet, first: Edge, second: Edge, change: Change) {
   last = second.signal(change.from)
   if change.least_gap(first, second, last) <= 0 { unsafe.add(first.signal(change.from) + 1, last) }
+}
+
+// One pulse of a device, in one turn.
+data Span { start: Edge, stop: Edge }
+
+fn span_of(pulse: Pulse, lap: Lap, device: Device) -> Span {
+  Span { start: start_of(pulse, lap, device), stop: stop_of(pulse, lap, device) }
+}
+
+fn add_collisions(edit unsafe: AngleSet, a: Device, b: Device, change: Change) {
+  for x in a.pulses {
+    own = span_of(x, 0, a)
+    for y in b.pulses {
+      // In any other lap, one is over before the other starts, whichever table each edge is from.
+      other = span_of(y, 0, b)
+      first_lap = change.worst_gap(other.stop, own.start).floor_div(turn) + 1
+      end_lap = -change.worst_gap(own.stop, other.start).floor_div(turn)
+      for lap in first_lap..end_lap { add_meetings(edit unsafe, own, span_of(y, lap, b), change) }
+    }
+  }
+}
+
+// The least gap that any mix of the two tables could leave.
+fn Change.worst_gap(self, first: Edge, second: Edge) -> Int {
+  latest = max(first.signal(@from), first.signal(@to))
+  earliest = min(second.signal(@from), second.signal(@to))
+  (earliest - latest) * step + @least_drift(first, second)
+}
+
+// The two pulses' four signals have three stretches between them. All the changes in one stretch
+// take the same edges from each table, so its last place stands for all of it.
+fn add_meetings(edit unsafe: AngleSet, x: Span, y: Span, change: Change) {
+  (x_on, x_off) = (x.start.signal(change.from), x.stop.signal(change.from))
+  (y_on, y_off) = (y.start.signal(change.from), y.stop.signal(change.from))
+  (later_on, earlier_off) = (max(x_on, y_on), min(x_off, y_off))
+  signals = [
+    min(x_on, y_on),
+    min(later_on, earlier_off),
+    max(later_on, earlier_off),
+    max(x_off, y_off),
+  ]
+
+  for i in 1..4 {
+    if change.can_meet(x, y, signals[i]) { unsafe.add(signals[i - 1] + 1, signals[i]) }
+  }
+}
+
+// Two pulses stay apart just if the same one comes first at every speed. That needn't be the one
+// that's planned first, since a change can take one short pulse right over another.
+fn Change.can_meet(self, x: Span, y: Span, at: Place) -> Bool {
+  @least_gap(x.stop, y.start, at) < 0 and @least_gap(y.stop, x.start, at) < 0
 }

@@ -72,3 +72,50 @@ test "a change may not join two pulses" {
   expect safe_run(cooler + "pulse heater 180 345\npulse heater 0 164.9") == :between(330, 1409)
   expect safe_run(cooler + "pulse heater 180 344.9\npulse heater 0 165") == :between(2130, 3209)
 }
+
+fn sealer(glue: Str, grip: Str, bands: Str = "band 50 60\nband 60 70") -> Text {
+  "device glue output 0 {glue}\ndevice grip output 1 {grip}\nforbid glue grip\n{bands}\n"
+}
+
+test "a change may not bring conflicting devices together, but one may start as the other stops" {
+  // Going up, the old glue stops 15° late and the new gripper starts 3° early.
+  plan = sealer("delay 500", "delay 100") + "pulse glue 150 200\n"
+  expect safe_run(plan + "pulse grip 217.9 260") == :between(2271, 3149)
+  expect safe_run(plan + "pulse grip 218 260") == :between(351, 1789)
+  expect safe_run(plan.replace("forbid glue grip", "") + "pulse grip 217 260")
+    == :between(351, 1779)
+}
+
+test "a change has to be safe going down too, and at the slowest common speed" {
+  // Going down at 58 rpm, a change from 32.1° to 144.5° has them together. At 60 rpm it doesn't.
+  pulses = """
+    device press output 2 delay 20
+    pulse glue 40 183
+    pulse grip 200 340
+    pulse press 240 310
+    """
+  plan = sealer("delay 100", "delay 500", "band 50 62\nband 58 70") + pulses
+  expect safe_run(plan) == :between(2334, 3022)
+  expect safe_run(plan.replace("glue 40 183", "glue 40 180")) == :between(321, 1415)
+}
+
+test "a signal of the old table can meet the new table's, turns later" {
+  // The glue is signaled two turns before the gripper. Going up, it stops 9° late, and the gripper
+  // starts 3° early.
+  plan = sealer("delay 3000", "delay 1000", "band 59 60\nband 60 61") + "pulse glue 50 100\n"
+  expect safe_run(plan + "pulse grip 111.9 150") == :nothing
+  expect safe_run(plan + "pulse grip 112 150") == :between(1531, 409)
+}
+
+test "a pulse that passes right over another does no harm" {
+  // Going up, the old glue acts from 171° to 172°, and the new gripper from 166° to 167°.
+  plan = sealer("delay 700", "delay 100") + "pulse glue 150 151\n"
+  expect safe_run(plan + "pulse grip 169 170") == :between(2801, 1299)
+  expect safe_run(plan + "pulse grip 169 174.1") == :between(1412, 2369)
+}
+
+test "a meeting is found between two whole rpm" {
+  // Going up, the glue comes first at 59 rpm, and the gripper at 60 and 61.
+  plan = sealer("delay 700", "delay 100", "band 50 61\nband 59 70")
+  expect safe_run(plan + "pulse glue 150 150.5\npulse grip 170.5 171") == :between(1378, 2390)
+}
