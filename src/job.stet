@@ -1,11 +1,13 @@
 // All that one run makes of a plan. It's worked out in full before anything is saved.
+import ./angle_set { FreeRun }
 import ./cam_table { CamTable }
+import ./changeover { safe_angles }
 import ./chart
 import ./legacy { Legacy }
 import ./plan { Plan }
 import ./rules { is_safe, is_tolerance }
 import ./schedule { Refusal, Schedule }
-import ./shaft { Band }
+import ./shaft { Band, degrees }
 import ./table_rules { row_angles, table_for, turn_for }
 
 pub data OutputFile { name: Text, bytes: List<u8> }
@@ -26,10 +28,27 @@ pub Refused is Shown {
   fn text(self) -> Text { "no table for {@band}: {@reason}" }
 }
 
+// Where to change between two tables. `safe` is none if their bands share no speed.
+pub data Advice { lower: Band, upper: Band, safe: FreeRun? }
+
+pub Advice is Shown {
+  fn text(self) -> Text {
+    verdict = match @safe {
+      none => "no speed in common"
+      some(:whole_turn) => "safe at any angle"
+      some(:nothing) => "no safe angle"
+      some(:between(first, last)) => "safe from {degrees(first)}° to {degrees(last)}°"
+    }
+
+    "change between {stem(@lower)}.cam and {stem(@upper)}.cam: {verdict}"
+  }
+}
+
 pub type Job {
   pub readonly files: List<OutputFile> = [],
   pub readonly accepted: List<Accepted> = [],
   pub readonly refused: List<Refused> = [],
+  pub readonly advice: List<Advice> = [],
 }
 
 pub spec fn file_name(band: Band, extension: [u8]) -> [u8] {
@@ -93,7 +112,20 @@ pub fn Job.new(plan: Plan) -> Job {
     job.add(schedule)
   }
 
+  job.advice = advice_for(plan, job.accepted.map(accepted => accepted.band))
   job
+}
+
+// Each table is paired with the next, in order of speed.
+fn advice_for(plan: Plan, bands: [Band]) -> List<Advice> {
+  sorted = bands.sorted_by(band => (band.slowest, band.fastest))
+  var advice = List<Advice>()
+  for i in 1..sorted.size {
+    (lower, upper) = (sorted[i - 1], sorted[i])
+    advice.push(Advice { lower, upper, safe: safe_angles(plan, lower, upper) })
+  }
+
+  advice
 }
 
 fn Job.add(edit self, schedule: Schedule) {
@@ -127,8 +159,10 @@ fn Job.add(edit self, schedule: Schedule) {
 
 fn stem(band: Band) -> Text { "{band.slowest}-{band.fastest}rpm" }
 
-// A line for each band that has a table.
-pub fn Job.summary(self) -> Text { @accepted.map(accepted => "{accepted}\n").join("") }
+// A line for each band that has a table, and then one for each pair of tables.
+pub fn Job.summary(self) -> Text {
+  @accepted.map(accepted => "{accepted}\n").join("") + @advice.map(advice => "{advice}\n").join("")
+}
 
 // Whoever loads a table by its name gets that band's own, and only if the band is safe.
 pub proof fn a_name_can_be_trusted(files: [OutputFile], plan: Plan, band: Band) {

@@ -22,6 +22,7 @@ test "each band gets a refusal, or a table and a chart under its own name" {
   expect job.summary() == """
     11-12rpm.cam: 5 rows, devices within 0.1° of the plan
     1-11rpm.cam: 5 rows, devices within 0.4° of the plan
+    change between 1-11rpm.cam and 11-12rpm.cam: safe from 19.7° to 349.2°
 
     """
 }

@@ -200,3 +200,174 @@ test "show refuses a file that's missing or isn't a table" with scenarios {
       == CommandResult { exit_code: 2, stderr: "camtab: gone: no such file or folder\n" }
   })
 }
+
+fn expect_write(plan: Str, stdout: Str, exit_code: u8 = 0, stderr: Str = "") {
+  with_tool(() => {
+    write_file("line.plan", plan)
+    expect run_command("write line.plan tables") == CommandResult { exit_code, stdout, stderr }
+  })
+}
+
+test "write says where it's safe to change tables" with scenarios {
+  expect_write(
+    """
+      device glue output 0 delay 50
+      pulse glue 20 30
+      band 0 60
+      band 60 150
+      """,
+    """
+      0-60rpm.cam: 3 rows, devices within 9.0° of the plan
+      60-150rpm.cam: 3 rows, devices within 13.5° of the plan
+      change between 0-60rpm.cam and 60-150rpm.cam: safe from 21.1° to 348.4°
+
+      """,
+  )
+}
+
+test "a refused band is left out of the pairs" with scenarios {
+  expect_write(
+    """
+      device glue output 0 delay 50
+      device grip output 1 delay 40
+      pulse glue 330 8
+      pulse grip 20 90
+      forbid glue grip
+      band 0 60
+      band 30 600
+      band 60 150
+      """,
+    """
+      0-60rpm.cam: 5 rows, devices within 9.0° of the plan
+      60-150rpm.cam: 5 rows, devices within 13.5° of the plan
+      change between 0-60rpm.cam and 60-150rpm.cam: safe from 82.9° to 298.4°
+
+      """,
+    exit_code: 1,
+    stderr: "camtab: no table for 30-600 rpm: glue (330.0-8.0) and grip (20.0-90.0) would be active together at about 515.0 rpm\n",
+  )
+}
+
+test "a change that has two devices active together going up isn't offered" with scenarios {
+  expect_write(
+    """
+      # Going up, a change from 35.1 to 177.9 has both active from 214 to 215.
+      device glue output 0 delay 500
+      device grip output 1 delay 100
+      pulse glue 150 200
+      pulse grip 217 260
+      forbid glue grip
+      band 50 60
+      band 60 70
+      """,
+    """
+      50-60rpm.cam: 5 rows, devices within 15.0° of the plan
+      60-70rpm.cam: 5 rows, devices within 15.0° of the plan
+      change between 50-60rpm.cam and 60-70rpm.cam: safe from 227.1° to 314.9°
+
+      """,
+  )
+}
+
+test "a change that has them together going down, at the slowest speed, isn't offered"
+    with scenarios {
+  expect_write(
+    """
+      # Going down at 58 rpm, a change from 32.1 to 144.5 has glue and grip active together. At 60 rpm it doesn't.
+      device glue output 0 delay 100
+      device grip output 1 delay 500
+      device press output 2 delay 20
+      pulse glue 40 183
+      pulse grip 200 340
+      pulse press 240 310
+      forbid glue grip
+      band 50 62
+      band 58 70
+      """,
+    """
+      50-62rpm.cam: 7 rows, devices within 18.0° of the plan
+      58-70rpm.cam: 7 rows, devices within 18.0° of the plan
+      change between 50-62rpm.cam and 58-70rpm.cam: safe from 233.4° to 302.2°
+
+      """,
+  )
+}
+
+test "a change that loses a pulse at the device isn't offered" with scenarios {
+  expect_write(
+    """
+      # Going up, a change from 69.1 to 282.9 loses the pulse at the device.
+      device heater output 3 on-delay 700 off-delay 100
+      pulse heater 300 322
+      band 50 60
+      band 60 70
+      """,
+    """
+      50-60rpm.cam: 3 rows, devices within 21.0° of the plan
+      60-70rpm.cam: 3 rows, devices within 21.0° of the plan
+      change between 50-60rpm.cam and 60-70rpm.cam: safe from 289.1° to 26.9°
+
+      """,
+  )
+}
+
+test "tables are paired in order of speed, and not of the plan" with scenarios {
+  expect_write(
+    """
+      device glue output 0 delay 10
+      pulse glue 30 60
+      pulse glue 210 240
+      band 100 200
+      band 201 300
+      band 0 100
+      """,
+    """
+      100-200rpm.cam: 5 rows, devices within 3.0° of the plan
+      201-300rpm.cam: 5 rows, devices within 3.0° of the plan
+      0-100rpm.cam: 5 rows, devices within 3.0° of the plan
+      change between 0-100rpm.cam and 100-200rpm.cam: safe from 57.1° to 200.9°
+      change between 100-200rpm.cam and 201-300rpm.cam: no speed in common
+
+      """,
+  )
+}
+
+test "tables with the same lowest speed are paired by their highest" with scenarios {
+  expect_write(
+    """
+      device glue output 0 delay 0
+      device grip output 1 delay 0
+      pulse glue 345 25
+      pulse grip 25 345
+      forbid glue grip
+      band 0 150
+      band 0 60
+      band 200 300
+      """,
+    """
+      0-150rpm.cam: 3 rows, devices within 0.0° of the plan
+      0-60rpm.cam: 3 rows, devices within 0.0° of the plan
+      200-300rpm.cam: 3 rows, devices within 0.0° of the plan
+      change between 0-60rpm.cam and 0-150rpm.cam: safe at any angle
+      change between 0-150rpm.cam and 200-300rpm.cam: no speed in common
+
+      """,
+  )
+}
+
+test "a pair with no safe angle still gets its tables" with scenarios {
+  expect_write(
+    """
+      device cooler output 15 delay 1000
+      pulse cooler 10 20
+      band 0 60
+      band 60 130
+      """,
+    """
+      0-60rpm.cam: 3 rows, devices within 180.0° of the plan
+      60-130rpm.cam: 3 rows, devices within 210.0° of the plan
+      change between 0-60rpm.cam and 60-130rpm.cam: no safe angle
+
+      """,
+  )
+}
