@@ -13,6 +13,9 @@ pub fn safe_angles(plan: Plan, a: Band, b: Band) -> FreeRun? {
   var unsafe = AngleSet.new()
   for device in plan.devices { add_moves(edit unsafe, device, a, b) }
 
+  // This saves time on a dense plan. Signals that move far have the most pulses to meet.
+  if unsafe.longest_free_run() is :nothing { return :nothing }
+
   speeds = Band { slowest, fastest }
   add_harm(edit unsafe, plan, Change { from: a, to: b, speeds })
   add_harm(edit unsafe, plan, Change { from: b, to: a, speeds })
@@ -73,12 +76,20 @@ fn Change.least_gap(self, first: Edge, second: Edge, at: Place) -> Int {
 // Each table is safe by itself, so harm needs an edge from each. The places of a change are counted
 // from the turn of one pulse, and may be many turns from it.
 fn add_harm(edit unsafe: AngleSet, plan: Plan, change: Change) {
-  for device in plan.devices { add_broken_pulses(edit unsafe, device, change) }
   for a in plan.devices {
+    if change.moves(a) { add_broken_pulses(edit unsafe, a, change) }
     for b in plan.devices {
-      if plan.conflicts.has((a.output, b.output)) { add_collisions(edit unsafe, a, b, change) }
+      if plan.conflicts.has((a.output, b.output)) and (change.moves(a) or change.moves(b)) {
+        add_collisions(edit unsafe, a, b, change)
+      }
     }
   }
+}
+
+// Whether the two tables time this device differently.
+fn Change.moves(self, device: Device) -> Bool {
+  advance(device.delays.on, @from) != advance(device.delays.on, @to)
+    or advance(device.delays.off, @from) != advance(device.delays.off, @to)
 }
 
 // A pulse has to start before it stops, and stop before any later one starts.

@@ -2,16 +2,20 @@
 # Runs the largest plans through the built program, $PROGRAM.
 set -eu
 
-# All 16 outputs change at every step, with the longest delay, in the widest band. The even outputs
+# All 16 outputs have the delay $1, and change at each of the first $2 steps. The even outputs
 # conflict with the odd ones, and just avoid them, so every pair of their pulses is compared.
-awk 'BEGIN {
-  for (d = 0; d < 16; d++) {
-    print "device d" d " output " d " delay 3600000"
-    for (a = d % 2; a < 3600; a += 2) printf "pulse d%d %.1f %.1f\n", d, a / 10, (a + 1) / 10
-    for (other = 1 - d % 2; other < d; other += 2) print "forbid d" d " d" other
-  }
-  print "band 0 65535"
-}' > dense.plan
+dense_devices() {
+  awk -v delay="$1" -v steps="$2" 'BEGIN {
+    for (d = 0; d < 16; d++) {
+      print "device d" d " output " d " delay " delay
+      for (a = d % 2; a < steps; a += 2) printf "pulse d%d %.1f %.1f\n", d, a / 10, (a + 1) / 10
+      for (other = 1 - d % 2; other < d; other += 2) print "forbid d" d " d" other
+    }
+  }'
+}
+
+# The whole turn, with the longest delay, in the widest band.
+{ dense_devices 3600000 3600; echo 'band 0 65535'; } > dense.plan
 "$PROGRAM" write dense.plan dense > summary
 grep -q '^0-65535rpm.cam: 3,600 rows' summary
 "$PROGRAM" show dense/0-65535rpm.cam > rows
@@ -25,6 +29,23 @@ test ! -e all_read || { echo 'show read all 100 MB'; exit 1; }
 test "$code" = 2
 grep -q "too large to be a cam table" err
 
+# Changing between dense tables takes only seconds. The limit allows for a build that isn't
+# optimized, which is ten times slower.
+expect_change() {
+  { dense_devices "$1" "$2"; printf 'band %s\nband %s\n' "$3" "$4"; } > change.plan
+  rm -rf change
+  timeout 120 "$PROGRAM" write change.plan change > summary
+  tail -n 1 summary | grep -qF "rpm.cam: $5" || { cat summary; exit 1; }
+}
+
+# Nothing moves, and then everything moves by millions of turns.
+expect_change 3600000 3600 '0 65535' '1 65534' 'safe at any angle'
+expect_change 3600000 3600 '0 1' '0 65535' 'no safe angle'
+
+# About the most work there can be. Each signal moves 117°, past hundreds of conflicting pulses,
+# and a few angles are still left.
+expect_change 39000 2400 '60 60' '60 61' 'safe from 240.1° to 242.9°'
+
 # A band for each rpm up to 1000.
 awk 'BEGIN {
   print "device glue output 0 on-delay 12 off-delay 8\ndevice grip output 1 delay 30"
@@ -33,3 +54,4 @@ awk 'BEGIN {
 }' > fine.plan
 "$PROGRAM" write fine.plan fine > summary
 test "$(ls fine | wc -l)" -eq 2000
+test "$(grep -c '^change between .*: safe ' summary)" -eq 999
