@@ -1,3 +1,4 @@
+import ./cam_table { CamTable }
 import ./schedule { Schedule }
 
 // The answer for a plan's two bands. Both have to be accepted, and their order mustn't matter.
@@ -118,4 +119,147 @@ test "a meeting is found between two whole rpm" {
   // Going up, the glue comes first at 59 rpm, and the gripper at 60 and 61.
   plan = sealer("delay 700", "delay 100", "band 50 61\nband 59 70")
   expect safe_run(plan + "pulse glue 150 150.5\npulse grip 170.5 171") == :between(1378, 2390)
+}
+
+// A model of the controller changing tables. It runs on the two tables as the old reader plays
+// them, and on the devices' delays, and tries every angle.
+
+type Few = Int where 0 <= it <= 2
+type Tenths = Int where 0 <= it <= 12
+type Slack = Int where 0 <= it <= 30
+type Tens = Int where 0 <= it <= 100
+
+// A device with one pulse. It starts `tenths` of a second late, and its delay to stop is a tenth
+// less, the same or a tenth more. In a tenth of a second the shaft turns 6 steps for each rpm.
+data Sample { tenths: Tenths, uneven: Few, extra_tens: Tens }
+
+fn Sample.on_lag(self) -> Int { 6 * @tenths }
+
+fn Sample.off_lag(self) -> Int { 6 * max(@tenths + @uneven - 1, 0) }
+
+// From one place up to another.
+data Stretch { on: Int, off: Int }
+
+// The one pulse of an output's signal.
+fn signal_in(bits: [u16], output: Int) -> Stretch {
+  levels = bits.map(row => ((row >> output) & 1) == 1)
+  var on = 0
+  while levels[(on + 3599) % 3600] or not levels[on] { on += 1 }
+  Stretch { on, off: on + levels.count(is_on => is_on) }
+}
+
+// The signal for a few turns, if the controller plays `before` up to `angle` and then `after`.
+fn played(before: Stretch, after: Stretch, angle: Int) -> List<Stretch> {
+  var signals = List<Stretch>()
+  for lap in -3..=0 {
+    on = before.on + 3600 * lap
+    if on < angle {
+      signals.push(Stretch { on, off: min(before.off + 3600 * lap, angle) })
+    }
+  }
+
+  for lap in -1..=1 {
+    (on, off) = (max(after.on + 3600 * lap, angle), after.off + 3600 * lap)
+    if off <= on { continue }
+    held = signals.pop() else panic("the old table has played")
+    if held.off < on { signals.push(held) }
+    signals.push(Stretch { on: if held.off < on { on } else { held.on }, off })
+  }
+
+  signals
+}
+
+fn acted(signals: [Stretch], sample: Sample, rpm: Int) -> List<Stretch> {
+  signals.map(s => Stretch {
+    on: s.on + sample.on_lag() * rpm,
+    off: s.off + sample.off_lag() * rpm,
+  })
+}
+
+fn is_broken(acts: [Stretch]) -> Bool {
+  for i, act in acts {
+    if act.off <= act.on or (i > 0 and act.on <= acts[i - 1].off) { return true }
+  }
+
+  false
+}
+
+// Whole rpm see every overlap here, since the pulses are far longer than one rpm's drift.
+fn does_harm(x: [Stretch], y: [Stretch], samples: [Sample; 2], rpm: Int) -> Bool {
+  (a, b) = (acted(x, samples[0], rpm), acted(y, samples[1], rpm))
+  is_broken(a) or is_broken(b) or a.any(p => b.any(q => p.on < q.off and q.on < p.off))
+}
+
+// No signal here moves by half a turn, so it took the shorter way.
+fn moves_over(from: Int, to: Int, angle: Int) -> Bool {
+  (forward, back) = ((to - from).floor_mod(3600), (from - to).floor_mod(3600))
+  first = if forward < back { from } else { to }
+  forward > 0 and (angle - first).floor_mod(3600) <= min(forward, back)
+}
+
+fn longest_run(is_safe: [Bool]) -> FreeRun {
+  if not is_safe.has(false) { return :whole_turn }
+  var best: FreeRun = :nothing, best_length = 0
+  for first in 0..3600 {
+    if is_safe[(first + 3599) % 3600] { continue }
+    var length = 0
+    while is_safe[(first + length) % 3600] { length += 1 }
+    if length > best_length {
+      best = :between(first, (first + length - 1) % 3600)
+      best_length = length
+    }
+  }
+
+  best
+}
+
+test "the run is the longest in which a model of the controller sees no harm" (
+  samples: [Sample; 2],
+  offset: shaft.Angle,
+  base: Tens,
+  slack: Slack,
+  widths: [Few; 3],
+) {
+  (slowest, fastest) = (base + 6, base + 6 + widths[1])
+  low = Band { slowest: slowest - 3 * widths[0], fastest }
+  high = Band { slowest, fastest: fastest + 3 * widths[2] }
+
+  // The second pulse follows the first by about as much as their own bands need.
+  drift = (samples[0].off_lag() - samples[1].on_lag()).abs()
+  gap = drift * (widths[1] + 3 * max(widths[0], widths[2])) / 2 + slack
+  var text = "", on: Int = offset
+  for d, sample in samples {
+    off = on + 500 + 10 * sample.extra_tens
+    (on_ms, off_ms) = (sample.on_lag() / 6 * 100, sample.off_lag() / 6 * 100)
+    text.add("device d{d} output {d} on-delay {on_ms} off-delay {off_ms}\n")
+    text.add("pulse d{d} {on % 3600}e-1 {off % 3600}e-1\n")
+    on = off + gap
+  }
+
+  plan = Plan.parse(text + "forbid d0 d1\nband 0 0")
+  var tables = List<List<Stretch>>()
+  for band in [low, high] {
+    schedule = Schedule.new(plan, band) catch _ { return }
+    bits = CamTable.write(schedule).playback.outputs
+    tables.push([signal_in(bits, 0), signal_in(bits, 1)])
+  }
+
+  is_safe = List.filled_by(3600, angle => {
+    for (before, after) in [(0, 1), (1, 0)] {
+      for d, was in tables[before] {
+        now = tables[after][d]
+        if moves_over(was.on, now.on, angle) or moves_over(was.off, now.off, angle) { return false }
+      }
+
+      x = played(tables[before][0], tables[after][0], angle)
+      y = played(tables[before][1], tables[after][1], angle)
+      for rpm in slowest..=fastest {
+        if does_harm(x, y, samples, rpm) { return false }
+      }
+    }
+
+    true
+  })
+
+  expect safe_angles(plan, low, high) == longest_run(is_safe)
 }
