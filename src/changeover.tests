@@ -191,7 +191,7 @@ fn does_harm(x: [Stretch], y: [Stretch], samples: [Sample; 2], rpm: Int) -> Bool
 }
 
 // No signal here moves by half a turn, so it took the shorter way.
-fn moves_over(from: Int, to: Int, angle: Int) -> Bool {
+fn is_swept(from: Int, to: Int, angle: Int) -> Bool {
   (forward, back) = ((to - from).floor_mod(3600), (from - to).floor_mod(3600))
   first = if forward < back { from } else { to }
   forward > 0 and (angle - first).floor_mod(3600) <= min(forward, back)
@@ -248,7 +248,7 @@ test "the run is the longest in which a model of the controller sees no harm" (
     for (before, after) in [(0, 1), (1, 0)] {
       for d, was in tables[before] {
         now = tables[after][d]
-        if moves_over(was.on, now.on, angle) or moves_over(was.off, now.off, angle) { return false }
+        if is_swept(was.on, now.on, angle) or is_swept(was.off, now.off, angle) { return false }
       }
 
       x = played(tables[before][0], tables[after][0], angle)

@@ -1,6 +1,7 @@
 // All that one run makes of a plan. It's worked out in full before anything is saved.
 import ./angle_set { FreeRun }
 import ./cam_table { CamTable }
+import ./change_rules { safety_by_angle, share_a_speed }
 import ./changeover { safe_angles }
 import ./chart
 import ./legacy { Legacy }
@@ -81,6 +82,24 @@ pub spec fn Job.answers(self, plan: Plan, bands: [Band]) -> Bool {
     and @refused.all(refused => refused.reason.is_true_of(plan, refused.band))
 }
 
+pub spec fn Advice.is_true_of(self, plan: Plan) -> Bool {
+  opaque
+
+  match @safe {
+    none => not share_a_speed(@lower, @upper)
+    some(run) =>
+      share_a_speed(@lower, @upper) and run.is_longest_in(safety_by_angle(plan, @lower, @upper))
+  }
+}
+
+// In order of lowest speed and then of highest, each of `bands` and the next have their own advice.
+pub spec fn is_advice_for(advice: [Advice], plan: Plan, bands: [Band]) -> Bool {
+  sorted = bands.sorted_by(band => (band.slowest, band.fastest))
+  advice.size == max(sorted.size - 1, 0) and every i, pair in advice {
+    pair.lower == sorted[i] and pair.upper == sorted[i + 1] and pair.is_true_of(plan)
+  }
+}
+
 // Whether the old reader has played this band's table back as the right band and signals.
 pub spec fn was_verified(plan: Plan, band: Band) -> Bool {
   any Legacy.play(bytes) returned playback {
@@ -94,6 +113,10 @@ pub fn Job.new(plan: Plan) -> Job {
   claim if succeeds { result.answers(plan, plan.bands.keys()) }
   claim if succeeds {
     every accepted in result.accepted { was_verified(plan, accepted.band) }
+  }
+
+  claim if succeeds {
+    is_advice_for(result.advice, plan, safe_bands(plan, plan.bands.keys()))
   }
 
   claim if fails { CamTable.write failed _ }
@@ -118,9 +141,18 @@ pub fn Job.new(plan: Plan) -> Job {
 
 // Each table is paired with the next, in order of speed.
 fn advice_for(plan: Plan, bands: [Band]) -> List<Advice> {
+  proved require every band in bands { is_safe(plan, band) }
+
+  claim is_advice_for(result, plan, bands)
+
   sorted = bands.sorted_by(band => (band.slowest, band.fastest))
   var advice = List<Advice>()
   for i in 1..sorted.size {
+    invariant advice.size == i - 1,
+      every k, pair in advice {
+        pair.lower == sorted[k] and pair.upper == sorted[k + 1] and pair.is_true_of(plan)
+      }
+
     (lower, upper) = (sorted[i - 1], sorted[i])
     advice.push(Advice { lower, upper, safe: safe_angles(plan, lower, upper) })
   }

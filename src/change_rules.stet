@@ -1,0 +1,97 @@
+// When it's safe to change between two tables. Only claims use this. It's worked out from the plan
+// alone, and looks at no signal that the code made.
+import ./overlap { Speed, is_in_band, position }
+import ./plan { Device, Plan }
+import ./shaft { Band, Pulse }
+import ./timing { Delay, advance }
+
+// One change of tables, at a steady speed. `at` is its place in steps, from the zero of lap 0. That
+// may be any number of turns away, so the rules below need only judge the pulses of lap 0.
+pub spec data Event { from: Band, to: Band, at: Int, speed: Speed }
+
+// Where the controller gives the signal that's timed for the place `tenths`.
+pub spec fn Event.signal(self, tenths: Int, delay: Delay) -> Int {
+  old_place = tenths - advance(delay, @from)
+  if old_place < @at { old_place } else { tenths - advance(delay, @to) }
+}
+
+// Where the shaft is when the device reacts to that signal.
+pub spec fn Event.lands(self, tenths: Int, delay: Delay) -> Int {
+  position(@signal(tenths, delay), delay, @speed)
+}
+
+pub spec fn Event.begins(self, device: Device, pulse: Pulse, lap: Int) -> Int {
+  @lands(pulse.on + 3600 * lap, device.delays.on)
+}
+
+pub spec fn Event.ends(self, device: Device, pulse: Pulse, lap: Int) -> Int {
+  @lands(pulse.on + pulse.length() + 3600 * lap, device.delays.off)
+}
+
+// Whether a pulse is lost, or lasts until a later one begins. That may be itself, a turn later.
+pub spec fn Event.breaks_a_pulse(self, device: Device) -> Bool {
+  any pulse in device.pulses {
+    @ends(device, pulse, 0) <= @begins(device, pulse, 0) or any next in device.pulses {
+      @begins(device, next, if next.on <= pulse.on { 1 } else { 0 }) <= @ends(device, pulse, 0)
+    }
+  }
+}
+
+pub spec fn Event.overlaps(self, a: Device, x: Pulse, b: Device, y: Pulse, lap: Int) -> Bool {
+  max(@begins(a, x, 0), @begins(b, y, lap)) < min(@ends(a, x, 0), @ends(b, y, lap))
+}
+
+pub spec fn Event.brings_together(self, a: Device, b: Device) -> Bool {
+  any x in a.pulses {
+    any y in b.pulses {
+      any lap: Int { @overlaps(a, x, b, y, lap) }
+    }
+  }
+}
+
+pub spec fn Event.does_harm(self, plan: Plan) -> Bool {
+  any a in plan.devices {
+    @breaks_a_pulse(a) or any b in plan.devices { plan.forbids(a, b) and @brings_together(a, b) }
+  }
+}
+
+// Whether the controller could make this change, up or down, if the fitter set `angle`.
+pub spec fn Event.is_allowed(self, a: Band, b: Band, angle: Int) -> Bool {
+  ((@from == a and @to == b) or (@from == b and @to == a))
+    and @at.floor_mod(3600) == angle
+    and is_in_band(@speed, a)
+    and is_in_band(@speed, b)
+}
+
+// Whether the signal for `tenths` moves over the angle, including the two places that it moves
+// between.
+pub spec fn moves_over(tenths: Int, delay: Delay, a: Band, b: Band, angle: Int) -> Bool {
+  (most, least) =
+    (max(advance(delay, a), advance(delay, b)), min(advance(delay, a), advance(delay, b)))
+  most != least and (angle - (tenths - most)).floor_mod(3600) <= most - least
+}
+
+pub spec fn has_move_over(device: Device, a: Band, b: Band, angle: Int) -> Bool {
+  any pulse in device.pulses {
+    moves_over(pulse.on, device.delays.on, a, b, angle)
+      or moves_over(pulse.on + pulse.length(), device.delays.off, a, b, angle)
+  }
+}
+
+pub spec fn is_safe_angle(plan: Plan, a: Band, b: Band, angle: Int) -> Bool {
+  (every device in plan.devices { not has_move_over(device, a, b, angle) }) and every event: Event {
+    if event.is_allowed(a, b, angle) { not event.does_harm(plan) }
+  }
+}
+
+// For each angle of a turn, whether it's safe.
+pub spec fn safety_by_angle(plan: Plan, a: Band, b: Band) -> List<Bool> {
+  claim result.size == 3600
+  claim every angle in 0..3600 { result[angle] == is_safe_angle(plan, a, b, angle) }
+
+  range_list(0, 3600).map(angle => is_safe_angle(plan, a, b, angle))
+}
+
+pub spec fn share_a_speed(a: Band, b: Band) -> Bool {
+  any speed: Speed { is_in_band(speed, a) and is_in_band(speed, b) }
+}
