@@ -1,8 +1,12 @@
 // When it's safe to change between two tables. Only claims use this. It's worked out from the plan
 // alone, and looks at no signal that the code made.
-import ./overlap { Speed, is_in_band, position }
+part proofs/change_rules
+
+import ./overlap { Speed, at_rpm, is_in_band, position }
 import ./plan { Device, Plan }
+import ./rules { is_in_band_or_still, is_lost, is_safe, keeps_its_pulses, runs_into }
 import ./shaft { Band, Pulse }
+import ./table_rules { is_signaled_at }
 import ./timing { Delay, advance }
 
 // One change of tables, at a steady speed. `at` is its place in steps, from the zero of lap 0. That
@@ -94,4 +98,62 @@ pub spec fn safety_by_angle(plan: Plan, a: Band, b: Band) -> List<Bool> {
 
 pub spec fn share_a_speed(a: Band, b: Band) -> Bool {
   any speed: Speed { is_in_band(speed, a) and is_in_band(speed, b) }
+}
+
+// What the controller really puts out: the old table before the change, and the new one from then
+// on.
+pub spec fn Event.is_output_on(self, device: Device, place: Int) -> Bool {
+  is_signaled_at(device, if place < @at { @from } else { @to }, place.floor_mod(3600))
+}
+
+pub spec fn Event.goes_on(self, device: Device, pulse: Pulse, lap: Int) -> Int {
+  @signal(pulse.on + 3600 * lap, device.delays.on)
+}
+
+pub spec fn Event.goes_off(self, device: Device, pulse: Pulse, lap: Int) -> Int {
+  @signal(pulse.on + pulse.length() + 3600 * lap, device.delays.off)
+}
+
+// The rules above follow each planned start and stop. At a safe angle, those are all that the
+// output does, so each pulse has one unbroken signal in each lap. None is skipped, repeated or
+// split.
+pub proof fn each_pulse_is_signaled_once(plan: Plan, device: Device, event: Event) {
+  require is_safe(plan, event.from), is_safe(plan, event.to), plan.devices.has(device)
+  require is_safe_angle(plan, event.from, event.to, event.at.floor_mod(3600))
+
+  claim every place: Int {
+    event.is_output_on(device, place) == any pulse in device.pulses {
+      any lap: Int {
+        event.goes_on(device, pulse, lap) <= place < event.goes_off(device, pulse, lap)
+      }
+    }
+  }
+
+  // No signal is empty, or touches a later one.
+  claim every pulse in device.pulses {
+    every next in device.pulses { has_own_signal(device, pulse, next, event) }
+  }
+
+  prove not has_move_over(device, event.from, event.to, event.at.floor_mod(3600))
+  prove every place: Int {
+    event.is_output_on(device, place) == any pulse in device.pulses {
+      any lap: Int {
+        event.goes_on(device, pulse, lap) <= place < event.goes_off(device, pulse, lap)
+      }
+    }
+  } by {
+    output_follows_the_edges(device, event, place)
+  }
+
+  prove every pulse in device.pulses {
+    every next in device.pulses { has_own_signal(device, pulse, next, event) }
+  } by {
+    signals_keep_their_order(device, pulse, next, event)
+  }
+}
+
+pub spec fn has_own_signal(device: Device, pulse: Pulse, next: Pulse, event: Event) -> Bool {
+  event.goes_on(device, pulse, 0)
+    < event.goes_off(device, pulse, 0)
+    < event.goes_on(device, next, if next.on <= pulse.on { 1 } else { 0 })
 }

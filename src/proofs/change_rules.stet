@@ -1,0 +1,75 @@
+part of change_rules
+
+// A signal that doesn't move over the change is on the same side of it in both tables.
+proof fn stays_on_its_side(tenths: Int, lap: Int, delay: Delay, event: Event) {
+  require not moves_over(tenths, delay, event.from, event.to, event.at.floor_mod(3600))
+
+  claim (tenths + 3600 * lap - advance(delay, event.from) < event.at)
+    == (tenths + 3600 * lap - advance(delay, event.to) < event.at)
+}
+
+proof fn pulse_follows_its_edges(device: Device, pulse: Pulse, event: Event, place: Int) {
+  require device.pulses.has(pulse), Int.min_value() <= place <= Int.max_value()
+  require not has_move_over(device, event.from, event.to, event.at.floor_mod(3600))
+
+  spec band = if place < event.at { event.from } else { event.to }
+  claim ((place.floor_mod(3600) + advance(device.delays.on, band) - pulse.on).floor_mod(3600)
+      < timing.signal_length(pulse, device.delays, band))
+    == any lap: Int {
+      event.goes_on(device, pulse, lap) <= place < event.goes_off(device, pulse, lap)
+    }
+
+  on = pulse.on - advance(device.delays.on, band)
+  length = timing.signal_length(pulse, device.delays, band)
+  prove every lap: Int {
+    (event.goes_on(device, pulse, lap) <= place < event.goes_off(device, pulse, lap))
+      == (on + 3600 * lap <= place < on + 3600 * lap + length)
+  } by {
+    stays_on_its_side(pulse.on, lap, device.delays.on, event)
+    stays_on_its_side(pulse.on + pulse.length(), lap, device.delays.off, event)
+  }
+
+  prove (place.floor_mod(3600) - on).floor_mod(3600) == (place - on).floor_mod(3600)
+  latest = (place - on).floor_div(3600)
+  prove (event.goes_on(device, pulse, latest) <= place < event.goes_off(device, pulse, latest))
+    == ((place - on).floor_mod(3600) < length)
+}
+
+proof fn output_follows_the_edges(device: Device, event: Event, place: Int) {
+  require Int.min_value() <= place <= Int.max_value()
+  require not has_move_over(device, event.from, event.to, event.at.floor_mod(3600))
+
+  claim event.is_output_on(device, place) == any pulse in device.pulses {
+    any lap: Int {
+      event.goes_on(device, pulse, lap) <= place < event.goes_off(device, pulse, lap)
+    }
+  }
+
+  band = if place < event.at { event.from } else { event.to }
+  prove every pulse in device.pulses {
+    ((place.floor_mod(3600) + advance(device.delays.on, band) - pulse.on).floor_mod(3600)
+        < timing.signal_length(pulse, device.delays, band))
+      == any lap: Int {
+        event.goes_on(device, pulse, lap) <= place < event.goes_off(device, pulse, lap)
+      }
+  } by {
+    pulse_follows_its_edges(device, pulse, event, place)
+  }
+}
+
+proof fn signals_keep_their_order(device: Device, pulse: Pulse, next: Pulse, event: Event) {
+  require keeps_its_pulses(device, event.from), keeps_its_pulses(device, event.to)
+  require device.pulses.has(pulse), device.pulses.has(next)
+  require not has_move_over(device, event.from, event.to, event.at.floor_mod(3600))
+
+  claim has_own_signal(device, pulse, next, event)
+
+  prove is_in_band_or_still(at_rpm(0), event.from) and is_in_band_or_still(at_rpm(0), event.to)
+  prove not is_lost(pulse, device.delays, event.from)
+    and not is_lost(pulse, device.delays, event.to)
+  prove not runs_into(pulse, next, device.delays, event.from)
+  prove not runs_into(pulse, next, device.delays, event.to)
+
+  stays_on_its_side(pulse.on + pulse.length(), 0, device.delays.off, event)
+  stays_on_its_side(next.on, if next.on <= pulse.on { 1 } else { 0 }, device.delays.on, event)
+}
