@@ -82,8 +82,8 @@ pub fn AngleSet.longest_free_run(self) -> FreeRun {
   for place in reverse 0..2 * steps_per_turn {
     invariant 0 <= length <= 7200 - place, is_run(free, place, length)
     invariant place + length == 7200 or not free[(place + length) % 3600]
-    invariant best_length >= 0, is_run(free, best_first, best_length)
-    invariant best_length == 0 or place <= best_first
+
+    // No run from here on beats the best so far.
     invariant best_length >= 3600
       or every other in place..3600 { not beats(free, other, best_first, best_length) }
 
@@ -106,10 +106,6 @@ fn AngleSet.free_angles(self) -> [Bool; steps_per_turn] {
 
   var is_free = [true; steps_per_turn]
   for start, length in @lengths {
-    invariant every angle in 0..3600 {
-      is_free[angle] == not any done in 0..start { (angle - done).floor_mod(3600) < @lengths[done] }
-    }
-
     spec before = is_free
     for place in start..start + length {
       invariant every angle in 0..3600 {

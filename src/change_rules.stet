@@ -134,7 +134,6 @@ pub proof fn each_pulse_is_signaled_once(plan: Plan, device: Device, event: Even
     every next in device.pulses { has_own_signal(device, pulse, next, event) }
   }
 
-  prove not has_move_over(device, event.from, event.to, event.at.floor_mod(3600))
   prove every place: Int {
     event.is_output_on(device, place) == any pulse in device.pulses {
       any lap: Int {

@@ -44,7 +44,6 @@ pub fn safe_angles(plan: Plan, a: Band, b: Band) -> FreeRun? {
     harm_is_in_one_direction(plan, a, b, speeds, angle)
   }
 
-  prove unsafe.free_list() == safety_by_angle(plan, a, b)
   unsafe.longest_free_run()
 }
 
@@ -79,15 +78,7 @@ fn add_moves(edit unsafe: AngleSet, device: Device, a: Band, b: Band) {
     unsafe.has(angle) == ((old unsafe).has(angle) or has_move_over(device, a, b, angle))
   }
 
-  for i, pulse in device.pulses {
-    invariant every angle in 0..3600 {
-      unsafe.has(angle)
-        == ((old unsafe).has(angle) or any done in device.pulses[..i] {
-          moves_over(done.on, device.delays.on, a, b, angle)
-            or moves_over(done.on + done.length(), device.delays.off, a, b, angle)
-        })
-    }
-
+  for pulse in device.pulses {
     add_move(edit unsafe, start_of(pulse, 0, device), a, b)
     add_move(edit unsafe, stop_of(pulse, 0, device), a, b)
   }
@@ -169,13 +160,7 @@ fn add_broken_pulses(edit unsafe: AngleSet, device: Device, change: Change) {
         or any pulse in device.pulses { change.finds_break(device, pulse, angle) })
   }
 
-  for i, pulse in device.pulses {
-    invariant every angle in 0..3600 {
-      unsafe.has(angle)
-        == ((old unsafe).has(angle)
-          or any done in device.pulses[..i] { change.finds_break(device, done, angle) })
-    }
-
+  for pulse in device.pulses {
     stop = stop_of(pulse, 0, device)
     add_disorder(edit unsafe, start_of(pulse, 0, device), stop, change)
     spec before = unsafe
@@ -217,14 +202,7 @@ fn add_collisions(edit unsafe: AngleSet, a: Device, b: Device, change: Change) {
       })
   }
 
-  for i, x in a.pulses {
-    invariant every angle in 0..3600 {
-      unsafe.has(angle)
-        == ((old unsafe).has(angle) or any done in a.pulses[..i] {
-          any y in b.pulses { change.finds_collision(a, done, b, y, angle) }
-        })
-    }
-
+  for x in a.pulses {
     own = span_of(x, 0, a)
     spec before_x = unsafe
     for j, y in b.pulses {

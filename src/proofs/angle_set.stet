@@ -20,12 +20,6 @@ proof fn best_run_is_longest(is_free: [Bool], first: Angle, length: Int) {
     every free in is_free { free }
   }
 
-  if length == 0 {
-    prove every angle in 0..3600 { not is_free[angle] } by {
-      prove not beats(is_free, angle, first, length)
-    }
-  }
-
   if length >= 3600 {
     prove every angle in 0..3600 { is_free[angle] } by {
       place = if angle < first { angle + 3600 } else { angle }

@@ -88,13 +88,6 @@ proof fn harm_is_in_one_direction(plan: Plan, a: Band, b: Band, speeds: Band, an
   spec back = Change { from: b, to: a, speeds }
   claim (there.can_harm(plan, angle) or back.can_harm(plan, angle))
     == any event: Event { event.is_allowed(a, b, angle) and event.does_harm(plan) }
-
-  prove every event: Event {
-    event.is_allowed(a, b, angle)
-      == ((there.includes(event) or back.includes(event)) and event.at.floor_mod(3600) == angle)
-  } by {
-    in_both_bands(there, event.speed)
-  }
 }
 
 // Gaps between two edges.
@@ -138,9 +131,7 @@ proof fn least_gap_is_reached(first: Edge, second: Edge, change: Change, at: Pla
   claim effect_of(second, event) - effect_of(first, event) == change.least_gap(first, second, at)
 
   slope = 6 * (second.delay - first.delay)
-  prove change.least_drift(first, second) == slope * event.speed.turns by { cases slope >= 0 }
-  prove event.signal(first.planned, first.delay) == change.signal(first, at)
-  prove event.signal(second.planned, second.delay) == change.signal(second, at)
+  prove change.least_drift(first, second) == slope * event.speed.turns
 }
 
 // The place at this angle, in the turn from `first` on.
@@ -208,7 +199,6 @@ proof fn real_break_is_found(device: Device, change: Change, event: Event) {
   claim change.moves(device)
     and any pulse in device.pulses { change.finds_break(device, pulse, angle) }
 
-  in_both_bands(change, event.speed)
   prove every pulse in device.pulses {
     every next in device.pulses {
       if event.ends(device, pulse, 0) <= event.begins(device, pulse, 0)
@@ -231,7 +221,6 @@ proof fn real_break_is_found(device: Device, change: Change, event: Event) {
         change,
         event,
       )
-      prove change.finds_join(device, pulse, next, angle)
     }
   }
 }
@@ -262,7 +251,6 @@ proof fn found_break_is_real(
     event =
       change.event(place_from(start.signal(change.from) + 1, angle), change.tightest(start, stop))
     prove event.breaks_a_pulse(device)
-    harm_is_shown(plan, change, angle, event)
   } else if device.pulses.first_where(next => change.finds_join(device, pulse, next, angle))
       is some(next) {
     later = start_of(next, if next.on <= pulse.on { 1 } else { 0 }, device)
@@ -270,7 +258,6 @@ proof fn found_break_is_real(
     event =
       change.event(place_from(stop.signal(change.from) + 1, angle), change.tightest(stop, later))
     prove event.breaks_a_pulse(device)
-    harm_is_shown(plan, change, angle, event)
   }
 }
 
@@ -294,10 +281,6 @@ proof fn line_crosses_zero(at_rest: Int, slope: Int, band: Band) {
 
   claim slope != 0 and is_in_band(Speed { turns: at_rest.abs(), minutes: slope.abs() }, band)
   claim at_rest * slope.abs() + slope * at_rest.abs() == 0
-
-  prove slope != 0
-  prove (slope > 0) == (at_rest + slope * band.slowest < 0)
-  prove (slope > 0) == (at_rest < 0)
 }
 
 // If neither pulse comes first at every speed, then on the way from one end of the band to the
@@ -324,7 +307,6 @@ proof fn meeting_has_a_speed(x: Span, y: Span, change: Change, at: Place) {
     line_crosses_zero(at_rest, slope, change.speeds)
     speed = Speed { turns: at_rest.abs(), minutes: slope.abs() }
     middles_are_a_line(x, y, change, at, speed)
-    prove clash(x, y, change.event(at, speed))
   }
 }
 
@@ -360,12 +342,6 @@ proof fn stretches_are_even(x: Span, y: Span, change: Change, i: Int, at: Place)
   require signals_in_order(x, y, change.from)[i - 1] < at <= signals_in_order(x, y, change.from)[i]
 
   claim change.can_meet(x, y, at) == change.can_meet(x, y, signals_in_order(x, y, change.from)[i])
-
-  last = signals_in_order(x, y, change.from)[i]
-  prove change.signal(x.start, at) == change.signal(x.start, last)
-  prove change.signal(x.stop, at) == change.signal(x.stop, last)
-  prove change.signal(y.start, at) == change.signal(y.start, last)
-  prove change.signal(y.stop, at) == change.signal(y.stop, last)
 }
 
 proof fn found_meeting_is_real(x: Span, y: Span, change: Change, angle: Angle) {
@@ -409,13 +385,14 @@ proof fn clash_is_harm(
   claim event.does_harm(plan) or seen_from(lap, event).does_harm(plan)
 
   laps_are_alike(b, y, lap, lap, event)
+
+  // Either of the two may be lost, which is harm too. Otherwise they overlap.
   if event.ends(a, x, 0) <= event.begins(a, x, 0) {
     prove event.breaks_a_pulse(a)
   } else if event.ends(b, y, lap) <= event.begins(b, y, lap) {
     prove seen_from(lap, event).breaks_a_pulse(b)
   } else {
     prove event.overlaps(a, x, b, y, lap)
-    prove event.brings_together(a, b)
   }
 }
 
@@ -496,8 +473,10 @@ proof fn only_near_laps_meet(
   y_off = event.signal(other.stop.planned + 3600 * lap, b.delays.off)
   drift_is_least(x_off, own.stop, y_on, other.start, change, event.speed)
   drift_is_least(y_off, other.stop, x_on, own.start, change, event.speed)
+
+  // Each has to be able to start before the other stops.
   prove change.worst_gap(own.stop, other.start) + lap * turn < 0
-  prove change.worst_gap(other.stop, own.start) - lap * turn < 0
+    and change.worst_gap(other.stop, own.start) - lap * turn < 0
 }
 
 // An overlap takes an edge from each table.
@@ -572,6 +551,8 @@ proof fn real_meeting_is_found(x: Span, y: Span, change: Change, event: Event) {
   prove change.can_meet(x, y, at)
   signals = signals_in_order(x, y, change.from)
   i = if at <= signals[1] { 1 } else if at <= signals[2] { 2 } else { 3 }
+
+  // The search tries the last place of this stretch, and gets the same answer.
   stretches_are_even(x, y, change, i, at)
   prove is_passed(at.floor_mod(3600), signals[i - 1] + 1, signals[i])
 }
@@ -632,7 +613,6 @@ proof fn real_conflict_is_found_either_way(
       laps_are_alike(a, x, 0, lap, event)
       laps_are_alike(b, y, lap, lap, event)
       real_conflict_is_found(plan, b, y, a, x, -lap, change, seen_from(lap, event))
-      prove seen_from(lap, event).at.floor_mod(3600) == angle
     }
   }
 }
