@@ -1,11 +1,7 @@
 # Notes
 
 ## Open questions
-- **Is it harm if two conflicting devices act in the wrong order, but never together?** In a change of tables,
-  one short pulse can pass right over another. The ticket's list of harms doesn't have that, so such an angle
-  counts as safe. Take `device glue output 0 delay 700` with `pulse glue 150 151`, a conflicting
-  `device grip output 1 delay 100` with `pulse grip 169 170`, `band 50 60` and `band 60 70`. Going up, a change
-  in the reported run, from 280.1° to 129.9°, has the gripper act at 166° and the glue at 171°.
+None.
 
 ## Rules that must always hold
 1. No table lets two conflicting devices be active together, at any speed in its band.
@@ -20,6 +16,10 @@
 9. Changing tables at an angle that's reported as safe never puts conflicting devices on together, and never
    loses, repeats, splits or joins a pulse.
 10. The run of angles that's reported is the longest safe one, and `no safe angle` is said only when there is none.
+11. No table lets a device stray past its tolerance, at any speed in its band.
+12. Picked bands leave no gap, and each has a safe angle to change from the one before. The exit code is 0 only
+    if they cover the whole range.
+13. Each picked band is the widest that qualifies, and camtab stops short only when none does.
 
 ## Other rules
 - A table is checked inside its own band only, and a conflict drops only its own band.
@@ -32,16 +32,24 @@
 - A change has to be harmless in both directions, at every steady speed that both bands include, even turns later.
 - Of equally long runs of safe angles, the one whose first angle is smallest is reported. A run that passes
   through zero counts as one, and its first angle is the one before zero.
-- The lines on changing tables are advice. They refuse nothing, and don't affect the exit code.
+- Conflicting devices that act in the wrong order during a change, but never together, don't make it unsafe.
+- For bands that are written by hand, the lines on changing tables are advice. They refuse nothing, and don't
+  affect the exit code. A picked band needs a safe angle, and one is enough.
 - An advance is rounded to the nearest 0.1°, and a tie goes to the earlier angle. It may exceed a full turn.
 - Only the timing for the middle of a band is tried. No signal is moved or trimmed to avoid an overlap.
 - A band is also refused if unequal on and off delays would lose a pulse or close a pause, either in the
   table or at the device. A refused band gets no chart, and only its first fault is reported.
+- A broken tolerance is reported only if the band has no other fault. The device that's named is the first
+  one declared that's too far off, and the figure is its own worst start or stop, rounded up.
+- If picking stops short, only the narrowest band that could have come next is refused. It's blamed on
+  `no safe angle` only if it would get a table when written by hand.
 - A chart's bars are rounded outward to 0.1°, so two that only come close can seem to touch or overlap.
 - If every band is refused, the output folder is made, and is empty.
 - Pulses of one device may not touch or overlap in the plan, so one that crosses zero can't be given as
   two halves. A pulse can't be empty or last a whole turn. 360° is the same angle as 0°.
-- Bands may overlap or leave gaps, but not repeat. A plan needs a device and a band.
+- Bands may overlap or leave gaps, but not repeat. A plan needs a device, and a band or a `speeds` line.
+- A second `tolerance` for a device, or a second `speeds` line, is refused even if it says the same. If a plan
+  has both `band` and `speeds`, the later line is blamed.
 - A number that's out of range, or finer than its step, is refused and never rounded.
 - A device's name is one word with no `#` or control character, and upper and lower case differ.
 - Two devices' names may not differ only in invisible characters, in special spaces, or in whether an accent
