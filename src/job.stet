@@ -6,20 +6,20 @@ import ./changeover { safe_angles }
 import ./chart
 import ./legacy { Legacy }
 import ./plan { Plan }
-import ./rules { is_safe, is_tolerance }
+import ./rules { is_safe, is_deviation }
 import ./schedule { Refusal, Schedule }
 import ./shaft { Band, degrees }
 import ./table_rules { row_angles, table_for, turn_for }
 
 pub data OutputFile { name: Text, bytes: List<u8> }
 
-// `tolerance` is in tenths of a degree.
-pub data Accepted { band: Band, row_count: Size, tolerance: Int }
+// `deviation` is the "within" figure, in tenths of a degree.
+pub data Accepted { band: Band, row_count: Size, deviation: Int }
 
 pub Accepted is Shown {
   fn text(self) -> Text {
     rows = @row_count.with_noun("row", "rows")
-    "{stem(@band)}.cam: {rows}, devices within {@tolerance / 10}.{@tolerance % 10}° of the plan"
+    "{stem(@band)}.cam: {rows}, devices within {@deviation / 10}.{@deviation % 10}° of the plan"
   }
 }
 
@@ -70,7 +70,7 @@ pub spec fn safe_bands(plan: Plan, bands: [Band]) -> List<Band> {
 }
 
 pub spec fn Accepted.is_true_of(self, plan: Plan) -> Bool {
-  @row_count == row_angles(turn_for(plan, @band)).size and is_tolerance(@tolerance, plan, @band)
+  @row_count == row_angles(turn_for(plan, @band)).size and is_deviation(@deviation, plan, @band)
 }
 
 // Each of `bands` is either accepted or refused, once and in order, and what's said of it is true.
@@ -185,7 +185,7 @@ fn Job.add(edit self, schedule: Schedule) {
   @accepted.push(Accepted {
     band: schedule.band,
     row_count: written.row_count,
-    tolerance: schedule.tolerance(),
+    deviation: schedule.deviation(),
   })
 }
 

@@ -68,7 +68,7 @@ fn is_during(step: Int, stretch: (Int, Int)) -> Bool {
 
 fn steps_apart(a: Int, b: Int) -> Int { min((a - b).floor_mod(3600), (b - a).floor_mod(3600)) }
 
-test "a machine that runs a table keeps its conflicts, its pulses and its tolerance" (
+test "a machine that runs a table keeps its conflicts, its pulses and its deviation" (
   slots: [Slot; 9],
   lags: [Lags; 3],
   forbidden: Set<(Three, Three)>,
@@ -117,5 +117,5 @@ test "a machine that runs a table keeps its conflicts, its pulses and its tolera
     }
   }
 
-  expect accepted.tolerance == worst
+  expect accepted.deviation == worst
 }

@@ -93,7 +93,7 @@ pub spec fn stays_within(device: Device, band: Band, limit: Int) -> Bool {
 }
 
 // Whether `steps` is the tightest whole number of steps that all the devices stay within.
-pub spec fn is_tolerance(steps: Int, plan: Plan, band: Band) -> Bool {
+pub spec fn is_deviation(steps: Int, plan: Plan, band: Band) -> Bool {
   steps >= 0
     and plan.devices.all(device => stays_within(device, band, steps * 100_000))
     and (steps == 0

@@ -4,7 +4,7 @@ part proofs/schedule
 import ./overlap { Speed, Lap, are_together, find_overlap, is_in_band, starts, stay_apart, stops }
 import ./plan { Device, Plan }
 import ./rules {
-  begins, ends, is_safe, is_tolerance, keeps_its_pulses, laps_back, meet_at, never_meet,
+  begins, ends, is_safe, is_deviation, keeps_its_pulses, laps_back, meet_at, never_meet,
   stays_within,
 }
 import ./shaft { Band, Pulse }
@@ -128,8 +128,8 @@ fn find_collision(a: Track, b: Track) -> Collision? {
 
 // The furthest that a device starts or stops from its planned angle in this band, in steps. It's
 // rounded up, so that it never promises too much.
-pub fn Schedule.tolerance(self) -> Int {
-  claim is_tolerance(result, @plan, @band)
+pub fn Schedule.deviation(self) -> Int {
+  claim is_deviation(result, @plan, @band)
 
   var worst = 0
   for i, device in @plan.devices {

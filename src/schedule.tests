@@ -46,23 +46,23 @@ test "a band with a pulse that would be lost is refused" {
     == ["the pulse 5.0-6.0 of glue is too short for its delays, and would be lost"]
 }
 
-fn tolerance_of(text: Str) -> Int {
+fn deviation_of(text: Str) -> Int {
   plan = Plan.parse(text)
-  Schedule.new(plan, plan.bands.keys()[0]).tolerance()
+  Schedule.new(plan, plan.bands.keys()[0]).deviation()
 }
 
-test "the tolerance is that of the worst edge, rounded up" {
+test "the deviation is that of the worst edge, rounded up" {
   // The glue drifts by 3 degrees in 0-100 rpm, and by 3.06 in 100-202.
-  expect tolerance_of(sealer) == 30
-  expect tolerance_of(sealer.replace("band 0 100\n", "")) == 31
-  expect tolerance_of(sealer.replace("delay 10", "delay 0")) == 0
+  expect deviation_of(sealer) == 30
+  expect deviation_of(sealer.replace("band 0 100\n", "")) == 31
+  expect deviation_of(sealer.replace("delay 10", "delay 0")) == 0
 
   uneven = each("on-delay 10 off-delay 1", "on-delay 1 off-delay 10")
-  expect tolerance_of(sealer.replace("delay 10", uneven)) == 30
+  expect deviation_of(sealer.replace("delay 10", uneven)) == 30
 }
 
-test "a device with no pulses doesn't widen the tolerance" {
-  expect tolerance_of(sealer + "device idle output 9 delay 500") == 30
+test "a device with no pulses doesn't widen the deviation" {
+  expect deviation_of(sealer + "device idle output 9 delay 500") == 30
 }
 
 // A model of the machine, which looks at every tenth of a degree, at every whole rpm. Delays are
