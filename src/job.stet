@@ -6,7 +6,7 @@ import ./changeover { safe_angles }
 import ./chart
 import ./legacy { Legacy }
 import ./plan { Plan }
-import ./rules { is_safe, is_deviation }
+import ./rules { gets_a_table, is_deviation, is_safe }
 import ./schedule { Refusal, Schedule }
 import ./shaft { Band, degrees }
 import ./table_rules { row_angles, table_for, turn_for }
@@ -65,8 +65,8 @@ pub spec fn are_files_for(files: [OutputFile], plan: Plan, bands: [Band]) -> Boo
   }
 }
 
-pub spec fn safe_bands(plan: Plan, bands: [Band]) -> List<Band> {
-  bands.filter(band => is_safe(plan, band))
+pub spec fn accepted_bands(plan: Plan, bands: [Band]) -> List<Band> {
+  bands.filter(band => gets_a_table(plan, band))
 }
 
 pub spec fn Accepted.is_true_of(self, plan: Plan) -> Bool {
@@ -75,9 +75,9 @@ pub spec fn Accepted.is_true_of(self, plan: Plan) -> Bool {
 
 // Each of `bands` is either accepted or refused, once and in order, and what's said of it is true.
 pub spec fn Job.answers(self, plan: Plan, bands: [Band]) -> Bool {
-  are_files_for(@files, plan, safe_bands(plan, bands))
-    and @accepted.map(accepted => accepted.band) == safe_bands(plan, bands)
-    and @refused.map(refused => refused.band) == bands.filter(band => not is_safe(plan, band))
+  are_files_for(@files, plan, accepted_bands(plan, bands))
+    and @accepted.map(accepted => accepted.band) == accepted_bands(plan, bands)
+    and @refused.map(refused => refused.band) == bands.filter(band => not gets_a_table(plan, band))
     and @accepted.all(accepted => accepted.is_true_of(plan))
     and @refused.all(refused => refused.reason.is_true_of(plan, refused.band))
 }
@@ -116,7 +116,7 @@ pub fn Job.new(plan: Plan) -> Job {
   }
 
   claim if succeeds {
-    is_advice_for(result.advice, plan, safe_bands(plan, plan.bands.keys()))
+    is_advice_for(result.advice, plan, accepted_bands(plan, plan.bands.keys()))
   }
 
   claim if fails { CamTable.write failed _ }
@@ -196,22 +196,22 @@ pub fn Job.summary(self) -> Text {
   @accepted.map(accepted => "{accepted}\n").join("") + @advice.map(advice => "{advice}\n").join("")
 }
 
-// Whoever loads a table by its name gets that band's own, and only if the band is safe.
+// Whoever loads a table by its name gets that band's own, and only if the band is accepted.
 pub proof fn a_name_can_be_trusted(files: [OutputFile], plan: Plan, band: Band) {
-  require are_files_for(files, plan, safe_bands(plan, plan.bands.keys()))
+  require are_files_for(files, plan, accepted_bands(plan, plan.bands.keys()))
 
   claim files.any(file => file.name == file_name(band, "cam"))
-    == (plan.bands.has(band) and is_safe(plan, band))
+    == (plan.bands.has(band) and gets_a_table(plan, band))
   claim every file in files {
     if file.name == file_name(band, "cam") { file.bytes == table_for(plan, band) }
   }
 
-  bands = safe_bands(plan, plan.bands.keys())
+  bands = accepted_bands(plan, plan.bands.keys())
 
   // No two bands share a name, and no chart has a table's.
   prove every i, file in files {
     (file.name == file_name(band, "cam")) == (i % 2 == 0 and bands[i / 2] == band)
   }
 
-  prove bands.has(band) == (plan.bands.has(band) and is_safe(plan, band))
+  prove bands.has(band) == (plan.bands.has(band) and gets_a_table(plan, band))
 }

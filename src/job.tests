@@ -99,7 +99,7 @@ test "a machine that runs a table keeps its conflicts, its pulses and its deviat
   }
 
   bits = Legacy.play(job.files[0].bytes).outputs
-  var worst = 0
+  var worst = [0; 3]
   for rpm in min(x, y)..=max(x, y) {
     active = List.filled_by(3, d => activity(bits, outputs[d], lags[d], rpm))
     for (a, b) in conflicts {
@@ -112,10 +112,19 @@ test "a machine that runs a table keeps its conflicts, its pulses and its deviat
         // The pulse is one stretch, and only that one reaches the places where it starts and stops.
         (start, stop) = stretches.min_by(p => steps_apart(p.0, on)) else panic("there's a stretch")
         expect stretches.count(p => is_during(start, p) or is_during(stop, p)) == 1
-        worst = max(worst, max(steps_apart(start, on), steps_apart(stop, off)))
+        worst[d] = max(worst[d], max(steps_apart(start, on), steps_apart(stop, off)))
       }
     }
   }
 
-  expect accepted.deviation == worst
+  expect accepted.deviation == worst.max()
+
+  // Each device's tolerance can be as tight as the machine really runs, and no tighter.
+  for d, steps in worst {
+    expect Job.new(Plan.parse(text + "tolerance d{d} {steps}e-1")).files == job.files
+    if steps == 0 { continue }
+    tighter = Job.new(Plan.parse(text + "tolerance d{d} {steps - 1}e-1"))
+    stray = schedule.Stray { device: "d{d}", deviation: steps, tolerance: steps - 1 }
+    expect tighter.files.is_empty() and tighter.refused.map(it => it.reason) == [:stray(stray)]
+  }
 }

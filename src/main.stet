@@ -6,10 +6,10 @@ import file_trees
 import io
 import system
 import ./cam_table { Misread }
-import ./job { Job, OutputFile, are_files_for, safe_bands, was_verified }
+import ./job { Job, OutputFile, are_files_for, accepted_bands, was_verified }
 import ./legacy { Legacy, max_table_bytes }
 import ./plan { Plan }
-import ./rules { is_safe }
+import ./rules { gets_a_table }
 
 // There's one way to change the disk, and `write` says what's saved by it.
 claim never uses files except [files.read, save]
@@ -76,10 +76,10 @@ fn save(folder: cli.File, files: [OutputFile]) {
 }
 
 fn write(plan_file: cli.File, folder: cli.File) -> u8 {
-  // What's saved is the safe bands' files, and only once the old reader has played every table.
+  // What's saved is the accepted bands' files, and only once the old reader has played every table.
   claim before save(to, files) {
     to == folder and any read_plan(from) returned plan {
-      bands = safe_bands(plan, plan.bands.keys())
+      bands = accepted_bands(plan, plan.bands.keys())
       from == plan_file
         and are_files_for(files, plan, bands)
         and every band in bands { was_verified(plan, band) }
@@ -89,7 +89,7 @@ fn write(plan_file: cli.File, folder: cli.File) -> u8 {
   // The exit code is 0 just if every band has its table.
   claim if succeeds {
     save returned _ and any read_plan(_) returned plan {
-      result == if plan.bands.all(band => is_safe(plan, band)) { 0 } else { 1 }
+      result == if plan.bands.all(band => gets_a_table(plan, band)) { 0 } else { 1 }
     }
   }
 

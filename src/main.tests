@@ -371,3 +371,29 @@ test "a pair with no safe angle still gets its tables" with scenarios {
       """,
   )
 }
+
+test "a band that's written by hand is refused if it breaks a tolerance" with scenarios {
+  expect_write(
+    """
+      device glue output 0 on-delay 10 off-delay 20
+      device grip output 1 delay 100
+      device spare output 2 delay 500
+      tolerance glue 3.6
+      tolerance grip 360
+      tolerance spare 0
+      pulse glue 345 25
+      pulse grip 100 210
+      band 0 60
+      band 55 120
+      band 55 115
+      """,
+    """
+      0-60rpm.cam: 5 rows, devices within 18.0° of the plan
+      55-115rpm.cam: 5 rows, devices within 18.0° of the plan
+      change between 0-60rpm.cam and 55-115rpm.cam: safe from 192.1° to 339.8°
+
+      """,
+    exit_code: 1,
+    stderr: "camtab: no table for 55-120 rpm: glue would be 3.9° off, and its tolerance is 3.6°\n",
+  )
+}

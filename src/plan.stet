@@ -1,13 +1,19 @@
 // A machine's plan, and the text file that it's read from.
 import unicode
-import ./shaft { Angle, Band, Output, Pulse, Rpm, distance, steps_per_turn }
+import ./shaft { Angle, Band, Output, Pulse, Rpm, Tolerance, distance, steps_per_turn }
 import ./statement {
   Statement, has_comment_on_one_line, is_same, micros, says, statement_in, tenths,
 }
 import ./timing { Delay, Delays }
 
 // `pulses` are the angles at which the device itself should be active.
-pub data Device { name: Text, output: Output, delays: Delays, pulses: List<Pulse> = [] }
+pub data Device {
+  name: Text,
+  output: Output,
+  delays: Delays,
+  pulses: List<Pulse> = [],
+  tolerance: Tolerance? = none,
+}
 
 pub type Plan {
   pub readonly devices: List<Device> = [],
@@ -55,6 +61,9 @@ pub spec fn Plan.has(self, statement: Statement) -> Bool {
     }
     :forbid(first, second) => any a in @devices {
       any b in @devices { a.name == first and b.name == second and @forbids(a, b) }
+    }
+    :tolerance(name, limit) => any device in @devices {
+      device.name == name and device.tolerance is some(tolerance) and tolerance == limit
     }
     :band(slowest, fastest) => any band in @bands {
       band.slowest == slowest and band.fastest == fastest
@@ -162,17 +171,19 @@ fn Plan.add(edit self, words: [Str]) {
       @add_device(name, output, on, off)
     ["pulse", name, on, off] => @add_pulse(name, on, off)
     ["forbid", first, second] => @add_conflict(first, second)
+    ["tolerance", name, limit] => @add_tolerance(name, limit)
     ["band", slowest, fastest] => @add_band(slowest, fastest)
     [keyword, ..] => fail Mistake { reason: "expected {usage(keyword)}" }
   }
 }
 
 table usage(keyword: Str) -> Str {
-  "device" => "device NAME output N, and then delay MS or on-delay MS off-delay MS"
-  "pulse"  => "pulse NAME ON_ANGLE OFF_ANGLE"
-  "forbid" => "forbid NAME NAME"
-  "band"   => "band SLOWEST_RPM FASTEST_RPM"
-  else     => "device, pulse, forbid or band"
+  "device"    => "device NAME output N, and then delay MS or on-delay MS off-delay MS"
+  "pulse"     => "pulse NAME ON_ANGLE OFF_ANGLE"
+  "forbid"    => "forbid NAME NAME"
+  "tolerance" => "tolerance NAME DEGREES"
+  "band"      => "band SLOWEST_RPM FASTEST_RPM"
+  else        => "device, pulse, forbid, tolerance or band"
 }
 
 fn Plan.add_device(edit self, name: Str, number: Str, on_delay: Str, off_delay: Str) {
@@ -252,6 +263,20 @@ fn Plan.add_conflict(edit self, first: Str, second: Str) {
   _ = @conflicts.add((min(a, b), max(a, b)))
 }
 
+fn Plan.add_tolerance(edit self, name: Str, limit_text: Str) {
+  claim if succeeds {
+    Degrees.read(limit_text) is some(limit) and gains(old self, self, :tolerance(name, limit.units))
+  }
+
+  index = @find_device(name)
+  tolerance = parse_tolerance(limit_text)
+  if @devices[index].tolerance is not none {
+    fail Mistake { reason: "there's already a tolerance for {name}" }
+  }
+
+  @devices[index].tolerance = tolerance
+}
+
 fn Plan.add_band(edit self, slowest_text: Str, fastest_text: Str) {
   claim if succeeds {
     slowest_text.parse_digits(10) is some(slowest)
@@ -288,6 +313,12 @@ fn parse_angle(text: Str) -> Angle {
   }
 
   fail Mistake { reason: "{text} isn't an angle from 0 to 360, in steps of 0.1" }
+}
+
+// Here 360 is a whole turn, and not 0.
+fn parse_tolerance(text: Str) -> Tolerance {
+  if Degrees.read(text) is some(limit) and Tolerance.of(limit.units) is some(steps) { return steps }
+  fail Mistake { reason: "{text} isn't a tolerance from 0 to 360, in steps of 0.1" }
 }
 
 fn parse_delay(text: Str) -> Delay {

@@ -58,9 +58,10 @@ test "a plan needs a device and a band" {
 }
 
 test "a line that isn't understood is never skipped" {
-  expect mistake_in("forbit glue grip") == "expected device, pulse, forbid or band"
+  expect mistake_in("forbit glue grip") == "expected device, pulse, forbid, tolerance or band"
   expect mistake_in("forbid glue grip knife") == "expected forbid NAME NAME"
   expect mistake_in("pulse glue 90") == "expected pulse NAME ON_ANGLE OFF_ANGLE"
+  expect mistake_in("tolerance glue") == "expected tolerance NAME DEGREES"
   expect mistake_in("band 60") == "expected band SLOWEST_RPM FASTEST_RPM"
   expect mistake_in("device knife output 2").starts_with("expected device NAME output N")
 }
@@ -113,6 +114,27 @@ test "a delay is refused, and never rounded" {
     == "{delay} isn't a delay from 0 to 3600000 ms, in steps of 0.001"
 }
 
+test "a tolerance goes from 0 to 360, and 360 isn't 0" {
+  (text, steps) = each(("0", 0), ("1.5", 15), ("360", 3600))
+  plan = Plan.parse(start + "tolerance grip {text}")
+  expect plan.devices[0].tolerance is none and plan.devices[1].tolerance == steps
+}
+
+test "a tolerance is refused, and never rounded" {
+  limit = each("360.1", "-0.1", "1.55", "1,5", "1°", "99999999999999999999")
+  expect mistake_in("tolerance glue {limit}")
+    == "{limit} isn't a tolerance from 0 to 360, in steps of 0.1"
+}
+
+test "a device is declared before its tolerance, and has one at most" {
+  expect mistake_in("tolerance knife 1\ndevice knife output 2 delay 0")
+    == "no device above this line is named knife"
+  expect Plan.parse(start + "tolerance glue 0\ntolerance glue {each(0, 1)}") fails InvalidPlan {
+    line: 6,
+    reason: "there's already a tolerance for glue",
+  }
+}
+
 test "outputs and bands fit the old format" {
   expect mistake_in("device knife output 16 delay 0") == "16 isn't an output from 0 to 15"
   expect mistake_in("band 0 65536") == "65536 isn't a whole speed from 0 to 65535 rpm"
@@ -140,13 +162,15 @@ type Line =
   | device(Name, output: Few)
   | pulse(Name, on: Twelfth, off: Twelfth)
   | forbid(Name, Name)
+  | tolerance(Name, Twelfth)
   | band(Few, Few)
 
 table Line.text(self) -> Text {
-  :device(name, output) => "device {name} output {output} delay 0"
-  :pulse(name, on, off) => "pulse {name} {on * 30} {off * 30}"
-  :forbid(a, b)         => "forbid {a} {b}"
-  :band(low, high)      => "band {low} {high}"
+  :device(name, output)   => "device {name} output {output} delay 0"
+  :pulse(name, on, off)   => "pulse {name} {on * 30} {off * 30}"
+  :forbid(a, b)           => "forbid {a} {b}"
+  :tolerance(name, limit) => "tolerance {name} {limit * 30}"
+  :band(low, high)        => "band {low} {high}"
 }
 
 // The multiples of 30 degrees that a pulse reaches, including both of its ends.
@@ -165,6 +189,8 @@ fn Line.may_follow(self, above: [Line]) -> Bool {
         and marks(from, to).any(mark => marks(on, off).has(mark))
     })
     :forbid(a, b) => a != b and names.has(a) and names.has(b)
+    :tolerance(name, _) =>
+      names.has(name) and not above.any(line => line is :tolerance(owner, _) and owner == name)
     :band(low, high) => low <= high and not above.has(self)
   }
 }

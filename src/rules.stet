@@ -92,6 +92,14 @@ pub spec fn stays_within(device: Device, band: Band, limit: Int) -> Bool {
   }
 }
 
+pub spec fn keeps_its_tolerance(device: Device, band: Band) -> Bool {
+  if device.tolerance is some(steps) { stays_within(device, band, steps * 100_000) }
+}
+
+pub spec fn gets_a_table(plan: Plan, band: Band) -> Bool {
+  is_safe(plan, band) and every device in plan.devices { keeps_its_tolerance(device, band) }
+}
+
 // Whether `steps` is the tightest whole number of steps that all the devices stay within.
 pub spec fn is_deviation(steps: Int, plan: Plan, band: Band) -> Bool {
   steps >= 0
@@ -122,13 +130,15 @@ pub spec fn share_an_angle(a: Device, b: Device) -> Bool {
 pub proof fn only_a_planned_overlap_is_refused(plan: Plan, band: Band) {
   require has_no_delays(plan)
 
-  claim is_safe(plan, band) == every a in plan.devices {
+  claim gets_a_table(plan, band) == every a in plan.devices {
     every b in plan.devices { not (plan.forbids(a, b) and share_an_angle(a, b)) }
   }
 
   prove every device in plan.devices { keeps_its_pulses(device, band) } by {
     prompt_device_keeps_its_pulses(device, band)
   }
+
+  prove every device in plan.devices { keeps_its_tolerance(device, band) }
 
   prove every a in plan.devices {
     every b in plan.devices { never_meet(a, b, band) == not share_an_angle(a, b) }

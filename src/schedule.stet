@@ -4,10 +4,10 @@ part proofs/schedule
 import ./overlap { Speed, Lap, are_together, find_overlap, is_in_band, starts, stay_apart, stops }
 import ./plan { Device, Plan }
 import ./rules {
-  begins, ends, is_safe, is_deviation, keeps_its_pulses, laps_back, meet_at, never_meet,
-  stays_within,
+  begins, ends, gets_a_table, keeps_its_tolerance, is_safe, is_deviation, keeps_its_pulses,
+  laps_back, meet_at, never_meet, stays_within,
 }
-import ./shaft { Band, Pulse }
+import ./shaft { Band, Pulse, Tolerance, degrees }
 import ./timing { Action, is_timed_for, step, worst_error }
 import ./track { Track, UnfitPulse }
 
@@ -24,6 +24,9 @@ pub type Schedule {
   claim every a in @tracks {
     every b in @tracks { obeys_conflicts(@plan, a, b, @band) }
   }
+
+  // No device strays past its tolerance, at any speed in the band.
+  claim every device in @plan.devices { keeps_its_tolerance(device, @band) }
 
 pub spec fn obeys_conflicts(plan: Plan, a: Track, b: Track, band: Band) -> Bool {
   if plan.forbids(a.device, b.device) { are_apart(a, b, band) }
@@ -53,7 +56,26 @@ pub spec fn Collision.is_true_of(self, a: Device, b: Device, band: Band) -> Bool
     and meet_at(a, @first_pulse, b, @second_pulse, band, @speed)
 }
 
-pub type Refusal = unfit(UnfitPulse) | collision(Collision)
+// A device that would be `deviation` steps from its planned angles, rounded up.
+pub data Stray { device: Text, deviation: Size, tolerance: Tolerance }
+
+// Whether the two figures are this device's own, and the first is too large.
+pub spec fn Stray.is_true_of(self, device: Device, band: Band) -> Bool {
+  @device == device.name
+    and device.tolerance == @tolerance
+    and @deviation > @tolerance
+    and stays_within(device, band, @deviation * 100_000)
+    and not stays_within(device, band, (@deviation - 1) * 100_000)
+}
+
+// Whether it's true of the first device to break its tolerance.
+pub spec fn Stray.is_first_in(self, devices: [Device], band: Band) -> Bool {
+  any i, device in devices {
+    @is_true_of(device, band) and every above in devices[..i] { keeps_its_tolerance(above, band) }
+  }
+}
+
+pub type Refusal = unfit(UnfitPulse) | collision(Collision) | stray(Stray)
 
 pub spec fn Refusal.is_true_of(self, plan: Plan, band: Band) -> Bool {
   match self {
@@ -61,6 +83,7 @@ pub spec fn Refusal.is_true_of(self, plan: Plan, band: Band) -> Bool {
     :collision(collision) => any a in plan.devices {
       any b in plan.devices { plan.forbids(a, b) and collision.is_true_of(a, b, band) }
     }
+    :stray(stray) => is_safe(plan, band) and stray.is_first_in(plan.devices, band)
   }
 }
 
@@ -69,12 +92,13 @@ pub Refusal is Shown {
     match self {
       :unfit(pulse) => pulse.text()
       :collision(c) => "{c.first} ({c.first_pulse}) and {c.second} ({c.second_pulse}) would be active together at about {c.speed}"
+      :stray(s) => "{s.device} would be {degrees(s.deviation)}° off, and its tolerance is {degrees(s.tolerance)}°"
     }
   }
 }
 
 pub fn Schedule.new(plan: Plan, band: Band) -> Schedule {
-  claim succeeds == is_safe(plan, band)
+  claim succeeds == gets_a_table(plan, band)
   claim if fails refusal { refusal.is_true_of(plan, band) }
   claim if succeeds { identical(result.plan, plan) and result.band == band }
 
@@ -100,7 +124,25 @@ pub fn Schedule.new(plan: Plan, band: Band) -> Schedule {
   }
 
   proof checked_tracks_are_safe(plan, band, tracks)
+
+  // This comes last, since any other fault is reported in its place.
+  for i, device in plan.devices {
+    invariant every done in plan.devices[..i] { keeps_its_tolerance(done, band) }
+
+    if find_stray(device, band) is some(stray) { fail Refusal.stray(stray) }
+  }
+
   Schedule { plan, band, tracks }
+}
+
+fn find_stray(device: Device, band: Band) -> Stray? {
+  claim (result is none) == keeps_its_tolerance(device, band)
+  claim if result is some(stray) { stray.is_true_of(device, band) }
+
+  tolerance = try device.tolerance
+  deviation = worst_error_of(device, band).ceil_div(step)
+  if deviation <= tolerance { return none }
+  Stray { device: device.name, deviation, tolerance }
 }
 
 fn find_collision(a: Track, b: Track) -> Collision? {

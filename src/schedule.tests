@@ -65,6 +65,45 @@ test "a device with no pulses doesn't widen the deviation" {
   expect deviation_of(sealer + "device idle output 9 delay 500") == 30
 }
 
+test "a device may be off by just its tolerance, and no more" {
+  // The glue drifts by 3 degrees in the first band, and by 3.06 in the second.
+  uneven = each("delay 10", "on-delay 10 off-delay 1", "on-delay 1 off-delay 10")
+  expect verdicts(sealer.replace("delay 10", uneven) + "tolerance glue 3")
+    == ["safe", "glue would be 3.1° off, and its tolerance is 3.0°"]
+}
+
+test "a tolerance covers the rounding of a signal too" {
+  // At 5 rpm the glue is 0.3° late, which a table can make up for. At 6 rpm it's 0.36°.
+  plan = "device glue output 0 delay 10\npulse glue 5 9\ntolerance glue 0\nband 5 5\nband 6 6"
+  expect verdicts(plan) == ["safe", "glue would be 0.1° off, and its tolerance is 0.0°"]
+}
+
+test "a device can be off by more than a turn" {
+  plan = "device glue output 0 delay 1000\npulse glue 5 9\ntolerance glue 360\n"
+  expect verdicts(plan + "band 0 120\nband 0 121")
+    == ["safe", "glue would be 363.0° off, and its tolerance is 360.0°"]
+}
+
+test "a tolerance limits only its own device, and only if that has pulses" {
+  expect verdicts(sealer + "tolerance grip 0\ndevice idle output 9 delay 500\ntolerance idle 0")
+    == ["safe", "safe"]
+}
+
+test "the first device to be declared is blamed, with its own figure" {
+  press = "device press output 1 delay 50\npulse press 0 10\ntolerance press 1\n"
+  expect verdicts(sealer + press + "tolerance glue 3") == [
+    "press would be 15.0° off, and its tolerance is 1.0°",
+    "glue would be 3.1° off, and its tolerance is 3.0°",
+  ]
+}
+
+test "any other fault is reported in place of a broken tolerance" {
+  knife = "device knife output 5 on-delay 0 off-delay 10\npulse knife 5 6"
+  fault = each("forbid glue grip", knife)
+  expect verdicts(sealer + "tolerance glue 1\n" + fault)[1] == verdicts(sealer + fault)[1]
+  expect verdicts(sealer + fault)[1] != "safe"
+}
+
 // A model of the machine, which looks at every tenth of a degree, at every whole rpm. Delays are
 // whole multiples of 50 ms, which is 0.3 degrees for each rpm, so it needs no fractions.
 

@@ -8,6 +8,9 @@ pub type Angle = Int where 0 <= it < steps_per_turn
 pub type Output = Int where 0 <= it < output_count
 pub type Rpm = Int where 0 <= it <= 65_535
 
+// How many steps a device may start or stop from its planned angles.
+pub type Tolerance = Int where 0 <= it <= steps_per_turn
+
 // Every speed from `slowest` to `fastest`, including both and all the fractions between.
 pub data Band { slowest: Rpm, fastest: Rpm } where slowest <= fastest
 
@@ -18,7 +21,7 @@ pub Band is Shown {
   fn text(self) -> Text { "{@slowest}-{@fastest} rpm" }
 }
 
-pub fn degrees(angle: Angle) -> Text { "{angle / 10}.{angle % 10}" }
+pub fn degrees(steps: Size) -> Text { "{steps / 10}.{steps % 10}" }
 
 // How far the shaft turns from one angle until it next reaches another.
 pub fn distance(from: Angle, to: Angle) -> Angle {

@@ -3,11 +3,12 @@
 type Tenths = Decimal(1)
 type Thousandths = Decimal(3)
 
-// Delays are in microseconds, and angles in tenths of a degree.
+// Delays are in microseconds, and angles and tolerances in tenths of a degree.
 pub spec type Statement =
   | device(name: [u8], output: Int, on_delay: Int, off_delay: Int)
   | pulse(name: [u8], on: Int, off: Int)
   | forbid(first: [u8], second: [u8])
+  | tolerance(name: [u8], limit: Int)
   | band(slowest: Int, fastest: Int)
 
 // This is none if there are no words, or they make no sense.
@@ -19,6 +20,7 @@ pub spec fn statement_in(words: [Str]) -> Statement? {
       :device(name, try output.parse_digits(10), try micros(on), try micros(off))
     ["pulse", name, on, off] => :pulse(name, try tenths(on), try tenths(off))
     ["forbid", first, second] => :forbid(first, second)
+    ["tolerance", name, limit] => :tolerance(name, (try Tenths.read(limit)).units)
     ["band", slowest, fastest] => :band(try slowest.parse_digits(10), try fastest.parse_digits(10))
     else => none
   }
