@@ -100,6 +100,10 @@ pub spec fn share_a_speed(a: Band, b: Band) -> Bool {
   any speed: Speed { is_in_band(speed, a) and is_in_band(speed, b) }
 }
 
+pub spec fn has_safe_angle(plan: Plan, a: Band, b: Band) -> Bool {
+  share_a_speed(a, b) and any angle in 0..3600 { is_safe_angle(plan, a, b, angle) }
+}
+
 // What the controller really puts out: the old table before the change, and the new one from then
 // on.
 pub spec fn Event.is_output_on(self, device: Device, place: Int) -> Bool {

@@ -7,7 +7,7 @@ import ./chart
 import ./legacy { Legacy }
 import ./plan { Plan }
 import ./rules { gets_a_table, is_deviation, is_safe }
-import ./schedule { Refusal, Schedule }
+import ./schedule { Refused, Schedule }
 import ./shaft { Band, degrees }
 import ./table_rules { row_angles, table_for, turn_for }
 
@@ -19,14 +19,8 @@ pub data Accepted { band: Band, row_count: Size, deviation: Int }
 pub Accepted is Shown {
   fn text(self) -> Text {
     rows = @row_count.with_noun("row", "rows")
-    "{stem(@band)}.cam: {rows}, devices within {@deviation / 10}.{@deviation % 10}° of the plan"
+    "{@band.file_stem()}.cam: {rows}, devices within {@deviation / 10}.{@deviation % 10}° of the plan"
   }
-}
-
-pub data Refused { band: Band, reason: Refusal }
-
-pub Refused is Shown {
-  fn text(self) -> Text { "no table for {@band}: {@reason}" }
 }
 
 // Where to change between two tables. `safe` is none if their bands share no speed.
@@ -41,7 +35,7 @@ pub Advice is Shown {
       some(:between(first, last)) => "safe from {degrees(first)}° to {degrees(last)}°"
     }
 
-    "change between {stem(@lower)}.cam and {stem(@upper)}.cam: {verdict}"
+    "change between {@lower.file_stem()}.cam and {@upper.file_stem()}.cam: {verdict}"
   }
 }
 
@@ -179,17 +173,15 @@ fn Job.add(edit self, schedule: Schedule) {
   claim if succeeds { was_verified(plan, band) }
 
   written = CamTable.write(schedule)
-  @files.push(OutputFile { name: "{stem(schedule.band)}.cam", bytes: written.bytes })
+  @files.push(OutputFile { name: "{schedule.band.file_stem()}.cam", bytes: written.bytes })
   svg = chart.draw(schedule, written.playback)
-  @files.push(OutputFile { name: "{stem(schedule.band)}.svg", bytes: svg.into_bytes() })
+  @files.push(OutputFile { name: "{schedule.band.file_stem()}.svg", bytes: svg.into_bytes() })
   @accepted.push(Accepted {
     band: schedule.band,
     row_count: written.row_count,
     deviation: schedule.deviation(),
   })
 }
-
-fn stem(band: Band) -> Text { "{band.slowest}-{band.fastest}rpm" }
 
 // A line for each band that has a table, and then one for each pair of tables.
 pub fn Job.summary(self) -> Text {

@@ -1,6 +1,7 @@
 // Every device's signals for one speed band. A Schedule only exists if it's safe to run.
 part proofs/schedule
 
+import ./change_rules { has_safe_angle }
 import ./overlap { Speed, Lap, are_together, find_overlap, is_in_band, starts, stay_apart, stops }
 import ./plan { Device, Plan }
 import ./rules {
@@ -75,7 +76,11 @@ pub spec fn Stray.is_first_in(self, devices: [Device], band: Band) -> Bool {
   }
 }
 
-pub type Refusal = unfit(UnfitPulse) | collision(Collision) | stray(Stray)
+pub type Refusal =
+  | unfit(UnfitPulse)
+  | collision(Collision)
+  | stray(Stray)
+  | no_safe_angle(from: Band)  // Only a picked band is refused for this.
 
 pub spec fn Refusal.is_true_of(self, plan: Plan, band: Band) -> Bool {
   match self {
@@ -84,6 +89,7 @@ pub spec fn Refusal.is_true_of(self, plan: Plan, band: Band) -> Bool {
       any b in plan.devices { plan.forbids(a, b) and collision.is_true_of(a, b, band) }
     }
     :stray(stray) => is_safe(plan, band) and stray.is_first_in(plan.devices, band)
+    :no_safe_angle(from) => gets_a_table(plan, band) and not has_safe_angle(plan, from, band)
   }
 }
 
@@ -93,8 +99,15 @@ pub Refusal is Shown {
       :unfit(pulse) => pulse.text()
       :collision(c) => "{c.first} ({c.first_pulse}) and {c.second} ({c.second_pulse}) would be active together at about {c.speed}"
       :stray(s) => "{s.device} would be {degrees(s.deviation)}° off, and its tolerance is {degrees(s.tolerance)}°"
+      :no_safe_angle(from) => "no safe angle to change from {from.file_stem()}.cam"
     }
   }
+}
+
+pub data Refused { band: Band, reason: Refusal }
+
+pub Refused is Shown {
+  fn text(self) -> Text { "no table for {@band}: {@reason}" }
 }
 
 pub fn Schedule.new(plan: Plan, band: Band) -> Schedule {

@@ -14,12 +14,17 @@ pub type Tolerance = Int where 0 <= it <= steps_per_turn
 // Every speed from `slowest` to `fastest`, including both and all the fractions between.
 pub data Band { slowest: Rpm, fastest: Rpm } where slowest <= fastest
 
+// The range of speeds to pick bands for, and the rpm by which each overlaps the one before.
+pub data Speeds { lowest: Rpm, highest: Rpm, overlap: Rpm } where overlap < highest - lowest
+
 // Lasts from `on` up to, but not at, `off`. If `off` is the smaller, the pulse crosses zero.
 pub data Pulse { on: Angle, off: Angle } where on != off
 
 pub Band is Shown {
   fn text(self) -> Text { "{@slowest}-{@fastest} rpm" }
 }
+
+pub fn Band.file_stem(self) -> Text { "{@slowest}-{@fastest}rpm" }
 
 pub fn degrees(steps: Size) -> Text { "{steps / 10}.{steps % 10}" }
 
