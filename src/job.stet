@@ -5,6 +5,7 @@ import ./change_rules { safety_by_angle, share_a_speed }
 import ./changeover { safe_angles }
 import ./chart
 import ./legacy { Legacy }
+import ./picker { pick_bands }
 import ./plan { Plan }
 import ./rules { gets_a_table, is_deviation, is_safe }
 import ./schedule { Refused, Schedule }
@@ -104,19 +105,26 @@ pub spec fn was_verified(plan: Plan, band: Band) -> Bool {
 }
 
 pub fn Job.new(plan: Plan) -> Job {
-  claim if succeeds { result.answers(plan, plan.bands.keys()) }
+  speeds = plan.speeds else return Job.for_bands(plan, plan.bands.keys())
+  picked = pick_bands(plan, speeds)
+  var job = Job.for_bands(plan, picked.bands)
+  if picked.refused is some(refused) { job.refused.push(refused) }
+  job
+}
+
+fn Job.for_bands(plan: Plan, bands: [Band]) -> Job {
+  claim if succeeds { result.answers(plan, bands) }
   claim if succeeds {
     every accepted in result.accepted { was_verified(plan, accepted.band) }
   }
 
   claim if succeeds {
-    is_advice_for(result.advice, plan, accepted_bands(plan, plan.bands.keys()))
+    is_advice_for(result.advice, plan, accepted_bands(plan, bands))
   }
 
   claim if fails { CamTable.write failed _ }
 
   var job = Job {}
-  bands = plan.bands.keys()
   for i, band in bands {
     invariant job.answers(plan, bands[..i])
     invariant every accepted in job.accepted { was_verified(plan, accepted.band) }

@@ -34,6 +34,13 @@ test "there's no job if the old reader refuses a later band's table" {
   expect Job.new(plan) fails cam_table.Misread { reason: "its checksum is wrong" }
 }
 
+test "picked bands get the tables, charts and lines that they would if written by hand" {
+  devices = sealer.replace("band", "#")
+  picked = Job.new(Plan.parse(devices + "\nspeeds 20 250 overlap 10"))
+  by_hand = Job.new(Plan.parse(devices + "\nband 20 120\nband 110 210\nband 200 250"))
+  expect picked.files.size == 6 and picked == by_hand
+}
+
 // A model of the machine, which runs on nothing but a table's bytes and the devices' delays. Three
 // devices take turns around the shaft, with gaps so small that a band is often only just safe.
 

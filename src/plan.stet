@@ -1,6 +1,6 @@
 // A machine's plan, and the text file that it's read from.
 import unicode
-import ./shaft { Angle, Band, Output, Pulse, Rpm, Tolerance, distance, steps_per_turn }
+import ./shaft { Angle, Band, Output, Pulse, Rpm, Speeds, Tolerance, distance, steps_per_turn }
 import ./statement {
   Statement, has_comment_on_one_line, is_same, micros, says, statement_in, tenths,
 }
@@ -19,6 +19,7 @@ pub type Plan {
   pub readonly devices: List<Device> = [],
   pub readonly conflicts: Set<(Output, Output)> = Set(),
   pub readonly bands: Set<Band> = Set(),
+  pub readonly speeds: Speeds? = none,
 }
   // No two devices share a name or an output.
   claim every i, a in @devices {
@@ -33,6 +34,9 @@ pub type Plan {
       and @devices.any(device => device.output == conflict.0)
       and @devices.any(device => device.output == conflict.1)
   }
+
+  // The bands are either written by hand or picked.
+  claim @bands.is_empty() or @speeds is none
 
 // Each pulse is over, and has been for a step at least, when another begins.
 pub spec fn has_separate_pulses(device: Device) -> Bool {
@@ -68,6 +72,10 @@ pub spec fn Plan.has(self, statement: Statement) -> Bool {
     :band(slowest, fastest) => any band in @bands {
       band.slowest == slowest and band.fastest == fastest
     }
+    :speeds(lowest, highest, overlap) => @speeds is some(speeds)
+      and speeds.lowest == lowest
+      and speeds.highest == highest
+      and speeds.overlap == overlap
   }
 }
 
@@ -75,6 +83,8 @@ pub spec fn Plan.has(self, statement: Statement) -> Bool {
 pub data InvalidPlan { line: Int?, reason: Text }
 
 type Mistake { reason: Text }
+
+const bands_and_speeds = "a plan has either band lines or a speeds line, and not both"
 
 type Degrees = Decimal(1)
 pub type Milliseconds = Decimal(3)
@@ -124,7 +134,7 @@ pub fn Plan.parse(text: Str) -> Plan {
   }
 
   if plan.devices.is_empty() { fail InvalidPlan { line: none, reason: "there's no device" } }
-  if plan.bands.is_empty() {
+  if plan.bands.is_empty() and plan.speeds is none {
     fail InvalidPlan { line: none, reason: "there's no speed band" }
   }
 
@@ -173,6 +183,7 @@ fn Plan.add(edit self, words: [Str]) {
     ["forbid", first, second] => @add_conflict(first, second)
     ["tolerance", name, limit] => @add_tolerance(name, limit)
     ["band", slowest, fastest] => @add_band(slowest, fastest)
+    ["speeds", lowest, highest, "overlap", overlap] => @add_speeds(lowest, highest, overlap)
     [keyword, ..] => fail Mistake { reason: "expected {usage(keyword)}" }
   }
 }
@@ -183,7 +194,8 @@ table usage(keyword: Str) -> Str {
   "forbid"    => "forbid NAME NAME"
   "tolerance" => "tolerance NAME DEGREES"
   "band"      => "band SLOWEST_RPM FASTEST_RPM"
-  else        => "device, pulse, forbid, tolerance or band"
+  "speeds"    => "speeds LOWEST_RPM HIGHEST_RPM overlap RPM"
+  else        => "device, pulse, forbid, tolerance, band or speeds"
 }
 
 fn Plan.add_device(edit self, name: Str, number: Str, on_delay: Str, off_delay: Str) {
@@ -290,8 +302,30 @@ fn Plan.add_band(edit self, slowest_text: Str, fastest_text: Str) {
     fail Mistake { reason: "a band's slowest speed comes first" }
   }
 
+  if @speeds is not none { fail Mistake { reason: bands_and_speeds } }
   band = Band { slowest, fastest }
   if not @bands.add(band) { fail Mistake { reason: "there's already a band {band}" } }
+}
+
+fn Plan.add_speeds(edit self, lowest_text: Str, highest_text: Str, overlap_text: Str) {
+  claim if succeeds {
+    lowest_text.parse_digits(10) is some(lowest)
+      and highest_text.parse_digits(10) is some(highest)
+      and overlap_text.parse_digits(10) is some(overlap)
+      and gains(old self, self, :speeds(lowest, highest, overlap))
+  }
+
+  lowest = parse_rpm(lowest_text)
+  highest = parse_rpm(highest_text)
+  overlap = parse_rpm(overlap_text)
+  if lowest > highest { fail Mistake { reason: "the lowest speed comes first" } }
+  if overlap >= highest - lowest {
+    fail Mistake { reason: "the overlap has to be less than the highest speed minus the lowest" }
+  }
+
+  if @speeds is not none { fail Mistake { reason: "there's already a speeds line" } }
+  if not @bands.is_empty() { fail Mistake { reason: bands_and_speeds } }
+  @speeds = Speeds { lowest, highest, overlap }
 }
 
 fn Plan.find_device(self, name: Str) -> Size {

@@ -58,11 +58,14 @@ test "a plan needs a device and a band" {
 }
 
 test "a line that isn't understood is never skipped" {
-  expect mistake_in("forbit glue grip") == "expected device, pulse, forbid, tolerance or band"
+  expect mistake_in("forbit glue grip")
+    == "expected device, pulse, forbid, tolerance, band or speeds"
   expect mistake_in("forbid glue grip knife") == "expected forbid NAME NAME"
   expect mistake_in("pulse glue 90") == "expected pulse NAME ON_ANGLE OFF_ANGLE"
   expect mistake_in("tolerance glue") == "expected tolerance NAME DEGREES"
   expect mistake_in("band 60") == "expected band SLOWEST_RPM FASTEST_RPM"
+  expect mistake_in(each("speeds 0 60", "speeds 0 60 5", "speeds 0 60 lap 5"))
+    == "expected speeds LOWEST_RPM HIGHEST_RPM overlap RPM"
   expect mistake_in("device knife output 2").starts_with("expected device NAME output N")
 }
 
@@ -142,6 +145,39 @@ test "outputs and bands fit the old format" {
   expect mistake_in("band 61 60") == "a band's slowest speed comes first"
   expect mistake_in("band 0 60") == "there's already a band 0-60 rpm"
   expect mistake_in("band 65535 65535") == "accepted"
+}
+
+fn with_speeds(lines: Str) -> Plan { Plan.parse("device glue output 0 delay 12\n{lines}") }
+
+test "speeds are whole rpm, with an overlap that's less than their range" {
+  expect with_speeds("speeds 0 65535 overlap 65534").speeds
+    == Speeds { lowest: 0, highest: 65_535, overlap: 65_534 }
+  expect with_speeds("speeds 7 8 overlap 0").speeds == Speeds { lowest: 7, highest: 8, overlap: 0 }
+
+  too_wide = "the overlap has to be less than the highest speed minus the lowest"
+  (numbers, why) = each(
+    ("10 60 overlap 50", too_wide),
+    ("60 60 overlap 0", too_wide),
+    ("61 60 overlap 0", "the lowest speed comes first"),
+    ("0.5 60 overlap 0", "0.5 isn't a whole speed from 0 to 65535 rpm"),
+    ("0 65536 overlap 0", "65536 isn't a whole speed from 0 to 65535 rpm"),
+    ("0 60 overlap -1", "-1 isn't a whole speed from 0 to 65535 rpm"),
+  )
+
+  expect with_speeds("speeds {numbers}") fails InvalidPlan { line: 2, reason } and reason == why
+}
+
+test "a plan has either bands or one speeds line" {
+  speeds = "speeds 0 60 overlap 5"
+  expect with_speeds("{speeds}\n{speeds}") fails InvalidPlan {
+    line: 3,
+    reason: "there's already a speeds line",
+  }
+
+  expect with_speeds(each("{speeds}\nband 0 60", "band 0 60\n{speeds}")) fails InvalidPlan {
+    line: 3,
+    reason: "a plan has either band lines or a speeds line, and not both",
+  }
 }
 
 test "a damaged plan is read or refused, with no panic" (position: u16, new_byte: u8?) {

@@ -10,6 +10,7 @@ pub spec type Statement =
   | forbid(first: [u8], second: [u8])
   | tolerance(name: [u8], limit: Int)
   | band(slowest: Int, fastest: Int)
+  | speeds(lowest: Int, highest: Int, overlap: Int)
 
 // This is none if there are no words, or they make no sense.
 pub spec fn statement_in(words: [Str]) -> Statement? {
@@ -22,6 +23,11 @@ pub spec fn statement_in(words: [Str]) -> Statement? {
     ["forbid", first, second] => :forbid(first, second)
     ["tolerance", name, limit] => :tolerance(name, (try Tenths.read(limit)).units)
     ["band", slowest, fastest] => :band(try slowest.parse_digits(10), try fastest.parse_digits(10))
+    ["speeds", lowest, highest, "overlap", overlap] => :speeds(
+      try lowest.parse_digits(10),
+      try highest.parse_digits(10),
+      try overlap.parse_digits(10),
+    )
     else => none
   }
 }
