@@ -4,15 +4,18 @@ import ./plan { Plan }
 import ./rules { gets_a_table }
 import ./schedule { Refusal, Refused, Schedule }
 import ./shaft { Band, Rpm, Speeds }
+import ./width_limit { width_limit }
 
 // If the bands stop short of the highest speed, `refused` is the narrowest that could come next.
 pub data Picked { bands: List<Band>, refused: Refused? }
 
 pub fn pick_bands(plan: Plan, speeds: Speeds) -> Picked {
+  widest = width_limit(plan)
   var bands = List<Band>(), slowest = speeds.lowest
   loop {
     narrowest = Band { slowest, fastest: slowest + speeds.overlap + 1 }
-    band = widen(plan, bands.last(), narrowest, speeds.highest) catch reason {
+    limit = min(slowest + widest, speeds.highest)
+    band = widen(plan, bands.last(), narrowest, limit) catch reason {
       return Picked { bands, refused: Refused { band: narrowest, reason } }
     }
 
