@@ -104,16 +104,27 @@ pub fn AngleSet.longest_free_run(self) -> FreeRun {
 fn AngleSet.free_angles(self) -> [Bool; steps_per_turn] {
   claim every angle in 0..3600 { result[angle] == not @has(angle) }
 
-  var is_free = [true; steps_per_turn]
+  // Runs may overlap a great deal, so each goes on from where the earlier ones ended.
+  var is_free = [true; steps_per_turn], end = 0
   for start, length in @lengths {
+    invariant every angle in 0..3600 {
+      is_free[angle] == not any done in 0..start { (angle - done).floor_mod(3600) < @lengths[done] }
+    }
+
+    invariant every angle in 0..3600 {
+      if (angle - start).floor_mod(3600) < end - start { not is_free[angle] }
+    }
+
     spec before = is_free
-    for place in start..start + length {
+    for place in max(start, end)..start + length {
       invariant every angle in 0..3600 {
         is_free[angle] == (before[angle] and (angle - start).floor_mod(3600) >= place - start)
       }
 
       is_free[place % steps_per_turn] = false
     }
+
+    end = max(end, start + length)
   }
 
   is_free
