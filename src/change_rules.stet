@@ -4,7 +4,9 @@ part proofs/change_rules
 
 import ./overlap { Speed, at_rpm, is_in_band, position }
 import ./plan { Device, Plan }
-import ./rules { is_in_band_or_still, is_lost, is_safe, keeps_its_pulses, runs_into }
+import ./rules {
+  gets_a_table, is_in_band_or_still, is_lost, is_safe, keeps_its_pulses, runs_into, stays_within,
+}
 import ./shaft { Band, Pulse }
 import ./table_rules { is_signaled_at }
 import ./timing { Delay, advance }
@@ -159,4 +161,30 @@ pub spec fn has_own_signal(device: Device, pulse: Pulse, next: Pulse, event: Eve
   event.goes_on(device, pulse, 0)
     < event.goes_off(device, pulse, 0)
     < event.goes_on(device, next, if next.on <= pulse.on { 1 } else { 0 })
+}
+
+// A change takes each start and stop from one table or the other, so tolerances hold through it. If
+// two of them fit in the planned gap from `x` to the `y` of some lap, `x` is over when `y` begins.
+pub proof fn tolerances_keep_the_order(
+  plan: Plan,
+  a: Device,
+  x: Pulse,
+  b: Device,
+  y: Pulse,
+  lap: Int,
+  event: Event,
+) {
+  require gets_a_table(plan, event.from), gets_a_table(plan, event.to)
+  require is_in_band(event.speed, event.from), is_in_band(event.speed, event.to)
+  require plan.devices.has(a), a.pulses.has(x), plan.devices.has(b), b.pulses.has(y)
+  require a.tolerance is some(late)
+    and b.tolerance is some(early)
+    and late + early <= y.on + 3600 * lap - (x.on + x.length())
+
+  claim event.ends(a, x, 0) <= event.begins(b, y, lap)
+
+  if a.tolerance is some(late) and b.tolerance is some(early) {
+    edges_stay_within(a, x, 0, late * 100_000, event)
+    edges_stay_within(b, y, lap, early * 100_000, event)
+  }
 }

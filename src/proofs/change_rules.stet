@@ -73,3 +73,16 @@ proof fn signals_keep_their_order(device: Device, pulse: Pulse, next: Pulse, eve
   stays_on_its_side(pulse.on + pulse.length(), 0, device.delays.off, event)
   stays_on_its_side(next.on, if next.on <= pulse.on { 1 } else { 0 }, device.delays.on, event)
 }
+
+// Whichever table an edge is from, it lands within the limit that both tables keep.
+proof fn edges_stay_within(device: Device, pulse: Pulse, lap: Int, limit: Int, event: Event) {
+  require stays_within(device, event.from, limit), stays_within(device, event.to, limit)
+  require is_in_band(event.speed, event.from), is_in_band(event.speed, event.to)
+  require device.pulses.has(pulse)
+
+  spec on = pulse.on + 3600 * lap
+  claim event.begins(device, pulse, lap)
+    >= position(on, 0, event.speed) - limit * event.speed.minutes
+  claim event.ends(device, pulse, lap)
+    <= position(on + pulse.length(), 0, event.speed) + limit * event.speed.minutes
+}
