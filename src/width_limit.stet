@@ -3,19 +3,49 @@
 // A table is timed for the middle of its band. So at one end or the other, the delays close the gap
 // between two edges by an amount that depends only on the band's width. Rounding can give back less
 // than a step of that.
+part proofs/width_limit
+
+import ./overlap { Speed, at_rpm, is_in_band }
 import ./plan { Device, Plan }
-import ./shaft { Angle, Rpm, distance }
-import ./timing { Delay, step }
+import ./rules {
+  begins, ends, gets_a_table, is_in_band_or_still, is_lost, keeps_its_pulses, keeps_its_tolerance,
+  meet_at, never_meet, runs_into,
+}
+import ./shaft { Angle, Band, Pulse, Rpm, distance }
+import ./timing { Delay, advance, step }
 
 const no_limit = 65_535
 
 // In rpm. A band that's within this may still be refused.
 pub fn width_limit(plan: Plan) -> Rpm {
+  claim every band: Band {
+    if gets_a_table(plan, band) { width(band) <= result }
+  }
+
   var limit: Rpm = no_limit
   for a in plan.devices {
+    invariant every band: Band {
+      if gets_a_table(plan, band) { width(band) <= limit }
+    }
+
     limit = min(limit, device_limit(a))
     for b in plan.devices {
+      invariant every band: Band {
+        if gets_a_table(plan, band) { width(band) <= limit }
+      }
+
       if plan.conflicts.has((a.output, b.output)) {
+        prove every band: Band {
+          if gets_a_table(plan, band) {
+            has_room_for_pauses(a, b, band) and has_room_for_pauses(b, a, band)
+          }
+        } by {
+          if gets_a_table(plan, band) {
+            conflict_needs_room(a, b, band)
+            conflict_needs_room(b, a, band)
+          }
+        }
+
         limit = min(limit, min(pause_limit(a, b), pause_limit(b, a)))
       }
     }
@@ -26,8 +56,28 @@ pub fn width_limit(plan: Plan) -> Rpm {
 
 // A device has to keep its tolerance, its pauses and its pulses.
 fn device_limit(device: Device) -> Rpm {
+  claim every band: Band {
+    if keeps_its_pulses(device, band) and keeps_its_tolerance(device, band) {
+      width(band) <= result
+    }
+  }
+
+  prove every band: Band {
+    if keeps_its_pulses(device, band) {
+      has_room_for_pulses(device, band) and has_room_for_pauses(device, device, band)
+    }
+  } by {
+    if keeps_its_pulses(device, band) { pulses_need_room(device, band) }
+  }
+
   var limit = min(tolerance_limit(device), pause_limit(device, device))
   for pulse in device.pulses {
+    invariant every band: Band {
+      if keeps_its_pulses(device, band) and keeps_its_tolerance(device, band) {
+        width(band) <= limit
+      }
+    }
+
     limit = min(limit, gap_limit(pulse.length(), device.delays.on, device.delays.off))
   }
 
@@ -35,16 +85,40 @@ fn device_limit(device: Device) -> Rpm {
 }
 
 fn tolerance_limit(device: Device) -> Rpm {
+  claim every band: Band {
+    if keeps_its_tolerance(device, band) { width(band) <= result }
+  }
+
   if device.pulses.is_empty() { return no_limit }
   tolerance = device.tolerance else return no_limit
+  prove every band: Band {
+    if keeps_its_tolerance(device, band) {
+      drift(max(device.delays.on, device.delays.off), band) <= tolerance * step
+    }
+  } by {
+    rules.worst_error_is_the_limit(device, band, tolerance * step)
+  }
+
   drift_limit(tolerance * step, max(device.delays.on, device.delays.off))
 }
 
 // Each pulse of `a` has to stop by the time that the next of `b` starts.
 fn pause_limit(a: Device, b: Device) -> Rpm {
+  claim every band: Band {
+    if has_room_for_pauses(a, b, band) { width(band) <= result }
+  }
+
   var limit: Rpm = no_limit
   for x in a.pulses {
+    invariant every band: Band {
+      if has_room_for_pauses(a, b, band) { width(band) <= limit }
+    }
+
     for y in b.pulses {
+      invariant every band: Band {
+        if has_room_for_pauses(a, b, band) { width(band) <= limit }
+      }
+
       limit = min(limit, gap_limit(distance(x.off, y.on), a.delays.off, b.delays.on))
     }
   }
@@ -54,10 +128,18 @@ fn pause_limit(a: Device, b: Device) -> Rpm {
 
 // In any wider band, two edges that are planned `gap` steps apart would pass each other.
 fn gap_limit(gap: Angle, first: Delay, second: Delay) -> Rpm {
+  claim every band: Band {
+    if has_room(gap, first, second, band) { width(band) <= result }
+  }
+
   drift_limit((gap + 1) * step, (first - second).abs())
 }
 
 // The widest band in which a delay drifts by at most `room` microdegrees from the middle to an end.
 fn drift_limit(room: Size, delay: Delay) -> Rpm {
+  claim every band: Band {
+    if drift(delay, band) <= room { width(band) <= result }
+  }
+
   if delay == 0 { no_limit } else { min(room / (3 * delay), no_limit) }
 }

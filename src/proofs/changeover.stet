@@ -271,18 +271,6 @@ spec fn clash(x: Span, y: Span, event: Event) -> Bool {
       and effect_of(x.start, event) < effect_of(y.stop, event))
 }
 
-// The speed at which a straight line is zero, if it's above zero at one end of the band and below
-// at the other.
-proof fn line_crosses_zero(at_rest: Int, slope: Int, band: Band) {
-  require -1_000_000_000_000_000_000 <= at_rest <= 1_000_000_000_000_000_000,
-    -100_000_000_000 <= slope <= 100_000_000_000
-  require (at_rest + slope * band.slowest > 0 and at_rest + slope * band.fastest < 0)
-    or (at_rest + slope * band.slowest < 0 and at_rest + slope * band.fastest > 0)
-
-  claim slope != 0 and is_in_band(Speed { turns: at_rest.abs(), minutes: slope.abs() }, band)
-  claim at_rest * slope.abs() + slope * at_rest.abs() == 0
-}
-
 // If neither pulse comes first at every speed, then on the way from one end of the band to the
 // other, their middles pass each other.
 proof fn meeting_has_a_speed(x: Span, y: Span, change: Change, at: Place) {
@@ -304,7 +292,7 @@ proof fn meeting_has_a_speed(x: Span, y: Span, change: Change, at: Place) {
     middles_are_a_line(x, y, change, at, one)
     middles_are_a_line(x, y, change, at, other)
     prove at_rest + slope * one.turns < 0 and at_rest + slope * other.turns > 0
-    line_crosses_zero(at_rest, slope, change.speeds)
+    overlap.line_crosses_zero(at_rest, slope, change.speeds)
     speed = Speed { turns: at_rest.abs(), minutes: slope.abs() }
     middles_are_a_line(x, y, change, at, speed)
   }
