@@ -5,11 +5,12 @@ import ./change_rules { safety_by_angle, share_a_speed }
 import ./changeover { safe_angles }
 import ./chart
 import ./legacy { Legacy }
-import ./picker { pick_bands }
+import ./pick_rules { are_picked, covers }
+import ./picker { is_dead_end, pick_bands }
 import ./plan { Plan }
 import ./rules { gets_a_table, is_deviation, is_safe }
 import ./schedule { Refused, Schedule }
-import ./shaft { Band, degrees }
+import ./shaft { Band, Speeds, degrees }
 import ./table_rules { row_angles, table_for, turn_for }
 
 pub data OutputFile { name: Text, bytes: List<u8> }
@@ -64,6 +65,24 @@ pub spec fn accepted_bands(plan: Plan, bands: [Band]) -> List<Band> {
   bands.filter(band => gets_a_table(plan, band))
 }
 
+// Whether `bands` are just the ones that should get tables, in order.
+pub spec fn are_table_bands(bands: [Band], plan: Plan) -> Bool {
+  match plan.speeds {
+    none => bands == accepted_bands(plan, plan.bands.keys())
+    some(speeds) => are_picked(bands, plan, speeds)
+  }
+}
+
+// Whether tables for `bands` are all that the plan asks for.
+pub spec fn is_complete(bands: [Band], plan: Plan) -> Bool {
+  match plan.speeds {
+    none => plan.bands.all(band => gets_a_table(plan, band))
+    some(speeds) => covers(bands, speeds.lowest, speeds.highest)
+  }
+}
+
+pub spec fn Job.table_bands(self) -> List<Band> { @accepted.map(accepted => accepted.band) }
+
 pub spec fn Accepted.is_true_of(self, plan: Plan) -> Bool {
   @row_count == row_angles(turn_for(plan, @band)).size and is_deviation(@deviation, plan, @band)
 }
@@ -105,8 +124,36 @@ pub spec fn was_verified(plan: Plan, band: Band) -> Bool {
 }
 
 pub fn Job.new(plan: Plan) -> Job {
+  claim if succeeds {
+    bands = result.table_bands()
+    are_table_bands(bands, plan)
+      and are_files_for(result.files, plan, bands)
+      and is_advice_for(result.advice, plan, bands)
+      and result.refused.is_empty() == is_complete(bands, plan)
+  }
+
+  claim if succeeds {
+    every accepted in result.accepted {
+      accepted.is_true_of(plan) and was_verified(plan, accepted.band)
+    }
+  }
+
+  // Each band that's written by hand gets an answer. Picking refuses one band at most.
+  claim if succeeds {
+    match plan.speeds {
+      none => result.answers(plan, plan.bands.keys())
+      some(speeds) => result.refused.size <= 1 and every refused in result.refused {
+        is_dead_end(refused, result.table_bands().last(), plan, speeds)
+      }
+    }
+  }
+
+  claim if fails { CamTable.write failed _ }
+
   speeds = plan.speeds else return Job.for_bands(plan, plan.bands.keys())
   picked = pick_bands(plan, speeds)
+  proof pick_rules.picked_bands_leave_no_gap(picked.bands, plan, speeds)
+  prove accepted_bands(plan, picked.bands) == picked.bands
   var job = Job.for_bands(plan, picked.bands)
   if picked.refused is some(refused) { job.refused.push(refused) }
   job
@@ -197,21 +244,20 @@ pub fn Job.summary(self) -> Text {
 }
 
 // Whoever loads a table by its name gets that band's own, and only if the band is accepted.
-pub proof fn a_name_can_be_trusted(files: [OutputFile], plan: Plan, band: Band) {
-  require are_files_for(files, plan, accepted_bands(plan, plan.bands.keys()))
+pub proof fn a_name_can_be_trusted(files: [OutputFile], plan: Plan, bands: [Band], band: Band) {
+  require are_table_bands(bands, plan), are_files_for(files, plan, bands)
 
+  spec is_asked_for = if plan.speeds is none { plan.bands.has(band) } else { bands.has(band) }
   claim files.any(file => file.name == file_name(band, "cam"))
-    == (plan.bands.has(band) and gets_a_table(plan, band))
+    == (is_asked_for and gets_a_table(plan, band))
   claim every file in files {
     if file.name == file_name(band, "cam") { file.bytes == table_for(plan, band) }
   }
-
-  bands = accepted_bands(plan, plan.bands.keys())
 
   // No two bands share a name, and no chart has a table's.
   prove every i, file in files {
     (file.name == file_name(band, "cam")) == (i % 2 == 0 and bands[i / 2] == band)
   }
 
-  prove bands.has(band) == (plan.bands.has(band) and gets_a_table(plan, band))
+  prove bands.has(band) == (is_asked_for and gets_a_table(plan, band))
 }

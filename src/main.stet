@@ -6,10 +6,9 @@ import file_trees
 import io
 import system
 import ./cam_table { Misread }
-import ./job { Job, OutputFile, are_files_for, accepted_bands, was_verified }
+import ./job { Job, OutputFile, are_files_for, are_table_bands, is_complete, was_verified }
 import ./legacy { Legacy, max_table_bytes }
 import ./plan { Plan }
-import ./rules { gets_a_table }
 
 // There's one way to change the disk, and `write` says what's saved by it.
 claim never uses files except [files.read, save]
@@ -79,17 +78,23 @@ fn write(plan_file: cli.File, folder: cli.File) -> u8 {
   // What's saved is the accepted bands' files, and only once the old reader has played every table.
   claim before save(to, files) {
     to == folder and any read_plan(from) returned plan {
-      bands = accepted_bands(plan, plan.bands.keys())
       from == plan_file
-        and are_files_for(files, plan, bands)
-        and every band in bands { was_verified(plan, band) }
+        and any Job.new(_) returned job {
+          bands = job.table_bands()
+          are_table_bands(bands, plan)
+            and are_files_for(files, plan, bands)
+            and every band in bands { was_verified(plan, band) }
+        }
     }
   }
 
-  // The exit code is 0 just if every band has its table.
+  // The exit code is 0 just if every band has its table, or the picked ones cover the whole range.
   claim if succeeds {
     save returned _ and any read_plan(_) returned plan {
-      result == if plan.bands.all(band => gets_a_table(plan, band)) { 0 } else { 1 }
+      any Job.new(_) returned job {
+        are_table_bands(job.table_bands(), plan)
+          and result == if is_complete(job.table_bands(), plan) { 0 } else { 1 }
+      }
     }
   }
 
