@@ -108,10 +108,6 @@ fn AngleSet.free_angles(self) -> [Bool; steps_per_turn] {
   var is_free = [true; steps_per_turn], end = 0
   for start, length in @lengths {
     invariant every angle in 0..3600 {
-      is_free[angle] == not any done in 0..start { (angle - done).floor_mod(3600) < @lengths[done] }
-    }
-
-    invariant every angle in 0..3600 {
       if (angle - start).floor_mod(3600) < end - start { not is_free[angle] }
     }
 

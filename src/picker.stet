@@ -67,6 +67,7 @@ fn widen(plan: Plan, previous: Band?, narrowest: Band, limit: Rpm) -> Band {
   }
 
   for fastest in reverse narrowest.fastest + 1..limit + 1 {
+    // Every higher top has been tried.
     invariant can_none_follow(narrowest.slowest, fastest, limit, previous, plan)
 
     band = Band { ..narrowest, fastest }

@@ -138,8 +138,6 @@ pub proof fn only_a_planned_overlap_is_refused(plan: Plan, band: Band) {
     prompt_device_keeps_its_pulses(device, band)
   }
 
-  prove every device in plan.devices { keeps_its_tolerance(device, band) }
-
   prove every a in plan.devices {
     every b in plan.devices { never_meet(a, b, band) == not share_an_angle(a, b) }
   } by {

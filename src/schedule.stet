@@ -155,8 +155,6 @@ fn find_stray(device: Device, band: Band) -> Stray? {
   tolerance = try device.tolerance
   deviation = worst_error_of(device, band).ceil_div(step)
   proof rules.worst_error_is_the_limit(device, band, tolerance * step)
-  proof rules.worst_error_is_the_limit(device, band, deviation * step)
-  proof rules.worst_error_is_the_limit(device, band, (deviation - 1) * step)
   if deviation <= tolerance { return none }
   Stray { device: device.name, deviation, tolerance }
 }

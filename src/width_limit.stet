@@ -35,17 +35,7 @@ pub fn width_limit(plan: Plan) -> Rpm {
       }
 
       if plan.conflicts.has((a.output, b.output)) {
-        prove every band: Band {
-          if gets_a_table(plan, band) {
-            has_room_for_pauses(a, b, band) and has_room_for_pauses(b, a, band)
-          }
-        } by {
-          if gets_a_table(plan, band) {
-            conflict_needs_room(a, b, band)
-            conflict_needs_room(b, a, band)
-          }
-        }
-
+        proof conflict_needs_room(plan, a, b)
         limit = min(limit, min(pause_limit(a, b), pause_limit(b, a)))
       }
     }
@@ -72,12 +62,6 @@ fn device_limit(device: Device) -> Rpm {
 
   var limit = min(tolerance_limit(device), pause_limit(device, device))
   for pulse in device.pulses {
-    invariant every band: Band {
-      if keeps_its_pulses(device, band) and keeps_its_tolerance(device, band) {
-        width(band) <= limit
-      }
-    }
-
     limit = min(limit, gap_limit(pulse.length(), device.delays.on, device.delays.off))
   }
 
@@ -110,15 +94,7 @@ fn pause_limit(a: Device, b: Device) -> Rpm {
 
   var limit: Rpm = no_limit
   for x in a.pulses {
-    invariant every band: Band {
-      if has_room_for_pauses(a, b, band) { width(band) <= limit }
-    }
-
     for y in b.pulses {
-      invariant every band: Band {
-        if has_room_for_pauses(a, b, band) { width(band) <= limit }
-      }
-
       limit = min(limit, gap_limit(distance(x.off, y.on), a.delays.off, b.delays.on))
     }
   }

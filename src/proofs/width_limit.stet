@@ -28,13 +28,6 @@ spec fn gap_left(gap: Int, first: Delay, second: Delay, band: Band, rpm: Int) ->
   (gap + advance(first, band) - advance(second, band)) * 100_000 + 6 * (second - first) * rpm
 }
 
-proof fn an_open_gap_has_room(gap: Int, first: Delay, second: Delay, band: Band) {
-  require gap_left(gap, first, second, band, band.slowest) >= 0
-  require gap_left(gap, first, second, band, band.fastest) >= 0
-
-  claim has_room(gap, first, second, band)
-}
-
 proof fn pulse_needs_room(device: Device, pulse: Pulse, band: Band) {
   require not is_lost(pulse, device.delays, band)
 
@@ -44,8 +37,6 @@ proof fn pulse_needs_room(device: Device, pulse: Pulse, band: Band) {
 
   prove is_in_band_or_still(at_rpm(band.slowest), band)
     and is_in_band_or_still(at_rpm(band.fastest), band)
-
-  an_open_gap_has_room(pulse.length(), device.delays.on, device.delays.off, band)
 }
 
 proof fn pause_needs_room(device: Device, pulse: Pulse, next: Pulse, band: Band) {
@@ -55,8 +46,6 @@ proof fn pause_needs_room(device: Device, pulse: Pulse, next: Pulse, band: Band)
 
   prove is_in_band_or_still(at_rpm(band.slowest), band)
     and is_in_band_or_still(at_rpm(band.fastest), band)
-
-  an_open_gap_has_room(distance(pulse.off, next.on), device.delays.off, device.delays.on, band)
 }
 
 proof fn pulses_need_room(device: Device, band: Band) {
@@ -115,20 +104,6 @@ spec fn do_meet(a: Device, x: Pulse, b: Device, y: Pulse, band: Band) -> Bool {
   any speed: Speed { is_in_band(speed, band) and meet_at(a, x, b, y, band, speed) }
 }
 
-proof fn overrun_is_a_meeting(a: Device, x: Pulse, b: Device, y: Pulse, band: Band, speed: Speed) {
-  require not is_lost(x, a.delays, band), not is_lost(y, b.delays, band), is_in_band(speed, band)
-  require pause_at(a, x, b, y, band, speed) < 0
-  require begins(x, 0, a.delays, band, speed) < ends(y, next_lap(x, y), b.delays, band, speed)
-
-  claim do_meet(a, x, b, y, band)
-
-  lap = next_lap(x, y)
-  pulse_lasts(a, x, 0, band, speed)
-  pulse_lasts(b, y, lap, band, speed)
-  prove max(begins(x, 0, a.delays, band, speed), begins(y, lap, b.delays, band, speed))
-    < min(ends(x, 0, a.delays, band, speed), ends(y, lap, b.delays, band, speed))
-}
-
 // In the middle of the band, rounding is too small to take one pulse right over the other.
 proof fn meet_in_the_middle(a: Device, x: Pulse, b: Device, y: Pulse, band: Band) {
   require not is_lost(x, a.delays, band), not is_lost(y, b.delays, band)
@@ -139,7 +114,6 @@ proof fn meet_in_the_middle(a: Device, x: Pulse, b: Device, y: Pulse, band: Band
 
   middle = Speed { turns: band.slowest + band.fastest, minutes: 2 }
   pause_is_a_line(a, x, b, y, band, middle)
-  overrun_is_a_meeting(a, x, b, y, band, middle)
 }
 
 // On the way from an open pause to a closed one, the two overlap by one microdegree.
@@ -155,13 +129,11 @@ proof fn meet_on_closing(a: Device, x: Pulse, b: Device, y: Pulse, band: Band) {
   overlap.line_crosses_zero(at_rest + 1, slope, band)
   speed = Speed { turns: (at_rest + 1).abs(), minutes: slope.abs() }
   pause_is_a_line(a, x, b, y, band, speed)
-  prove pause_at(a, x, b, y, band, speed) == -speed.minutes
   pulse_lasts(a, x, 0, band, speed)
-  pulse_lasts(b, y, next_lap(x, y), band, speed)
-  overrun_is_a_meeting(a, x, b, y, band, speed)
 }
 
-proof fn conflict_needs_room(a: Device, b: Device, band: Band) {
+// A pause that's closed at either end of the band is an overlap. One that's open at both has room.
+proof fn pauses_need_room(a: Device, b: Device, band: Band) {
   require keeps_its_pulses(a, band), keeps_its_pulses(b, band), never_meet(a, b, band)
 
   claim has_room_for_pauses(a, b, band)
@@ -178,8 +150,21 @@ proof fn conflict_needs_room(a: Device, b: Device, band: Band) {
       meet_on_closing(a, x, b, y, band)
     } else if is_closed_at_slowest {
       meet_in_the_middle(a, x, b, y, band)
-    } else {
-      an_open_gap_has_room(gap, a.delays.off, b.delays.on, band)
+    }
+  }
+}
+
+proof fn conflict_needs_room(plan: Plan, a: Device, b: Device) {
+  require plan.devices.has(a), plan.devices.has(b), plan.forbids(a, b)
+
+  claim every band: Band {
+    if gets_a_table(plan, band) {
+      has_room_for_pauses(a, b, band) and has_room_for_pauses(b, a, band)
+    }
+  } by {
+    if gets_a_table(plan, band) {
+      pauses_need_room(a, b, band)
+      pauses_need_room(b, a, band)
     }
   }
 }
