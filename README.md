@@ -3,7 +3,7 @@ Writes the timing tables of a rotary cam controller, in place of the old C write
 for each speed band it advances every signal by its device's delay, puts simultaneous changes in one row,
 and refuses the table if conflicting devices would be active together. Each table is played back by the
 old C reader before it's saved, and gets an SVG timing chart. camtab also says at which angles it's safe to
-change from one table to the next.
+change from one table to the next, and can pick the bands itself, from each device's tolerance.
 
 ## Running it
 Build it with `stet release -o out/camtab`, which needs a C compiler. Ship the whole of out/.
@@ -33,10 +33,49 @@ still in use at 40 rpm or less, Leimdüse and Greifer are active together.
 
 | Exit code | Meaning |
 |-|-|
-| 0 | Every band has a table. |
-| 1 | Some band has none, and the message says why. The other bands' tables are written. |
+| 0 | Every band has a table. Picked bands cover the whole range. |
+| 1 | Some band has none, or picking stopped short, and the message says why. The other bands' tables are written. |
 | 2 | The command line, the plan or the table to show is wrong or can't be read. |
 | 3 | Output couldn't be written, or the old reader disagreed with a table. |
+
+## Tolerances and picked bands
+In place of `band` lines, a plan can give the line's range of speeds, and how far off each device may be:
+
+    device glue output 0 on-delay 12 off-delay 8
+    device grip output 1 on-delay 35 off-delay 25
+    pulse glue 345 25
+    pulse grip 100 210
+    forbid glue grip
+    tolerance glue 4
+    tolerance grip 12
+    speeds 0 300 overlap 5
+
+That gets the same tables, charts and lines as if these three bands had been written by hand:
+
+    0-111rpm.cam: 5 rows, devices within 11.7° of the plan
+    106-216rpm.cam: 5 rows, devices within 11.6° of the plan
+    211-300rpm.cam: 5 rows, devices within 9.4° of the plan
+    change between 0-111rpm.cam and 106-216rpm.cam: safe from 201.8° to 333.3°
+    change between 106-216rpm.cam and 211-300rpm.cam: safe from 185.9° to 326.5°
+
+A band that breaks a tolerance is refused, even one that's written by hand. Being off by exactly the tolerance
+is allowed. A device with no tolerance, or no pulses, limits nothing.
+
+    camtab: no table for 55-120 rpm: glue would be 3.9° off, and its tolerance is 3.6°
+
+The first band starts at the lowest speed, and each later one at the top of the one before, minus the overlap.
+Each gets the highest top at which it qualifies:
+1. It's wider than the overlap, and its top isn't above the highest speed.
+2. It would get a table if it were written by hand.
+3. Unless it's the first, there's a safe angle to change between it and the one before.
+
+If no band qualifies, camtab writes the tables that it has so far, and exits with 1. It gives the reason for the
+narrowest band that could have come next:
+
+    camtab: no table for 60-65 rpm: no safe angle to change from 0-64rpm.cam
+
+**camtab never goes back to narrow an earlier band.** A wide band can leave no safe angle to whatever follows it.
+So after `no safe angle`, a tighter tolerance may get further.
 
 ## Changing tables
 For two tables the fitter sets one angle, in steps of 0.1°. The controller changes there, up or down, at a
@@ -55,13 +94,19 @@ loses no pulse and closes no pause.
 | `no safe angle` | No angle is. Narrower bands move the signals less, and may leave one. |
 | `no speed in common` | The bands share no speed, so the controller can't change between them. |
 
-These lines are advice. They refuse no table, and don't affect the exit code.
+For bands that are written by hand, these lines are advice. They refuse no table, and don't affect the exit code.
+Picked bands always have a safe angle.
 
 **Let neighboring bands overlap by a few rpm,** as in `band 0 65` and `band 60 150`, to leave the controller
 time to reach the angle.
 
 **One change at a time is checked, at a steady speed.** That doesn't cover speeding up or braking during a
 change, or a second change while signals from before the first are still taking effect.
+
+**A safe angle doesn't promise the order of conflicting devices.** A change can take one short pulse right over
+another, so that the two act in the wrong order, but never together. That doesn't make the angle unsafe.
+Tolerances are the way to keep their order: give the two devices tolerances that add up to no more than the
+planned gap between their pulses.
 
 ## The plan
 A UTF-8 text file, with one statement on each line. `#` begins a comment.
@@ -72,27 +117,39 @@ A UTF-8 text file, with one statement on each line. `#` begins a comment.
 | `device grip output 1 on-delay 35 off-delay 25` | One that starts and stops with different delays. |
 | `pulse glue 345 25` | The device itself should be active from 345° to 25°, through zero. |
 | `forbid glue grip` | These two must never be active together. |
+| `tolerance glue 1.5` | It must start and stop no more than 1.5° from its planned angles, at every speed in a band. One for each device at most. |
 | `band 60 150` | Write a table for 60 to 150 rpm, including both. |
+| `speeds 0 300 overlap 5` | Pick bands from 0 to 300 rpm, each overlapping the one before by 5 rpm. The overlap has to be less than the highest speed minus the lowest. |
 
-Angles go from 0 to 360 in steps of 0.1, delays up to an hour in steps of 0.001 ms, and speeds are whole
-rpm up to 65535. Write decimals with a point. legacy/nock.h describes a table's bytes.
+A plan has either `band` lines or one `speeds` line.
+
+Angles and tolerances go from 0 to 360 in steps of 0.1, and a tolerance of 360 isn't 0. Delays go up to an hour
+in steps of 0.001 ms, and speeds are whole rpm up to 65535. Write decimals with a point. legacy/nock.h describes
+a table's bytes.
 
 ## How sure it is
-The proofs judge the code against four modules that are never run: src/statement.stet says what a line of
-the plan means, src/rules.stet when a band is safe, src/table_rules.stet what its table has to be, and
-src/change_rules.stet when it's safe to change tables.
+The proofs judge the code against five modules that are never run: src/statement.stet says what a line of
+the plan means, src/rules.stet when a band gets a table, src/table_rules.stet what its table has to be,
+src/change_rules.stet when it's safe to change tables, and src/pick_rules.stet which bands are to be picked.
 
 **Proved,** with the shaft at a steady speed:
-- A plan that's accepted holds just what its lines say. No `forbid`, pulse, device or band is dropped or
-  added, and no two devices share an output or a name.
+- A plan that's accepted holds just what its lines say. No `forbid`, pulse, device, tolerance, band or range of
+  speeds is dropped or added, and no two devices share an output or a name.
 - No comment runs on past a line break of any kind, where it could pass for a statement.
 - In an accepted band, conflicting devices are never active together, at any speed, including fractions of
   an rpm. Each planned pulse has one signal, and is never lost or joined to another, across zero or elsewhere.
 - In the middle of the band, each device starts and stops within 0.05° of its planned angles.
 - The "within" figure holds for every start and stop at every speed in the band, and 0.1° less wouldn't.
-- A band is refused only if, timed for its middle, it would have such an overlap, or would lose or join a
-  pulse in the table or at the device. The pulses that are blamed do have that fault. With no delays, a band
-  is refused just when the plan itself has conflicting devices on at one angle.
+- No table lets a device start or stop further from the plan than its tolerance, at any speed in its band.
+- A band that's written by hand is refused only if, timed for its middle, it would have such an overlap, would
+  lose or join a pulse in the table or at the device, or would break a tolerance. The pulses that are blamed do
+  have that fault. With no delays, it's refused just when the plan itself has conflicting devices on at one angle.
+- A tolerance is blamed only if the band has no other fault. The device is the first to break its tolerance, and
+  the figure is its own, rounded up.
+- Each picked band is the widest that qualifies, and picking stops short only when none does. Then just the
+  narrowest is refused, for a reason that's true of it.
+- Picked bands leave no gap, and each has a safe angle to change from the one before. A run that writes its
+  tables ends in success just if they cover the whole range.
 - A table holds exactly those signals, in the fewest rows, with simultaneous changes in one row.
 - With all delays at zero, a table equals that of a model of the old writer, byte for byte.
 - Each band gets either a refusal, or its own table under a name that no other band has. Only those tables
@@ -102,6 +159,8 @@ src/change_rules.stet when it's safe to change tables.
   found safe, up or down, at any speed that both bands include, never has conflicting devices active together,
   even turns later. Each pulse is still signaled once in each turn, in one piece, and is never lost or joined to
   another at the device.
+- Two pulses keep their order through a change, if their devices' tolerances add up to no more than the planned
+  gap between them.
 - The run that's found is the longest safe one, and the first of its length. "No safe angle", "any angle" and
   "no speed in common" are each found just when they're true.
 - The Stet code in src/ never overflows or indexes out of range.
@@ -117,4 +176,5 @@ at all 3600 angles. Otherwise nothing is written.
   all, even after a kill, a power cut or a disk fault.
 - That the advice on changing tables is printed as it was found, and that finding it takes only seconds for
   a pair of the densest tables.
+- That picking takes only seconds for 16 devices with 100 pulses, from 0 to 1000 rpm.
 - What the charts show, the exit codes, and the wording of messages, including how their numbers are printed.

@@ -550,3 +550,26 @@ test "when picking stops, the tables so far are saved, and the refused band has 
     expect read_file_bytes("some/144-150rpm.cam") is none
   })
 }
+
+test "the plan in README.md gets the bands that it shows" with scenarios {
+  expect_write(
+    """
+      device glue output 0 on-delay 12 off-delay 8
+      device grip output 1 on-delay 35 off-delay 25
+      pulse glue 345 25
+      pulse grip 100 210
+      forbid glue grip
+      tolerance glue 4
+      tolerance grip 12
+      speeds 0 300 overlap 5
+      """,
+    """
+      0-111rpm.cam: 5 rows, devices within 11.7° of the plan
+      106-216rpm.cam: 5 rows, devices within 11.6° of the plan
+      211-300rpm.cam: 5 rows, devices within 9.4° of the plan
+      change between 0-111rpm.cam and 106-216rpm.cam: safe from 201.8° to 333.3°
+      change between 106-216rpm.cam and 211-300rpm.cam: safe from 185.9° to 326.5°
+
+      """,
+  )
+}
