@@ -148,8 +148,8 @@ src/change_rules.stet when it's safe to change tables, and src/pick_rules.stet w
   the figure is its own, rounded up.
 - Each picked band is the widest that qualifies, and picking stops short only when none does. Then just the
   narrowest is refused, for a reason that's true of it.
-- Picked bands leave no gap, and each has a safe angle to change from the one before. A run that writes its
-  tables ends in success just if they cover the whole range.
+- Picked bands leave no gap, and each has a safe angle to change from the one before. There's a refusal
+  just if they don't cover the whole range. That the program then exits with 1 is only tested.
 - A table holds exactly those signals, in the fewest rows, with simultaneous changes in one row.
 - With all delays at zero, a table equals that of a model of the old writer, byte for byte.
 - Each band gets either a refusal, or its own table under a name that no other band has. Only those tables
