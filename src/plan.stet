@@ -19,6 +19,7 @@ pub type Plan {
   pub readonly devices: List<Device> = [],
   pub readonly conflicts: Set<(Output, Output)> = Set(),
   pub readonly bands: Set<Band> = Set(),
+  pub readonly left_out: Set<(Band, Output)> = Set(),
   pub readonly speeds: Speeds? = none,
 }
   // No two devices share a name or an output.
@@ -38,6 +39,11 @@ pub type Plan {
   // The bands are either written by hand or picked.
   claim @bands.is_empty() or @speeds is none
 
+  // Only a band that's written by hand leaves out a device.
+  claim every entry in @left_out {
+    @bands.has(entry.0) and @devices.any(device => device.output == entry.1)
+  }
+
 // Each pulse is over, and has been for a step at least, when another begins.
 pub spec fn has_separate_pulses(device: Device) -> Bool {
   every i, a in device.pulses {
@@ -50,6 +56,10 @@ pub spec fn has_separate_pulses(device: Device) -> Bool {
 // Whether the two are never to be active together.
 pub spec fn Plan.forbids(self, a: Device, b: Device) -> Bool {
   @conflicts.has((a.output, b.output)) or @conflicts.has((b.output, a.output))
+}
+
+pub fn Plan.leaves_out(self, device: Device, band: Band) -> Bool {
+  @left_out.has((band, device.output))
 }
 
 pub spec fn Plan.has(self, statement: Statement) -> Bool {
@@ -71,6 +81,11 @@ pub spec fn Plan.has(self, statement: Statement) -> Bool {
     }
     :band(slowest, fastest) => any band in @bands {
       band.slowest == slowest and band.fastest == fastest
+    }
+    :without(slowest, fastest, name) => any band in @bands {
+      band.slowest == slowest
+        and band.fastest == fastest
+        and any device in @devices { device.name == name and @leaves_out(device, band) }
     }
     :speeds(lowest, highest, overlap) => @speeds is some(speeds)
       and speeds.lowest == lowest
@@ -182,7 +197,8 @@ fn Plan.add(edit self, words: [Str]) {
     ["pulse", name, on, off] => @add_pulse(name, on, off)
     ["forbid", first, second] => @add_conflict(first, second)
     ["tolerance", name, limit] => @add_tolerance(name, limit)
-    ["band", slowest, fastest] => @add_band(slowest, fastest)
+    ["band", slowest, fastest] => @add_band(slowest, fastest, [])
+    ["band", slowest, fastest, "without", _, ..] => @add_band(slowest, fastest, words[4..])
     ["speeds", lowest, highest, "overlap", overlap] => @add_speeds(lowest, highest, overlap)
     [keyword, ..] => fail Mistake { reason: "expected {usage(keyword)}" }
   }
@@ -193,7 +209,7 @@ table usage(keyword: Str) -> Str {
   "pulse"     => "pulse NAME ON_ANGLE OFF_ANGLE"
   "forbid"    => "forbid NAME NAME"
   "tolerance" => "tolerance NAME DEGREES"
-  "band"      => "band SLOWEST_RPM FASTEST_RPM"
+  "band"      => "band SLOWEST_RPM FASTEST_RPM, and then nothing or without NAME..."
   "speeds"    => "speeds LOWEST_RPM HIGHEST_RPM overlap RPM"
   else        => "device, pulse, forbid, tolerance, band or speeds"
 }
@@ -289,11 +305,16 @@ fn Plan.add_tolerance(edit self, name: Str, limit_text: Str) {
   @devices[index].tolerance = tolerance
 }
 
-fn Plan.add_band(edit self, slowest_text: Str, fastest_text: Str) {
+fn Plan.add_band(edit self, slowest_text: Str, fastest_text: Str, without: [Str]) {
   claim if succeeds {
     slowest_text.parse_digits(10) is some(slowest)
       and fastest_text.parse_digits(10) is some(fastest)
-      and gains(old self, self, :band(slowest, fastest))
+      and every statement: Statement {
+        @has(statement)
+          == ((old self).has(statement)
+            or statement == :band(slowest, fastest)
+            or any name in without { statement == :without(slowest, fastest, name) })
+      }
   }
 
   slowest = parse_rpm(slowest_text)
@@ -305,6 +326,18 @@ fn Plan.add_band(edit self, slowest_text: Str, fastest_text: Str) {
   if @speeds is not none { fail Mistake { reason: bands_and_speeds } }
   band = Band { slowest, fastest }
   if not @bands.add(band) { fail Mistake { reason: "there's already a band {band}" } }
+  for name in without { @leave_out(name, band) }
+}
+
+fn Plan.leave_out(edit self, name: Str, band: Band) {
+  proved require @bands.has(band)
+
+  claim if succeeds {
+    gains(old self, self, :without(band.slowest, band.fastest, name))
+  }
+
+  output = @devices[@find_device(name)].output
+  if not @left_out.add((band, output)) { fail Mistake { reason: "{name} is left out twice" } }
 }
 
 fn Plan.add_speeds(edit self, lowest_text: Str, highest_text: Str, overlap_text: Str) {

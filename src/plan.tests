@@ -63,7 +63,9 @@ test "a line that isn't understood is never skipped" {
   expect mistake_in("forbid glue grip knife") == "expected forbid NAME NAME"
   expect mistake_in("pulse glue 90") == "expected pulse NAME ON_ANGLE OFF_ANGLE"
   expect mistake_in("tolerance glue") == "expected tolerance NAME DEGREES"
-  expect mistake_in("band 60") == "expected band SLOWEST_RPM FASTEST_RPM"
+  expect mistake_in(
+    each("band 60", "band 60 90 glue", "band 60 90 without", "band 60 90 with glue")
+  ) == "expected band SLOWEST_RPM FASTEST_RPM, and then nothing or without NAME..."
   expect mistake_in(each("speeds 0 60", "speeds 0 60 5", "speeds 0 60 lap 5"))
     == "expected speeds LOWEST_RPM HIGHEST_RPM overlap RPM"
   expect mistake_in("device knife output 2").starts_with("expected device NAME output N")
@@ -147,6 +149,32 @@ test "outputs and bands fit the old format" {
   expect mistake_in("band 65535 65535") == "accepted"
 }
 
+test "a band leaves out just the devices on its own line" {
+  plan = Plan.parse(start + "band 0 20 without grip glue\nband 0 30 without grip # glue")
+  expect plan.bands.keys().map(band => plan.devices.map(device => plan.leaves_out(device, band)))
+    == [[false, false], [true, true], [false, true]]
+}
+
+test "a device that's left out is declared above, and named once" {
+  expect mistake_in("band 0 20 without glue knife\ndevice knife output 2 delay 0")
+    == "no device above this line is named knife"
+  expect mistake_in("band 0 20 without glue grip glue") == "glue is left out twice"
+}
+
+test "a device may be named without" {
+  plan = Plan.parse("device without output 3 delay 0\nband 0 20 without without")
+  expect plan.left_out.keys() == [(Band { slowest: 0, fastest: 20 }, 3)]
+}
+
+test "two bands can't have the same speeds, whatever they leave out" {
+  (first, second) =
+    each(("", "without glue"), ("without glue", ""), ("without glue", "without grip"))
+  expect Plan.parse(start + "band 0 20 {first}\nband 0 20 {second}") fails InvalidPlan {
+    line: 6,
+    reason: "there's already a band 0-20 rpm",
+  }
+}
+
 fn with_speeds(lines: Str) -> Plan { Plan.parse("device glue output 0 delay 12\n{lines}") }
 
 test "speeds are whole rpm, with an overlap that's less than their range" {
@@ -165,6 +193,13 @@ test "speeds are whole rpm, with an overlap that's less than their range" {
   )
 
   expect with_speeds("speeds {numbers}") fails InvalidPlan { line: 2, reason } and reason == why
+}
+
+test "a speeds line leaves nothing out" {
+  expect with_speeds("speeds 0 60 overlap 5 without glue") fails InvalidPlan {
+    line: 2,
+    reason: "expected speeds LOWEST_RPM HIGHEST_RPM overlap RPM",
+  }
 }
 
 test "a plan has either bands or one speeds line" {
@@ -199,14 +234,18 @@ type Line =
   | pulse(Name, on: Twelfth, off: Twelfth)
   | forbid(Name, Name)
   | tolerance(Name, Twelfth)
-  | band(Few, Few)
+  | band(Few, Few, without: List<Name>)
 
 table Line.text(self) -> Text {
   :device(name, output)   => "device {name} output {output} delay 0"
   :pulse(name, on, off)   => "pulse {name} {on * 30} {off * 30}"
   :forbid(a, b)           => "forbid {a} {b}"
   :tolerance(name, limit) => "tolerance {name} {limit * 30}"
-  :band(low, high)        => "band {low} {high}"
+  :band(low, high, names) => "band {low} {high}{ending(names)}"
+}
+
+fn ending(names: [Name]) -> Text {
+  if names.is_empty() { "" } else { " without " + names.map(name => "{name}").join(" ") }
 }
 
 // The multiples of 30 degrees that a pulse reaches, including both of its ends.
@@ -227,12 +266,14 @@ fn Line.may_follow(self, above: [Line]) -> Bool {
     :forbid(a, b) => a != b and names.has(a) and names.has(b)
     :tolerance(name, _) =>
       names.has(name) and not above.any(line => line is :tolerance(owner, _) and owner == name)
-    :band(low, high) => low <= high and not above.has(self)
+    :band(low, high, without) => low <= high
+      and not above.any(line => line is :band(from, to, _) and from == low and to == high)
+      and without.all(name => names.has(name) and without.count(other => other == name) == 1)
   }
 }
 
 test "a line is refused just when it's wrong, or clashes with one above" (lines: List<Line>) {
-  var accepted: List<Line> = [:device(:glue, 2), :band(0, 3)]
+  var accepted: List<Line> = [:device(:glue, 2), :band(0, 3, [])]
   for line in lines {
     text = (accepted + [line]).map(each_line => each_line.text()).join("\n")
     if line.may_follow(accepted) {

@@ -10,6 +10,7 @@ pub spec type Statement =
   | forbid(first: [u8], second: [u8])
   | tolerance(name: [u8], limit: Int)
   | band(slowest: Int, fastest: Int)
+  | without(slowest: Int, fastest: Int, name: [u8])
   | speeds(lowest: Int, highest: Int, overlap: Int)
 
 // This is none if there are no words, or they make no sense.
@@ -22,7 +23,8 @@ pub spec fn statement_in(words: [Str]) -> Statement? {
     ["pulse", name, on, off] => :pulse(name, try tenths(on), try tenths(off))
     ["forbid", first, second] => :forbid(first, second)
     ["tolerance", name, limit] => :tolerance(name, (try Tenths.read(limit)).units)
-    ["band", slowest, fastest] => :band(try slowest.parse_digits(10), try fastest.parse_digits(10))
+    ["band", slowest, fastest] | ["band", slowest, fastest, "without", _, ..] =>
+      :band(try slowest.parse_digits(10), try fastest.parse_digits(10))
     ["speeds", lowest, highest, "overlap", overlap] => :speeds(
       try lowest.parse_digits(10),
       try highest.parse_digits(10),
@@ -44,8 +46,12 @@ pub spec fn is_same(a: Statement, b: Statement) -> Bool {
   a == b or (a is :forbid(first, second) and b == :forbid(second, first))
 }
 
+// A band line makes one more statement for each name after `without`.
 pub spec fn says(words: [Str], statement: Statement) -> Bool {
-  statement_in(words) is some(stated) and is_same(statement, stated)
+  stated = statement_in(words) else return false
+  is_same(statement, stated)
+    or (stated is :band(slowest, fastest)
+      and any i in 4..words.size { statement == :without(slowest, fastest, words[i]) })
 }
 
 // Unicode's line breaks: LF, VT, FF, CR, NEL, and the line and paragraph separators.
