@@ -15,13 +15,14 @@ import ./table_rules { row_angles, table_for, turn_for }
 
 pub data OutputFile { name: Text, bytes: List<u8> }
 
-// `deviation` is the "within" figure, in tenths of a degree.
-pub data Accepted { band: Band, row_count: Size, deviation: Int }
+// `deviation` is the "within" figure, in tenths of a degree. `without` names the devices left out.
+pub data Accepted { band: Band, row_count: Size, deviation: Int, without: List<Text> }
 
 pub Accepted is Shown {
   fn text(self) -> Text {
     rows = @row_count.with_noun("row", "rows")
-    "{@band.file_stem()}.cam: {rows}, devices within {@deviation / 10}.{@deviation % 10}° of the plan"
+    line = "{@band.file_stem()}.cam: {rows}, devices within {@deviation / 10}.{@deviation % 10}° of the plan"
+    if @without.is_empty() { line } else { "{line}, without {@without.join(", ")}" }
   }
 }
 
@@ -84,7 +85,10 @@ pub spec fn is_complete(bands: [Band], plan: Plan) -> Bool {
 pub spec fn Job.table_bands(self) -> List<Band> { @accepted.map(accepted => accepted.band) }
 
 pub spec fn Accepted.is_true_of(self, plan: Plan) -> Bool {
-  @row_count == row_angles(turn_for(plan, @band)).size and is_deviation(@deviation, plan, @band)
+  @row_count == row_angles(turn_for(plan, @band)).size
+    and is_deviation(@deviation, plan, @band)
+    and @without
+      == plan.devices.filter(device => plan.leaves_out(device, @band)).map(device => device.name)
 }
 
 // Each of `bands` is either accepted or refused, once and in order, and what's said of it is true.
@@ -235,6 +239,7 @@ fn Job.add(edit self, schedule: Schedule) {
     band: schedule.band,
     row_count: written.row_count,
     deviation: schedule.deviation(),
+    without: schedule.plan.names_left_out(schedule.band),
   })
 }
 

@@ -135,3 +135,39 @@ test "a machine that runs a table keeps its conflicts, its pulses and its deviat
     expect tighter.files.is_empty() and tighter.refused.map(it => it.reason) == [:stray(stray)]
   }
 }
+
+data Member { slots: Set<Three>, lags: Lags, tolerance: Gap?, is_left_out: Bool }
+
+test "a band is as if the devices that it leaves out had no pulses, and no other band changes" (
+  members: [Member; 3],
+  forbidden: Set<(Three, Three)>,
+  x: SlowRpm,
+  y: SlowRpm,
+) {
+  var devices = "", kept_pulses = "", other_pulses = "", names = List<Text>()
+  for d, member in members {
+    (on, off) = (member.lags.on * 50, member.lags.off * 50)
+    devices.add("device d{d} output {outputs[d]} on-delay {on} off-delay {off}\n")
+    if member.tolerance is some(steps) { devices.add("tolerance d{d} {steps}e-1\n") }
+    if member.is_left_out { names.push("d{d}") }
+    edit pulses = if member.is_left_out { other_pulses } else { kept_pulses }
+    for slot in member.slots {
+      pulses.add("pulse d{d} {120 * slot + 5 * d} {120 * slot + 5 * d + 4}\n")
+    }
+  }
+
+  for (a, b) in forbidden {
+    if a != b { devices.add("forbid d{a} d{b}\n") }
+  }
+
+  if names.is_empty() { return }
+  band = "band {min(x, y)} {max(x, y)}"
+  without = "{band} without {names.reversed().join(" ")}\n"
+  job = Job.new(Plan.parse(devices + kept_pulses + other_pulses + without))
+  model = Job.new(Plan.parse(devices + kept_pulses + band))
+  expect job.refused == model.refused and job.files.first() == model.files.first()
+  expect job.accepted == model.accepted.map(accepted => Accepted { ..accepted, without: names })
+
+  full = devices + kept_pulses + other_pulses + "band 30 31\n"
+  expect Job.new(Plan.parse(full + without)).files == Job.new(Plan.parse(full)).files + job.files
+}

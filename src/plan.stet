@@ -62,6 +62,11 @@ pub fn Plan.leaves_out(self, device: Device, band: Band) -> Bool {
   @left_out.has((band, device.output))
 }
 
+// In order of declaration.
+pub fn Plan.names_left_out(self, band: Band) -> List<Text> {
+  @devices.filter(device => @leaves_out(device, band)).map(device => device.name)
+}
+
 pub spec fn Plan.has(self, statement: Statement) -> Bool {
   match statement {
     :device(name, output, on, off) => any device in @devices {

@@ -69,9 +69,23 @@ pub spec fn never_meet(a: Device, b: Device, band: Band) -> Bool {
   }
 }
 
+// The plan's devices, as this band has them. One that's left out has no pulses.
+pub spec fn devices_in(plan: Plan, band: Band) -> List<Device> {
+  claim result.size == plan.devices.size
+  claim every i, device in plan.devices {
+    result[i]
+      == if plan.leaves_out(device, band) { Device { ..device, pulses: [] } } else { device }
+  }
+
+  plan.devices.map(device => {
+    if plan.leaves_out(device, band) { Device { ..device, pulses: [] } } else { device }
+  })
+}
+
 pub spec fn is_safe(plan: Plan, band: Band) -> Bool {
-  plan.devices.all(device => keeps_its_pulses(device, band)) and every a in plan.devices {
-    every b in plan.devices {
+  devices = devices_in(plan, band)
+  devices.all(device => keeps_its_pulses(device, band)) and every a in devices {
+    every b in devices {
       if plan.forbids(a, b) { never_meet(a, b, band) }
     }
   }
@@ -97,15 +111,17 @@ pub spec fn keeps_its_tolerance(device: Device, band: Band) -> Bool {
 }
 
 pub spec fn gets_a_table(plan: Plan, band: Band) -> Bool {
-  is_safe(plan, band) and every device in plan.devices { keeps_its_tolerance(device, band) }
+  is_safe(plan, band)
+    and every device in devices_in(plan, band) { keeps_its_tolerance(device, band) }
 }
 
 // Whether `steps` is the tightest whole number of steps that all the devices stay within.
 pub spec fn is_deviation(steps: Int, plan: Plan, band: Band) -> Bool {
+  devices = devices_in(plan, band)
   steps >= 0
-    and plan.devices.all(device => stays_within(device, band, steps * 100_000))
+    and devices.all(device => stays_within(device, band, steps * 100_000))
     and (steps == 0
-      or any device in plan.devices { not stays_within(device, band, (steps - 1) * 100_000) })
+      or any device in devices { not stays_within(device, band, (steps - 1) * 100_000) })
 }
 
 pub spec fn is_prompt(device: Device) -> Bool { device.delays.on == 0 and device.delays.off == 0 }
@@ -130,16 +146,17 @@ pub spec fn share_an_angle(a: Device, b: Device) -> Bool {
 pub proof fn only_a_planned_overlap_is_refused(plan: Plan, band: Band) {
   require has_no_delays(plan)
 
-  claim gets_a_table(plan, band) == every a in plan.devices {
-    every b in plan.devices { not (plan.forbids(a, b) and share_an_angle(a, b)) }
+  spec devices = devices_in(plan, band)
+  claim gets_a_table(plan, band) == every a in devices {
+    every b in devices { not (plan.forbids(a, b) and share_an_angle(a, b)) }
   }
 
-  prove every device in plan.devices { keeps_its_pulses(device, band) } by {
+  prove every device in devices { keeps_its_pulses(device, band) } by {
     prompt_device_keeps_its_pulses(device, band)
   }
 
-  prove every a in plan.devices {
-    every b in plan.devices { never_meet(a, b, band) == not share_an_angle(a, b) }
+  prove every a in devices {
+    every b in devices { never_meet(a, b, band) == not share_an_angle(a, b) }
   } by {
     prompt_devices_meet_as_planned(a, b, band)
   }

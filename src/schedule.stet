@@ -5,8 +5,8 @@ import ./change_rules { has_safe_angle }
 import ./overlap { Speed, Lap, are_together, find_overlap, is_in_band, starts, stay_apart, stops }
 import ./plan { Device, Plan }
 import ./rules {
-  begins, ends, gets_a_table, keeps_its_tolerance, is_safe, is_deviation, keeps_its_pulses,
-  laps_back, meet_at, never_meet, stays_within,
+  begins, devices_in, ends, gets_a_table, keeps_its_tolerance, is_safe, is_deviation,
+  keeps_its_pulses, laps_back, meet_at, never_meet, stays_within,
 }
 import ./shaft { Band, Pulse, Tolerance, degrees }
 import ./timing { Action, is_timed_for, step, worst_error }
@@ -17,9 +17,11 @@ pub type Schedule {
   pub readonly band: Band,
   pub readonly tracks: List<Track>,
 }
-  // Each of the plan's devices has a track for this band.
+  // Each of the plan's devices has a track for this band. It's empty if the device is left out.
   claim @tracks.size == @plan.devices.size
-  claim every i, track in @tracks { track.device == @plan.devices[i] and track.band == @band }
+  claim every i, track in @tracks {
+    track.device == devices_in(@plan, @band)[i] and track.band == @band
+  }
 
   // Conflicting devices are never active together, at any speed in the band.
   claim every a in @tracks {
@@ -27,7 +29,7 @@ pub type Schedule {
   }
 
   // No device strays past its tolerance, at any speed in the band.
-  claim every device in @plan.devices { keeps_its_tolerance(device, @band) }
+  claim every track in @tracks { keeps_its_tolerance(track.device, @band) }
 
 pub spec fn obeys_conflicts(plan: Plan, a: Track, b: Track, band: Band) -> Bool {
   if plan.forbids(a.device, b.device) { are_apart(a, b, band) }
@@ -83,12 +85,13 @@ pub type Refusal =
   | no_safe_angle(from: Band)  // Only a picked band is refused for this.
 
 pub spec fn Refusal.is_true_of(self, plan: Plan, band: Band) -> Bool {
+  devices = devices_in(plan, band)
   match self {
-    :unfit(pulse) => any device in plan.devices { pulse.is_true_of(device, band) }
-    :collision(collision) => any a in plan.devices {
-      any b in plan.devices { plan.forbids(a, b) and collision.is_true_of(a, b, band) }
+    :unfit(pulse) => any device in devices { pulse.is_true_of(device, band) }
+    :collision(collision) => any a in devices {
+      any b in devices { plan.forbids(a, b) and collision.is_true_of(a, b, band) }
     }
-    :stray(stray) => is_safe(plan, band) and stray.is_first_in(plan.devices, band)
+    :stray(stray) => is_safe(plan, band) and stray.is_first_in(devices, band)
     :no_safe_angle(from) => gets_a_table(plan, band) and not has_safe_angle(plan, from, band)
   }
 }
@@ -115,10 +118,11 @@ pub fn Schedule.new(plan: Plan, band: Band) -> Schedule {
   claim if fails refusal { refusal.is_true_of(plan, band) }
   claim if succeeds { identical(result.plan, plan) and result.band == band }
 
+  devices = devices_for(plan, band)
   var tracks = List<Track>()
-  for device in plan.devices {
+  for device in devices {
     invariant every track in tracks { keeps_its_pulses(track.device, band) }
-    invariant every k, track in tracks { track.device == plan.devices[k] and track.band == band }
+    invariant every k, track in tracks { track.device == devices[k] and track.band == band }
 
     tracks.push(Track.new(device, band) catch pulse { fail Refusal.unfit(pulse) })
   }
@@ -139,13 +143,26 @@ pub fn Schedule.new(plan: Plan, band: Band) -> Schedule {
   proof checked_tracks_are_safe(plan, band, tracks)
 
   // This comes last, since any other fault is reported in its place.
-  for i, device in plan.devices {
-    invariant every done in plan.devices[..i] { keeps_its_tolerance(done, band) }
+  for i, device in devices {
+    invariant every done in devices[..i] { keeps_its_tolerance(done, band) }
 
     if find_stray(device, band) is some(stray) { fail Refusal.stray(stray) }
   }
 
   Schedule { plan, band, tracks }
+}
+
+// A device that's left out stays in the list, with no pulses, so that it keeps its lane in the
+// chart.
+fn devices_for(plan: Plan, band: Band) -> List<Device> {
+  claim result == devices_in(plan, band)
+
+  var devices = copy plan.devices
+  for edit device in devices {
+    if plan.leaves_out(device, band) { device.pulses.clear() }
+  }
+
+  devices
 }
 
 fn find_stray(device: Device, band: Band) -> Stray? {
@@ -187,16 +204,17 @@ fn find_collision(a: Track, b: Track) -> Collision? {
 pub fn Schedule.deviation(self) -> Int {
   claim is_deviation(result, @plan, @band)
 
+  devices = devices_for(@plan, @band)
   var worst = 0
-  for i, device in @plan.devices {
-    invariant worst >= 0, every done in @plan.devices[..i] { worst_error_of(done, @band) <= worst }
-    invariant worst == 0 or any done in @plan.devices[..i] { worst_error_of(done, @band) == worst }
+  for i, device in devices {
+    invariant worst >= 0, every done in devices[..i] { worst_error_of(done, @band) <= worst }
+    invariant worst == 0 or any done in devices[..i] { worst_error_of(done, @band) == worst }
 
     worst = max(worst, worst_error_of(device, @band))
   }
 
   steps = worst.ceil_div(step)
-  prove every device in @plan.devices {
+  prove every device in devices {
     stays_within(device, @band, steps * step)
       and if steps > 0 and worst_error_of(device, @band) == worst {
         not stays_within(device, @band, (steps - 1) * step)

@@ -1,7 +1,7 @@
 // What a band's table has to be, worked out from the plan alone. Only claims use this.
 import ./plan { Device, Plan }
-import ./rules { has_no_delays, is_planned_at, is_prompt }
-import ./shaft { Band, Output }
+import ./rules { devices_in, has_no_delays, is_planned_at, is_prompt }
+import ./shaft { Angle, Band, Output }
 import ./timing { advance, signal_length }
 
 pub spec fn is_set(bits: u16, output: Output) -> Bool { ((bits >> output) & 1) == 1 }
@@ -28,9 +28,20 @@ pub spec fn bits_at(devices: [Device], band: Band, angle: Int) -> u16 {
 // The outputs at each angle of one turn.
 pub spec fn turn_for(plan: Plan, band: Band) -> List<u16> {
   claim result.size == 3600
-  claim every angle in 0..3600 { result[angle] == bits_at(plan.devices, band, angle) }
+  claim every angle in 0..3600 {
+    result[angle] == bits_at(devices_in(plan, band), band, angle)
+  }
 
-  range_list(0, 3600).map(angle => bits_at(plan.devices, band, angle))
+  range_list(0, 3600).map(angle => bits_at(devices_in(plan, band), band, angle))
+}
+
+// A table never signals a device that its band leaves out. Any other device's signals depend on
+// nothing but its own pulses and delays, and the band's speeds.
+pub proof fn just_the_left_out_are_silent(plan: Plan, band: Band, device: Device, angle: Angle) {
+  require plan.devices.has(device)
+
+  claim is_set(turn_for(plan, band)[angle], device.output)
+    == (not plan.leaves_out(device, band) and is_signaled_at(device, band, angle))
 }
 
 // A table has a row at zero, and one row at each angle where any outputs change.
@@ -97,10 +108,10 @@ pub spec fn packed(band: Band, turn: [u16]) -> [u8] {
 
 pub spec fn table_for(plan: Plan, band: Band) -> [u8] { packed(band, turn_for(plan, band)) }
 
-// A model of the old writer, given each of the plan's pulses as a cam. It knows nothing of delays.
+// A model of the old writer, given each of the band's pulses as a cam. It knows nothing of delays.
 // The C code is only tested to agree with it, by way of the new writer.
 pub spec fn old_table_for(plan: Plan, band: Band) -> [u8] {
-  packed(band, range_list(0, 3600).map(angle => planned_bits_at(plan.devices, angle)))
+  packed(band, range_list(0, 3600).map(angle => planned_bits_at(devices_in(plan, band), angle)))
 }
 
 pub spec fn planned_bits_at(devices: [Device], angle: Int) -> u16 {
@@ -114,14 +125,14 @@ pub proof fn no_delays_give_the_old_table(plan: Plan, band: Band) {
 
   claim table_for(plan, band) == old_table_for(plan, band)
 
+  devices = devices_in(plan, band)
   prove every angle in 0..3600 {
-    bits_at(plan.devices, band, angle) == planned_bits_at(plan.devices, angle)
+    bits_at(devices, band, angle) == planned_bits_at(devices, angle)
   } by {
-    prompt_bits_are_as_planned(plan.devices, band, angle)
+    prompt_bits_are_as_planned(devices, band, angle)
   }
 
-  prove turn_for(plan, band)
-    == range_list(0, 3600).map(angle => planned_bits_at(plan.devices, angle))
+  prove turn_for(plan, band) == range_list(0, 3600).map(angle => planned_bits_at(devices, angle))
 }
 
 proof fn prompt_bits_are_as_planned(devices: [Device], band: Band, angle: Int) {

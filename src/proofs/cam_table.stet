@@ -21,16 +21,17 @@ proof fn track_is_as_planned(track: Track, angle: Int) {
 }
 
 proof fn outputs_are_as_planned(bits: u16, schedule: Schedule, angle: Int) {
+  spec devices = devices_in(schedule.plan, schedule.band)
   claim has_signals(bits, schedule.tracks, angle)
-    == (bits == bits_at(schedule.plan.devices, schedule.band, angle))
+    == (bits == bits_at(devices, schedule.band, angle))
 
   prove every i, track in schedule.tracks {
-    is_signaled(track, angle) == is_signaled_at(schedule.plan.devices[i], schedule.band, angle)
+    is_signaled(track, angle) == is_signaled_at(devices[i], schedule.band, angle)
   } by {
     track_is_as_planned(track, angle)
   }
 
-  planned = bits_at(schedule.plan.devices, schedule.band, angle)
+  planned = bits_at(devices, schedule.band, angle)
   prove has_signals(planned, schedule.tracks, angle)
 }
 
@@ -67,8 +68,9 @@ proof fn edges_are_changes(track: Track, angle: Int) {
 proof fn flips_lead_to_the_next_angle(flips: u16, schedule: Schedule, angle: Int) {
   require 0 < angle < 3600, has_edges(flips, schedule.tracks, angle)
 
-  spec before = bits_at(schedule.plan.devices, schedule.band, angle - 1)
-  spec now = bits_at(schedule.plan.devices, schedule.band, angle)
+  spec devices = devices_in(schedule.plan, schedule.band)
+  spec before = bits_at(devices, schedule.band, angle - 1)
+  spec now = bits_at(devices, schedule.band, angle)
   claim now == (before ^ flips)
   claim (flips == 0) == (now == before)
 

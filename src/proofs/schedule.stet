@@ -135,7 +135,10 @@ proof fn checked_pair_is_safe(plan: Plan, a: Track, b: Track) {
 
 proof fn checked_tracks_are_safe(plan: Plan, band: Band, tracks: [Track]) {
   require tracks.size == plan.devices.size
-  require every i, track in tracks { track.device == plan.devices[i] and track.band == band }
+  require every i, track in tracks {
+    track.device == devices_in(plan, band)[i] and track.band == band
+  }
+
   require every track in tracks { keeps_its_pulses(track.device, band) }
   require every track in tracks { is_clear_of(plan, track, tracks, band) }
 
@@ -145,8 +148,8 @@ proof fn checked_tracks_are_safe(plan: Plan, band: Band, tracks: [Track]) {
 
   claim is_safe(plan, band)
 
-  prove every i, a in plan.devices {
-    every j, b in plan.devices {
+  prove every i, a in devices_in(plan, band) {
+    every j, b in devices_in(plan, band) {
       obeys_conflicts(plan, tracks[i], tracks[j], band)
         and if plan.forbids(a, b) { never_meet(a, b, band) }
     }
