@@ -33,7 +33,7 @@ const style: Html = """
 pub fn draw(schedule: Schedule, playback: Playback) -> Text {
   lanes = List.filled_by(
     schedule.tracks.size,
-    i => lane(schedule.tracks[i], playback, heading_height + i * lane_height),
+    i => lane(schedule.tracks[i], schedule.plan, playback, heading_height + i * lane_height),
   )
   lanes_end = heading_height + lanes.size * lane_height
 
@@ -70,9 +70,10 @@ fn scale() -> List<Html> {
   labels
 }
 
-fn lane(track: Track, playback: Playback, top: Int) -> Html {
+fn lane(track: Track, plan: Plan, playback: Playback, top: Int) -> Html {
   device = track.device
   delays = "on after {milliseconds(device.delays.on)}, off after {milliseconds(device.delays.off)}"
+  mark = if plan.leaves_out(device, track.band) { ", left out" } else { "" }
   planned = device.pulses.map(pulse => Stretch { start: pulse.on, end: pulse.on + pulse.length() })
   slowest = track.actions.map(action => stretch_at(action, track.band.slowest))
   fastest = track.actions.map(action => stretch_at(action, track.band.fastest))
@@ -82,7 +83,7 @@ fn lane(track: Track, playback: Playback, top: Int) -> Html {
 
   """
     <g transform="translate(0 {top})">
-    <text x="0" y="52"><tspan class="name">{device.name}</tspan><tspan dx="30">output {device.output}, {delays}</tspan></text>
+    <text x="0" y="52"><tspan class="name">{device.name}</tspan><tspan dx="30">output {device.output}, {delays}{mark}</tspan></text>
     <path class="grid" d="{grid}"/>
     <text class="label" x="-30" y="135">signal</text>
     <path class="signal" d="{waveform(playback, device.output)}"/>

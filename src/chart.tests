@@ -61,6 +61,15 @@ fn bars_in(svg: Str, class: Str) -> List<List<(Int, Int)>> {
   lanes
 }
 
+test "a device that's left out keeps its lane, with no pulses, and only that is marked" {
+  idle = "device idle output 2 delay 0\n"
+  svg = chart_for(idle + sealer + " without glue")
+  expect svg.contains(">output 9, on after 10 ms, off after 10 ms, left out<")
+  expect svg.replace(", left out", "") == chart_for(idle + sealer.replace("pulse glue 1 20", ""))
+  expect svg.count("left out") == 1
+  expect bars_in(svg, each("planned", "slowest", "fastest")).map(bars => bars.size) == [0, 0, 1]
+}
+
 test "every device has a lane, whose bars cover just the steps in which it's ever active" (
   devices: [(Pulse, Delay); 16],
   band: Band,
