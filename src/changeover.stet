@@ -3,7 +3,8 @@ part proofs/changeover
 
 import ./angle_set { AngleSet, FreeRun, Place, is_passed }
 import ./change_rules {
-  Event, has_move_over, is_safe_angle, moves_over, safety_by_angle, share_a_speed,
+  Event, has_move_over, has_signal_across, is_in_either, is_safe_angle, moves_over, safety_by_angle,
+  share_a_speed, upsets,
 }
 import ./overlap { Speed, at_rpm, is_in_band, position }
 import ./plan { Device, Plan }
@@ -28,10 +29,14 @@ pub fn safe_angles(plan: Plan, a: Band, b: Band) -> FreeRun? {
   var unsafe = AngleSet.new()
   for i, device in plan.devices {
     invariant every angle in 0..3600 {
-      unsafe.has(angle) == any done in plan.devices[..i] { has_move_over(done, a, b, angle) }
+      unsafe.has(angle) == any done in plan.devices[..i] { upsets(plan, done, a, b, angle) }
     }
 
-    add_moves(edit unsafe, device, a, b)
+    role = role_of(plan, device, a, b) else continue
+    match role.only {
+      none => add_moves(edit unsafe, role, a, b)
+      some(band) => add_signals(edit unsafe, role, band)
+    }
   }
 
   // This saves time on a dense plan. Signals that move far have the most pulses to meet.
@@ -52,39 +57,60 @@ data Change { from: Band, to: Band, speeds: Band }
   where speeds.slowest == max(from.slowest, to.slowest)
     and speeds.fastest == min(from.fastest, to.fastest)
 
+// A device that's in at least one of two tables. If it's in just one, `only` is that table's band.
+data Role { device: read Device, only: Band? }
+
+// This is none if both tables leave the device out.
+fn role_of(plan: Plan, device: Device, a: Band, b: Band) -> Role? {
+  match (plan.leaves_out(device, a), plan.leaves_out(device, b)) {
+    (false, false) => Role { device, only: none }
+    (false, true) => Role { device, only: a }
+    (true, false) => Role { device, only: b }
+    (true, true) => none
+  }
+}
+
 // The longest delay at the highest speed is under four million turns, and so is an advance.
 type Lap = Int where -10_000_000 <= it <= 10_000_000
 
 // Where the plan has a device start or stop, in steps from the zero of some turn.
 type Planned = Int where -100_000_000_000 <= it <= 100_000_000_000
 
-// A start or a stop.
-data Edge { planned: Planned, delay: Delay }
+// A start or a stop. If only one table has it, it's timed for that one on both sides of a change.
+data Edge { planned: Planned, delay: Delay, only: Band? }
 
-fn Edge.signal(self, band: Band) -> Place { @planned - advance(@delay, band) }
+fn Edge.signal(self, band: Band) -> Place { @planned - advance(@delay, @only else band) }
 
-fn start_of(pulse: Pulse, lap: Lap, device: Device) -> Edge {
-  Edge { planned: pulse.on + lap * steps_per_turn, delay: device.delays.on }
+fn start_of(pulse: Pulse, lap: Lap, role: Role) -> Edge {
+  Edge { planned: pulse.on + lap * steps_per_turn, delay: role.device.delays.on, only: role.only }
 }
 
-fn stop_of(pulse: Pulse, lap: Lap, device: Device) -> Edge {
-  Edge { planned: pulse.on + pulse.length() + lap * steps_per_turn, delay: device.delays.off }
+fn stop_of(pulse: Pulse, lap: Lap, role: Role) -> Edge {
+  Edge {
+    planned: pulse.on + pulse.length() + lap * steps_per_turn,
+    delay: role.device.delays.off,
+    only: role.only,
+  }
 }
 
 // A change where a signal moves would skip that signal in one direction, and repeat it in the
 // other.
-fn add_moves(edit unsafe: AngleSet, device: Device, a: Band, b: Band) {
+fn add_moves(edit unsafe: AngleSet, role: Role, a: Band, b: Band) {
+  proved require role.only is none
+
   claim every angle in 0..3600 {
-    unsafe.has(angle) == ((old unsafe).has(angle) or has_move_over(device, a, b, angle))
+    unsafe.has(angle) == ((old unsafe).has(angle) or has_move_over(role.device, a, b, angle))
   }
 
-  for pulse in device.pulses {
-    add_move(edit unsafe, start_of(pulse, 0, device), a, b)
-    add_move(edit unsafe, stop_of(pulse, 0, device), a, b)
+  for pulse in role.device.pulses {
+    add_move(edit unsafe, start_of(pulse, 0, role), a, b)
+    add_move(edit unsafe, stop_of(pulse, 0, role), a, b)
   }
 }
 
 fn add_move(edit unsafe: AngleSet, edge: Edge, a: Band, b: Band) {
+  proved require edge.only is none
+
   claim every angle in 0..3600 {
     unsafe.has(angle)
       == ((old unsafe).has(angle) or moves_over(edge.planned, edge.delay, a, b, angle))
@@ -92,6 +118,19 @@ fn add_move(edit unsafe: AngleSet, edge: Edge, a: Band, b: Band) {
 
   (here, there) = (edge.signal(a), edge.signal(b))
   if here != there { unsafe.add(min(here, there), max(here, there)) }
+}
+
+// A change inside a signal that only one table has would play just a part of its pulse.
+fn add_signals(edit unsafe: AngleSet, role: Role, band: Band) {
+  proved require role.only == band
+
+  claim every angle in 0..3600 {
+    unsafe.has(angle) == ((old unsafe).has(angle) or has_signal_across(role.device, band, angle))
+  }
+
+  for pulse in role.device.pulses {
+    unsafe.add(start_of(pulse, 0, role).signal(band) + 1, stop_of(pulse, 0, role).signal(band) - 1)
+  }
 }
 
 // Where the controller gives this edge's signal, if it changes tables at the place `at`.
@@ -128,17 +167,20 @@ fn add_harm(edit unsafe: AngleSet, plan: Plan, change: Change) {
           or any done in plan.devices[..i] { change.finds_harm(plan, done, angle) })
     }
 
-    if change.moves(a) { add_broken_pulses(edit unsafe, a, change) }
+    role = role_of(plan, a, change.from, change.to) else continue
+    if change.moves(role) { add_broken_pulses(edit unsafe, role, change) }
     spec before = unsafe
     for j, b in plan.devices {
       invariant every angle in 0..3600 {
         unsafe.has(angle)
           == (before.has(angle)
-            or any done in plan.devices[..j] { change.finds_conflict(plan, a, done, angle) })
+            or any done in plan.devices[..j] { change.finds_conflict(plan, role, done, angle) })
       }
 
-      if plan.conflicts.has((a.output, b.output)) and (change.moves(a) or change.moves(b)) {
-        add_collisions(edit unsafe, a, b, change)
+      if plan.conflicts.has((a.output, b.output))
+          and role_of(plan, b, change.from, change.to) is some(other)
+          and (change.affects(role) or change.affects(other)) {
+        add_collisions(edit unsafe, role, other, change)
       }
     }
   }
@@ -147,32 +189,36 @@ fn add_harm(edit unsafe: AngleSet, plan: Plan, change: Change) {
 }
 
 // Whether the two tables time this device differently.
-fn Change.moves(self, device: Device) -> Bool {
-  advance(device.delays.on, @from) != advance(device.delays.on, @to)
-    or advance(device.delays.off, @from) != advance(device.delays.off, @to)
+fn Change.moves(self, role: Role) -> Bool {
+  delays = role.device.delays
+  role.only is none
+    and (advance(delays.on, @from) != advance(delays.on, @to)
+      or advance(delays.off, @from) != advance(delays.off, @to))
 }
 
+fn Change.affects(self, role: Role) -> Bool { role.only is not none or @moves(role) }
+
 // A pulse has to start before it stops, and stop before any later one starts.
-fn add_broken_pulses(edit unsafe: AngleSet, device: Device, change: Change) {
+fn add_broken_pulses(edit unsafe: AngleSet, role: Role, change: Change) {
   claim every angle in 0..3600 {
     unsafe.has(angle)
       == ((old unsafe).has(angle)
-        or any pulse in device.pulses { change.finds_break(device, pulse, angle) })
+        or any pulse in role.device.pulses { change.finds_break(role, pulse, angle) })
   }
 
-  for pulse in device.pulses {
-    stop = stop_of(pulse, 0, device)
-    add_disorder(edit unsafe, start_of(pulse, 0, device), stop, change)
+  for pulse in role.device.pulses {
+    stop = stop_of(pulse, 0, role)
+    add_disorder(edit unsafe, start_of(pulse, 0, role), stop, change)
     spec before = unsafe
-    for j, next in device.pulses {
+    for j, next in role.device.pulses {
       invariant every angle in 0..3600 {
         unsafe.has(angle)
           == (before.has(angle)
-            or any done in device.pulses[..j] { change.finds_join(device, pulse, done, angle) })
+            or any done in role.device.pulses[..j] { change.finds_join(role, pulse, done, angle) })
       }
 
       lap = if next.on <= pulse.on { 1 } else { 0 }
-      add_disorder(edit unsafe, stop, start_of(next, lap, device), change)
+      add_disorder(edit unsafe, stop, start_of(next, lap, role), change)
     }
   }
 }
@@ -187,29 +233,29 @@ fn add_disorder(edit unsafe: AngleSet, first: Edge, second: Edge, change: Change
   if change.least_gap(first, second, last) <= 0 { unsafe.add(first.signal(change.from) + 1, last) }
 }
 
-// One pulse of a device, in one turn.
+// One pulse of a role, in one turn.
 data Span { start: Edge, stop: Edge }
 
-fn span_of(pulse: Pulse, lap: Lap, device: Device) -> Span {
-  Span { start: start_of(pulse, lap, device), stop: stop_of(pulse, lap, device) }
+fn span_of(pulse: Pulse, lap: Lap, role: Role) -> Span {
+  Span { start: start_of(pulse, lap, role), stop: stop_of(pulse, lap, role) }
 }
 
-fn add_collisions(edit unsafe: AngleSet, a: Device, b: Device, change: Change) {
+fn add_collisions(edit unsafe: AngleSet, a: Role, b: Role, change: Change) {
   claim every angle in 0..3600 {
     unsafe.has(angle)
-      == ((old unsafe).has(angle) or any x in a.pulses {
-        any y in b.pulses { change.finds_collision(a, x, b, y, angle) }
+      == ((old unsafe).has(angle) or any x in a.device.pulses {
+        any y in b.device.pulses { change.finds_collision(a, x, b, y, angle) }
       })
   }
 
-  for x in a.pulses {
+  for x in a.device.pulses {
     own = span_of(x, 0, a)
     spec before_x = unsafe
-    for j, y in b.pulses {
+    for j, y in b.device.pulses {
       invariant every angle in 0..3600 {
         unsafe.has(angle)
           == (before_x.has(angle)
-            or any done in b.pulses[..j] { change.finds_collision(a, x, b, done, angle) })
+            or any done in b.device.pulses[..j] { change.finds_collision(a, x, b, done, angle) })
       }
 
       (first_lap, last_lap) = change.near_laps(a, x, b, y)
@@ -230,7 +276,7 @@ fn add_collisions(edit unsafe: AngleSet, a: Device, b: Device, change: Change) {
 
 // The first and last laps of `y` in which it could meet `x`. In any other, one is over before the
 // other starts, whichever table each edge is from.
-fn Change.near_laps(self, a: Device, x: Pulse, b: Device, y: Pulse) -> (Lap, Lap) {
+fn Change.near_laps(self, a: Role, x: Pulse, b: Role, y: Pulse) -> (Lap, Lap) {
   (own, other) = (span_of(x, 0, a), span_of(y, 0, b))
   first = @worst_gap(other.stop, own.start).floor_div(turn) + 1
   last = -@worst_gap(own.stop, other.start).floor_div(turn) - 1
@@ -267,5 +313,14 @@ fn signals_in_order(x: Span, y: Span, band: Band) -> [Place; 4] {
 // Two pulses stay apart just if the same one comes first at every speed. That needn't be the one
 // that's planned first, since a change can take one short pulse right over another.
 fn Change.can_meet(self, x: Span, y: Span, at: Place) -> Bool {
-  @least_gap(x.stop, y.start, at) < 0 and @least_gap(y.stop, x.start, at) < 0
+  @plays(x, at)
+    and @plays(y, at)
+    and @least_gap(x.stop, y.start, at) < 0
+    and @least_gap(y.stop, x.start, at) < 0
+}
+
+// A pulse that only one table has is played just if its signal is due while that table is in use.
+fn Change.plays(self, span: Span, at: Place) -> Bool {
+  only = span.start.only else return true
+  only == if span.start.signal(only) < at { @from } else { @to }
 }

@@ -121,6 +121,45 @@ test "a meeting is found between two whole rpm" {
   expect safe_run(plan + "pulse glue 150 150.5\npulse grip 170.5 171") == :between(1378, 2390)
 }
 
+test "a device that both tables leave out rules out nothing" {
+  expect safe_run(glue_with("delay 50") + "band 0 60 without glue\nband 60 150 without glue")
+    == :whole_turn
+}
+
+test "a signal that only one table has is played whole or not at all" {
+  // The signal is from 348.5° to 358.5° in the faster table, and from 11° to 21° in the slower.
+  expect safe_run(glue_with("delay 50") + "band 0 60 without glue\nband 60 150")
+    == :between(3585, 3485)
+  expect safe_run(glue_with("delay 50") + "band 0 60\nband 60 150 without glue")
+    == :between(210, 110)
+
+  // Here it's from 355° to 5°, in bands that have the same middle.
+  expect safe_run(glue_with("delay 50") + "band 0 167 without glue\nband 80 87")
+    == :between(49, 3549)
+}
+
+test "a signal of one step can't be cut" {
+  expect safe_run("device a output 0 delay 0\npulse a 5 5.1\nband 0 9 without a\nband 9 20")
+    == :whole_turn
+}
+
+test "a device that only one table has may not meet the other table's" {
+  // Going up, the old glue stops 15° late and the new gripper starts 3° early. The glue's signal
+  // ends at 35°, and the gripper's begins at about 179°.
+  plan =
+    sealer("delay 500", "delay 100", "band 50 60\nband 60 70 without glue") + "pulse glue 150 200\n"
+  expect safe_run(plan + "pulse grip 217.9 260") == :between(2271, 3450)
+  expect safe_run(plan + "pulse grip 218 260") == :between(350, 1789)
+}
+
+test "conflicting devices can meet in a change, although no table has both" {
+  // Each is planned from 100° to 110°. Going up, a change between their signals plays both.
+  bands = "band 60 60 without grip\nband 60 61 without glue"
+  plan = sealer("delay 750", "delay 0", bands) + "pulse glue 100 110\npulse grip 100 110"
+  expect safe_run(plan) == :between(1100, 1900)
+  expect safe_run(plan.replace("forbid glue grip", "")) == :between(2000, 1000)
+}
+
 // A model of the controller changing tables. It runs on the two tables as the old reader plays
 // them, and on the devices' delays, and tries every angle.
 
@@ -133,6 +172,8 @@ type Tens = Int where 0 <= it <= 100
 // less, the same or a tenth more. In a tenth of a second the shaft turns 6 steps for each rpm.
 data Sample { tenths: Tenths, uneven: Few, extra_tens: Tens }
 
+type LeftOut = nowhere | low | high | both
+
 fn Sample.on_lag(self) -> Int { 6 * @tenths }
 
 fn Sample.off_lag(self) -> Int { 6 * max(@tenths + @uneven - 1, 0) }
@@ -140,30 +181,35 @@ fn Sample.off_lag(self) -> Int { 6 * max(@tenths + @uneven - 1, 0) }
 // From one place up to another.
 data Stretch { on: Int, off: Int }
 
-// The one pulse of an output's signal.
-fn signal_in(bits: [u16], output: Int) -> Stretch {
+// The one pulse of an output's signal, or none if it's never on.
+fn signal_in(bits: [u16], output: Int) -> Stretch? {
   levels = bits.map(row => ((row >> output) & 1) == 1)
+  if not levels.has(true) { return none }
   var on = 0
   while levels[(on + 3599) % 3600] or not levels[on] { on += 1 }
   Stretch { on, off: on + levels.count(is_on => is_on) }
 }
 
 // The signal for a few turns, if the controller plays `before` up to `angle` and then `after`.
-fn played(before: Stretch, after: Stretch, angle: Int) -> List<Stretch> {
+fn played(old_signal: Stretch?, new_signal: Stretch?, angle: Int) -> List<Stretch> {
   var signals = List<Stretch>()
   for lap in -3..=0 {
+    before = old_signal else break
     on = before.on + 3600 * lap
     if on < angle {
       signals.push(Stretch { on, off: min(before.off + 3600 * lap, angle) })
     }
   }
 
-  for lap in -1..=1 {
+  for lap in -1..=3 {
+    after = new_signal else break
     (on, off) = (max(after.on + 3600 * lap, angle), after.off + 3600 * lap)
     if off <= on { continue }
-    held = signals.pop() else panic("the old table has played")
-    if held.off < on { signals.push(held) }
-    signals.push(Stretch { on: if held.off < on { on } else { held.on }, off })
+    if signals.last() is some(held) and held.off >= on {
+      signals[signals.size - 1].off = off
+    } else {
+      signals.push(Stretch { on, off })
+    }
   }
 
   signals
@@ -197,6 +243,12 @@ fn is_swept(from: Int, to: Int, angle: Int) -> Bool {
   forward > 0 and (angle - first).floor_mod(3600) <= min(forward, back)
 }
 
+// Whether a device that only one table has gets a pulse of another length than that table's.
+fn is_cut(was: Stretch?, now: Stretch?, angle: Int) -> Bool {
+  whole = (was else now) else return false
+  played(was, now, angle).any(signal => signal.off - signal.on != whole.off - whole.on)
+}
+
 fn longest_run(is_safe: [Bool]) -> FreeRun {
   if not is_safe.has(false) { return :whole_turn }
   var best: FreeRun = :nothing, best_length = 0
@@ -220,6 +272,37 @@ test "the run is the longest in which a model of the controller sees no harm" (
   slack: Slack,
   widths: [Few; 3],
 ) {
+  expect_as_modeled(samples, offset, base, slack, widths, [:nowhere, :nowhere])
+}
+
+test "the same holds if either table leaves out either device" (
+  samples: [Sample; 2],
+  offset: shaft.Angle,
+  base: Tens,
+  slack: Slack,
+  widths: [Few; 3],
+  left_out: [LeftOut; 2],
+) {
+  expect_as_modeled(samples, offset, base, slack, widths, left_out)
+}
+
+fn band_line(band: Band, which: LeftOut, left_out: [LeftOut]) -> Text {
+  var names = ""
+  for d, place in left_out {
+    if place == which or place == :both { names.add(" d{d}") }
+  }
+
+  "band {band.slowest} {band.fastest}{if names.is_empty() { "" } else { " without" }}{names}\n"
+}
+
+fn expect_as_modeled(
+  samples: [Sample; 2],
+  offset: shaft.Angle,
+  base: Tens,
+  slack: Slack,
+  widths: [Few; 3],
+  left_out: [LeftOut; 2],
+) {
   (slowest, fastest) = (base + 6, base + 6 + widths[1])
   low = Band { slowest: slowest - 3 * widths[0], fastest }
   high = Band { slowest, fastest: fastest + 3 * widths[2] }
@@ -236,8 +319,10 @@ test "the run is the longest in which a model of the controller sees no harm" (
     on = off + gap
   }
 
-  plan = Plan.parse(text + "forbid d0 d1\nband 0 0")
-  var tables = List<List<Stretch>>()
+  text.add("forbid d0 d1\n" + band_line(low, :low, left_out))
+  if high != low { text.add(band_line(high, :high, left_out)) }
+  plan = Plan.parse(text)
+  var tables = List<List<Stretch?>>()
   for band in [low, high] {
     schedule = Schedule.new(plan, band) catch _ { return }
     bits = CamTable.write(schedule).playback.outputs
@@ -248,7 +333,11 @@ test "the run is the longest in which a model of the controller sees no harm" (
     for (before, after) in [(0, 1), (1, 0)] {
       for d, was in tables[before] {
         now = tables[after][d]
-        if is_swept(was.on, now.on, angle) or is_swept(was.off, now.off, angle) { return false }
+        if was is some(a) and now is some(b) {
+          if is_swept(a.on, b.on, angle) or is_swept(a.off, b.off, angle) { return false }
+        } else if is_cut(was, now, angle) {
+          return false
+        }
       }
 
       x = played(tables[before][0], tables[after][0], angle)

@@ -643,3 +643,34 @@ test "a mistake after without makes a bad plan" with scenarios {
 
   expect_write("{crawler}{bands}\n", "", exit_code: 2, stderr: "camtab: line.plan:{message}\n")
 }
+
+test "devices that two tables both leave out don't limit the change between them" with scenarios {
+  expect_write(
+    """
+      device glue output 0 delay 100
+      device grip output 1 delay 10
+      device spray output 2 delay 200
+      pulse glue 345 25
+      pulse grip 100 210
+      pulse spray 250 300
+      band 0 20 without spray glue
+      band 15 45 without glue spray
+      """,
+    """
+      0-20rpm.cam: 3 rows, devices within 0.6° of the plan, without glue, spray
+      15-45rpm.cam: 3 rows, devices within 0.9° of the plan, without glue, spray
+      change between 0-20rpm.cam and 15-45rpm.cam: safe from 209.5° to 98.1°
+
+      """,
+  )
+}
+
+test "a change out of a crawl isn't offered in the middle of the glue's pulse" with scenarios {
+  // In the faster table, the glue's signal is on from 340.5° to 20.5°.
+  expect_write(crawler + "band 0 20 without glue\nband 15 60\n", """
+    0-20rpm.cam: 3 rows, devices within 3.0° of the plan, without glue
+    15-60rpm.cam: 5 rows, devices within 6.8° of the plan
+    change between 0-20rpm.cam and 15-60rpm.cam: safe from 207.1° to 340.5°
+
+    """)
+}

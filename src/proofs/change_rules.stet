@@ -8,52 +8,70 @@ proof fn stays_on_its_side(tenths: Int, lap: Int, delay: Delay, event: Event) {
     == (tenths + 3600 * lap - advance(delay, event.to) < event.at)
 }
 
-proof fn pulse_follows_its_edges(device: Device, pulse: Pulse, event: Event, place: Int) {
+// A signal that isn't across the change is wholly on one side of it.
+proof fn is_not_cut(device: Device, pulse: Pulse, lap: Int, band: Band, at: Int) {
+  require device.pulses.has(pulse), not has_signal_across(device, band, at.floor_mod(3600))
+
+  spec on = pulse.on - advance(device.delays.on, band) + 3600 * lap
+  claim not (on < at < on + signal_length(pulse, device.delays, band))
+}
+
+proof fn pulse_follows_its_edges(
+  plan: Plan,
+  device: Device,
+  pulse: Pulse,
+  event: Event,
+  place: Int,
+) {
   require device.pulses.has(pulse), Int.min_value() <= place <= Int.max_value()
-  require not has_move_over(device, event.from, event.to, event.at.floor_mod(3600))
+  require not upsets(plan, device, event.from, event.to, event.at.floor_mod(3600))
 
   spec band = if place < event.at { event.from } else { event.to }
-  claim ((place.floor_mod(3600) + advance(device.delays.on, band) - pulse.on).floor_mod(3600)
-      < timing.signal_length(pulse, device.delays, band))
-    == any lap: Int {
-      event.goes_on(device, pulse, lap) <= place < event.goes_off(device, pulse, lap)
-    }
+  spec is_in = not plan.leaves_out(device, band)
+  claim (is_in
+      and (place.floor_mod(3600) + advance(device.delays.on, band) - pulse.on).floor_mod(3600)
+        < signal_length(pulse, device.delays, band))
+    == any lap: Int { event.is_in_signal(plan, device, pulse, lap, place) }
 
   on = pulse.on - advance(device.delays.on, band)
-  length = timing.signal_length(pulse, device.delays, band)
+  length = signal_length(pulse, device.delays, band)
   prove every lap: Int {
-    (event.goes_on(device, pulse, lap) <= place < event.goes_off(device, pulse, lap))
-      == (on + 3600 * lap <= place < on + 3600 * lap + length)
+    event.is_in_signal(plan, device, pulse, lap, place)
+      == (is_in and on + 3600 * lap <= place < on + 3600 * lap + length)
   } by {
-    stays_on_its_side(pulse.on, lap, device.delays.on, event)
-    stays_on_its_side(pulse.on + pulse.length(), lap, device.delays.off, event)
+    match (plan.leaves_out(device, event.from), plan.leaves_out(device, event.to)) {
+      (false, false) => {
+        stays_on_its_side(pulse.on, lap, device.delays.on, event)
+        stays_on_its_side(pulse.on + pulse.length(), lap, device.delays.off, event)
+      }
+      (false, true) => is_not_cut(device, pulse, lap, event.from, event.at)
+      (true, false) => is_not_cut(device, pulse, lap, event.to, event.at)
+      (true, true) => {}
+    }
   }
 
   prove (place.floor_mod(3600) - on).floor_mod(3600) == (place - on).floor_mod(3600)
   latest = (place - on).floor_div(3600)
-  prove (event.goes_on(device, pulse, latest) <= place < event.goes_off(device, pulse, latest))
-    == ((place - on).floor_mod(3600) < length)
+  prove event.is_in_signal(plan, device, pulse, latest, place)
+    == (is_in and (place - on).floor_mod(3600) < length)
 }
 
-proof fn output_follows_the_edges(device: Device, event: Event, place: Int) {
+proof fn output_follows_the_edges(plan: Plan, device: Device, event: Event, place: Int) {
   require Int.min_value() <= place <= Int.max_value()
-  require not has_move_over(device, event.from, event.to, event.at.floor_mod(3600))
+  require not upsets(plan, device, event.from, event.to, event.at.floor_mod(3600))
 
-  claim event.is_output_on(device, place) == any pulse in device.pulses {
-    any lap: Int {
-      event.goes_on(device, pulse, lap) <= place < event.goes_off(device, pulse, lap)
-    }
+  claim event.is_output_on(plan, device, place) == any pulse in device.pulses {
+    any lap: Int { event.is_in_signal(plan, device, pulse, lap, place) }
   }
 
   band = if place < event.at { event.from } else { event.to }
   prove every pulse in device.pulses {
-    ((place.floor_mod(3600) + advance(device.delays.on, band) - pulse.on).floor_mod(3600)
-        < timing.signal_length(pulse, device.delays, band))
-      == any lap: Int {
-        event.goes_on(device, pulse, lap) <= place < event.goes_off(device, pulse, lap)
-      }
+    (not plan.leaves_out(device, band)
+        and (place.floor_mod(3600) + advance(device.delays.on, band) - pulse.on).floor_mod(3600)
+          < signal_length(pulse, device.delays, band))
+      == any lap: Int { event.is_in_signal(plan, device, pulse, lap, place) }
   } by {
-    pulse_follows_its_edges(device, pulse, event, place)
+    pulse_follows_its_edges(plan, device, pulse, event, place)
   }
 }
 

@@ -9,17 +9,17 @@ spec fn Change.finds_disorder(self, first: Edge, second: Edge, angle: Int) -> Bo
     and is_passed(angle, first.signal(@from) + 1, second.signal(@from))
 }
 
-spec fn Change.finds_join(self, device: Device, pulse: Pulse, next: Pulse, angle: Int) -> Bool {
+spec fn Change.finds_join(self, role: Role, pulse: Pulse, next: Pulse, angle: Int) -> Bool {
   @finds_disorder(
-    stop_of(pulse, 0, device),
-    start_of(next, if next.on <= pulse.on { 1 } else { 0 }, device),
+    stop_of(pulse, 0, role),
+    start_of(next, if next.on <= pulse.on { 1 } else { 0 }, role),
     angle,
   )
 }
 
-spec fn Change.finds_break(self, device: Device, pulse: Pulse, angle: Int) -> Bool {
-  @finds_disorder(start_of(pulse, 0, device), stop_of(pulse, 0, device), angle)
-    or any next in device.pulses { @finds_join(device, pulse, next, angle) }
+spec fn Change.finds_break(self, role: Role, pulse: Pulse, angle: Int) -> Bool {
+  @finds_disorder(start_of(pulse, 0, role), stop_of(pulse, 0, role), angle)
+    or any next in role.device.pulses { @finds_join(role, pulse, next, angle) }
 }
 
 spec fn Change.finds_meeting(self, x: Span, y: Span, angle: Int) -> Bool {
@@ -31,22 +31,30 @@ spec fn Change.finds_meeting(self, x: Span, y: Span, angle: Int) -> Bool {
   }
 }
 
-spec fn Change.finds_collision(self, a: Device, x: Pulse, b: Device, y: Pulse, angle: Int) -> Bool {
+spec fn Change.finds_collision(self, a: Role, x: Pulse, b: Role, y: Pulse, angle: Int) -> Bool {
   opaque
 
   (first, last) = @near_laps(a, x, b, y)
   any lap in first..last + 1 { @finds_meeting(span_of(x, 0, a), span_of(y, lap, b), angle) }
 }
 
-spec fn Change.finds_conflict(self, plan: Plan, a: Device, b: Device, angle: Int) -> Bool {
-  plan.conflicts.has((a.output, b.output)) and (@moves(a) or @moves(b)) and any x in a.pulses {
-    any y in b.pulses { @finds_collision(a, x, b, y, angle) }
-  }
+spec fn Change.finds_conflict(self, plan: Plan, a: Role, device: Device, angle: Int) -> Bool {
+  plan.conflicts.has((a.device.output, device.output))
+    and role_of(plan, device, @from, @to) is some(b)
+    and (@affects(a) or @affects(b))
+    and any x in a.device.pulses {
+      any y in b.device.pulses { @finds_collision(a, x, b, y, angle) }
+    }
 }
 
-spec fn Change.finds_harm(self, plan: Plan, a: Device, angle: Int) -> Bool {
-  (@moves(a) and any pulse in a.pulses { @finds_break(a, pulse, angle) })
+spec fn Change.finds_harm(self, plan: Plan, device: Device, angle: Int) -> Bool {
+  a = role_of(plan, device, @from, @to) else return false
+  (@moves(a) and any pulse in device.pulses { @finds_break(a, pulse, angle) })
     or any b in plan.devices { @finds_conflict(plan, a, b, angle) }
+}
+
+spec fn Role.is_in(self, plan: Plan, a: Band, b: Band) -> Bool {
+  plan.devices.has(@device) and role_of(plan, @device, a, b) is some(role) and role.only == @only
 }
 
 // The events that a Change stands for.
@@ -123,7 +131,14 @@ proof fn drift_is_least(
   }
 }
 
-spec fn effect_of(edge: Edge, event: Event) -> Int { event.lands(edge.planned, edge.delay) }
+// What `Event.seen_by` gives, for a device that's in just the table `only`, or else in both.
+spec fn timed_for(only: Band?, event: Event) -> Event {
+  Event { ..event, from: only else event.from, to: only else event.to }
+}
+
+spec fn effect_of(edge: Edge, event: Event) -> Int {
+  timed_for(edge.only, event).lands(edge.planned, edge.delay)
+}
 
 proof fn least_gap_is_reached(first: Edge, second: Edge, change: Change, at: Place) {
   spec event = change.event(at, change.tightest(first, second))
@@ -140,7 +155,8 @@ spec fn place_from(first: Int, angle: Int) -> Int { first + (angle - first).floo
 // Lost pulses and closed pauses.
 
 spec fn keeps_order(first: Edge, second: Edge, band: Band, speed: Speed) -> Bool {
-  lands(first.planned, first.delay, band, speed) < lands(second.planned, second.delay, band, speed)
+  lands(first.planned, first.delay, first.only else band, speed)
+    < lands(second.planned, second.delay, second.only else band, speed)
 }
 
 proof fn found_disorder_is_real(first: Edge, second: Edge, change: Change, angle: Angle) {
@@ -175,49 +191,55 @@ proof fn real_disorder_is_found(first: Edge, second: Edge, change: Change, event
   )
 }
 
-proof fn table_keeps_order(device: Device, pulse: Pulse, next: Pulse, band: Band, speed: Speed) {
-  require keeps_its_pulses(device, band), device.pulses.has(pulse), device.pulses.has(next)
-  require is_in_band_or_still(speed, band)
+proof fn table_keeps_order(role: Role, pulse: Pulse, next: Pulse, band: Band, speed: Speed) {
+  require keeps_its_pulses(role.device, role.only else band),
+    role.device.pulses.has(pulse),
+    role.device.pulses.has(next)
+  require is_in_band_or_still(speed, role.only else band)
 
-  spec stop = stop_of(pulse, 0, device)
-  claim keeps_order(start_of(pulse, 0, device), stop, band, speed)
+  spec stop = stop_of(pulse, 0, role)
+  claim keeps_order(start_of(pulse, 0, role), stop, band, speed)
   claim keeps_order(
     stop,
-    start_of(next, if next.on <= pulse.on { 1 } else { 0 }, device),
+    start_of(next, if next.on <= pulse.on { 1 } else { 0 }, role),
     band,
     speed,
   )
 
-  prove not is_lost(pulse, device.delays, band) and not runs_into(pulse, next, device.delays, band)
+  prove not is_lost(pulse, role.device.delays, role.only else band)
+    and not runs_into(pulse, next, role.device.delays, role.only else band)
 }
 
-proof fn real_break_is_found(device: Device, change: Change, event: Event) {
-  require keeps_its_pulses(device, change.from), keeps_its_pulses(device, change.to)
-  require change.includes(event), event.breaks_a_pulse(device)
+proof fn real_break_is_found(role: Role, change: Change, event: Event) {
+  require keeps_its_pulses(role.device, role.only else change.from),
+    keeps_its_pulses(role.device, role.only else change.to)
+  require role.only is none or role.only == change.from or role.only == change.to
+  require change.includes(event), timed_for(role.only, event).breaks_a_pulse(role.device)
 
   spec angle = event.at.floor_mod(3600)
-  claim change.moves(device)
-    and any pulse in device.pulses { change.finds_break(device, pulse, angle) }
+  claim change.moves(role)
+    and any pulse in role.device.pulses { change.finds_break(role, pulse, angle) }
 
-  prove every pulse in device.pulses {
-    every next in device.pulses {
-      if event.ends(device, pulse, 0) <= event.begins(device, pulse, 0)
-          or event.begins(device, next, if next.on <= pulse.on { 1 } else { 0 })
-            <= event.ends(device, pulse, 0) {
-        change.moves(device) and change.finds_break(device, pulse, angle)
+  seen = timed_for(role.only, event)
+  prove every pulse in role.device.pulses {
+    every next in role.device.pulses {
+      if seen.ends(role.device, pulse, 0) <= seen.begins(role.device, pulse, 0)
+          or seen.begins(role.device, next, if next.on <= pulse.on { 1 } else { 0 })
+            <= seen.ends(role.device, pulse, 0) {
+        change.moves(role) and change.finds_break(role, pulse, angle)
       }
     }
   } by {
-    table_keeps_order(device, pulse, next, change.from, at_rpm(0))
-    table_keeps_order(device, pulse, next, change.from, event.speed)
-    table_keeps_order(device, pulse, next, change.to, event.speed)
-    stop = stop_of(pulse, 0, device)
-    if event.ends(device, pulse, 0) <= event.begins(device, pulse, 0) {
-      real_disorder_is_found(start_of(pulse, 0, device), stop, change, event)
+    table_keeps_order(role, pulse, next, change.from, at_rpm(0))
+    table_keeps_order(role, pulse, next, change.from, event.speed)
+    table_keeps_order(role, pulse, next, change.to, event.speed)
+    stop = stop_of(pulse, 0, role)
+    if seen.ends(role.device, pulse, 0) <= seen.begins(role.device, pulse, 0) {
+      real_disorder_is_found(start_of(pulse, 0, role), stop, change, event)
     } else {
       real_disorder_is_found(
         stop,
-        start_of(next, if next.on <= pulse.on { 1 } else { 0 }, device),
+        start_of(next, if next.on <= pulse.on { 1 } else { 0 }, role),
         change,
         event,
       )
@@ -232,43 +254,52 @@ proof fn harm_is_shown(plan: Plan, change: Change, angle: Int, event: Event) {
   claim change.can_harm(plan, angle)
 }
 
-proof fn found_break_is_real(
-  plan: Plan,
-  device: Device,
-  pulse: Pulse,
-  change: Change,
-  angle: Angle,
-) {
-  require plan.devices.has(device),
-    device.pulses.has(pulse),
-    change.finds_break(device, pulse, angle)
+proof fn found_break_is_real(plan: Plan, role: Role, pulse: Pulse, change: Change, angle: Angle) {
+  require role.is_in(plan, change.from, change.to),
+    role.device.pulses.has(pulse),
+    change.finds_break(role, pulse, angle)
 
   claim change.can_harm(plan, angle)
 
-  (start, stop) = (start_of(pulse, 0, device), stop_of(pulse, 0, device))
+  (start, stop) = (start_of(pulse, 0, role), stop_of(pulse, 0, role))
   if change.finds_disorder(start, stop, angle) {
     found_disorder_is_real(start, stop, change, angle)
     event =
       change.event(place_from(start.signal(change.from) + 1, angle), change.tightest(start, stop))
-    prove event.breaks_a_pulse(device)
-  } else if device.pulses.first_where(next => change.finds_join(device, pulse, next, angle))
+    prove event.seen_by(plan, role.device).breaks_a_pulse(role.device)
+  } else if role.device.pulses.first_where(next => change.finds_join(role, pulse, next, angle))
       is some(next) {
-    later = start_of(next, if next.on <= pulse.on { 1 } else { 0 }, device)
+    later = start_of(next, if next.on <= pulse.on { 1 } else { 0 }, role)
     found_disorder_is_real(stop, later, change, angle)
     event =
       change.event(place_from(stop.signal(change.from) + 1, angle), change.tightest(stop, later))
-    prove event.breaks_a_pulse(device)
+    prove event.seen_by(plan, role.device).breaks_a_pulse(role.device)
   }
 }
 
 // Conflicts.
 
-// Whether the two overlap, or one of them is lost.
+spec fn is_played(span: Span, event: Event) -> Bool {
+  only = span.start.only else return true
+  only == if span.start.signal(only) < event.at { event.from } else { event.to }
+}
+
+// A role's pulses are timed and played as the rules say.
+proof fn role_is_true(plan: Plan, role: Role, pulse: Pulse, lap: Lap, event: Event) {
+  require role.is_in(plan, event.from, event.to)
+
+  claim event.seen_by(plan, role.device) == timed_for(role.only, event)
+  claim event.plays(plan, role.device, pulse, lap) == is_played(span_of(pulse, lap, role), event)
+}
+
+// Whether both are played, and they overlap or one of them is lost.
 spec fn clash(x: Span, y: Span, event: Event) -> Bool {
-  effect_of(x.stop, event) <= effect_of(x.start, event)
-    or effect_of(y.stop, event) <= effect_of(y.start, event)
-    or (effect_of(y.start, event) < effect_of(x.stop, event)
-      and effect_of(x.start, event) < effect_of(y.stop, event))
+  is_played(x, event)
+    and is_played(y, event)
+    and (effect_of(x.stop, event) <= effect_of(x.start, event)
+      or effect_of(y.stop, event) <= effect_of(y.start, event)
+      or (effect_of(y.start, event) < effect_of(x.stop, event)
+        and effect_of(x.start, event) < effect_of(y.stop, event)))
 }
 
 // If neither pulse comes first at every speed, then on the way from one end of the band to the
@@ -316,12 +347,12 @@ spec fn is_pulse(span: Span, band: Band) -> Bool {
   span.start.signal(band) < span.stop.signal(band)
 }
 
-proof fn signal_is_a_pulse(device: Device, pulse: Pulse, lap: Lap, band: Band) {
-  require keeps_its_pulses(device, band), device.pulses.has(pulse)
+proof fn signal_is_a_pulse(role: Role, pulse: Pulse, lap: Lap, band: Band) {
+  require keeps_its_pulses(role.device, role.only else band), role.device.pulses.has(pulse)
 
-  claim is_pulse(span_of(pulse, lap, device), band)
+  claim is_pulse(span_of(pulse, lap, role), band)
 
-  table_keeps_order(device, pulse, pulse, band, at_rpm(0))
+  table_keeps_order(role, pulse, pulse, band, at_rpm(0))
 }
 
 // Every place in a stretch is as good as its last.
@@ -354,62 +385,64 @@ proof fn found_meeting_is_real(x: Span, y: Span, change: Change, angle: Angle) {
   }
 }
 
-proof fn clash_is_harm(
-  plan: Plan,
-  a: Device,
-  x: Pulse,
-  b: Device,
-  y: Pulse,
-  lap: Lap,
-  event: Event,
-) {
-  require plan.devices.has(a),
-    plan.devices.has(b),
-    plan.forbids(a, b),
-    a.pulses.has(x),
-    b.pulses.has(y)
+proof fn clash_is_harm(plan: Plan, a: Role, x: Pulse, b: Role, y: Pulse, lap: Lap, event: Event) {
+  require a.is_in(plan, event.from, event.to), b.is_in(plan, event.from, event.to)
+  require plan.forbids(a.device, b.device), a.device.pulses.has(x), b.device.pulses.has(y)
   require clash(span_of(x, 0, a), span_of(y, lap, b), event)
 
   claim event.does_harm(plan) or seen_from(lap, event).does_harm(plan)
 
-  laps_are_alike(b, y, lap, lap, event)
+  role_is_true(plan, a, x, 0, event)
+  role_is_true(plan, b, y, lap, event)
+  (for_a, for_b) = (event.seen_by(plan, a.device), event.seen_by(plan, b.device))
+  laps_are_alike(plan, b.device, y, lap, lap, event)
 
   // Either of the two may be lost, which is harm too. Otherwise they overlap.
-  if event.ends(a, x, 0) <= event.begins(a, x, 0) {
-    prove event.breaks_a_pulse(a)
-  } else if event.ends(b, y, lap) <= event.begins(b, y, lap) {
-    prove seen_from(lap, event).breaks_a_pulse(b)
+  if for_a.ends(a.device, x, 0) <= for_a.begins(a.device, x, 0) {
+    prove for_a.breaks_a_pulse(a.device)
+  } else if for_b.ends(b.device, y, lap) <= for_b.begins(b.device, y, lap) {
+    prove seen_from(lap, event).seen_by(plan, b.device).breaks_a_pulse(b.device)
   } else {
-    prove event.overlaps(a, x, b, y, lap)
+    prove event.overlaps(plan, a.device, x, b.device, y, lap)
   }
 }
 
 // The same change, with its laps counted from `lap`.
 spec fn seen_from(lap: Int, event: Event) -> Event { Event { ..event, at: event.at - 3600 * lap } }
 
-proof fn laps_are_alike(device: Device, pulse: Pulse, lap: Int, origin: Int, event: Event) {
+proof fn laps_are_alike(
+  plan: Plan,
+  device: Device,
+  pulse: Pulse,
+  lap: Int,
+  origin: Int,
+  event: Event,
+) {
   spec shift = position(3600 * origin, 0, event.speed)
-  claim event.begins(device, pulse, lap)
-    == seen_from(origin, event).begins(device, pulse, lap - origin) + shift
-  claim event.ends(device, pulse, lap)
-    == seen_from(origin, event).ends(device, pulse, lap - origin) + shift
+  spec here = event.seen_by(plan, device)
+  spec there = seen_from(origin, event).seen_by(plan, device)
+  claim here.begins(device, pulse, lap) == there.begins(device, pulse, lap - origin) + shift
+  claim here.ends(device, pulse, lap) == there.ends(device, pulse, lap - origin) + shift
+  claim event.plays(plan, device, pulse, lap)
+    == seen_from(origin, event).plays(plan, device, pulse, lap - origin)
 }
 
 proof fn found_collision_is_real(
   plan: Plan,
-  a: Device,
+  a: Role,
   x: Pulse,
-  b: Device,
+  b: Role,
   y: Pulse,
   change: Change,
   angle: Angle,
 ) {
-  require plan.devices.has(a),
-    plan.devices.has(b),
-    plan.forbids(a, b),
-    a.pulses.has(x),
-    b.pulses.has(y)
-  require keeps_its_pulses(a, change.from), keeps_its_pulses(b, change.from)
+  require a.is_in(plan, change.from, change.to),
+    b.is_in(plan, change.from, change.to),
+    plan.forbids(a.device, b.device),
+    a.device.pulses.has(x),
+    b.device.pulses.has(y)
+  require keeps_its_pulses(a.device, a.only else change.from),
+    keeps_its_pulses(b.device, b.only else change.from)
   require change.finds_collision(a, x, b, y, angle)
 
   claim change.can_harm(plan, angle)
@@ -442,23 +475,28 @@ proof fn found_collision_is_real(
 }
 
 proof fn only_near_laps_meet(
-  a: Device,
+  plan: Plan,
+  a: Role,
   x: Pulse,
-  b: Device,
+  b: Role,
   y: Pulse,
   lap: Int,
   change: Change,
   event: Event,
 ) {
-  require change.includes(event), event.overlaps(a, x, b, y, lap)
+  require a.is_in(plan, change.from, change.to), b.is_in(plan, change.from, change.to)
+  require change.includes(event), event.overlaps(plan, a.device, x, b.device, y, lap)
 
   claim change.near_laps(a, x, b, y).0 <= lap <= change.near_laps(a, x, b, y).1
 
   (own, other) = (span_of(x, 0, a), span_of(y, 0, b))
-  (x_on, x_off) =
-    (event.signal(own.start.planned, a.delays.on), event.signal(own.stop.planned, a.delays.off))
-  y_on = event.signal(other.start.planned + 3600 * lap, b.delays.on)
-  y_off = event.signal(other.stop.planned + 3600 * lap, b.delays.off)
+  (for_a, for_b) = (event.seen_by(plan, a.device), event.seen_by(plan, b.device))
+  (x_on, x_off) = (
+    for_a.signal(own.start.planned, a.device.delays.on),
+    for_a.signal(own.stop.planned, a.device.delays.off),
+  )
+  y_on = for_b.signal(other.start.planned + 3600 * lap, b.device.delays.on)
+  y_off = for_b.signal(other.stop.planned + 3600 * lap, b.device.delays.off)
   drift_is_least(x_off, own.stop, y_on, other.start, change, event.speed)
   drift_is_least(y_off, other.stop, x_on, own.start, change, event.speed)
 
@@ -469,44 +507,52 @@ proof fn only_near_laps_meet(
 
 // An overlap takes an edge from each table.
 proof fn overlap_is_mixed(
-  a: Device,
+  plan: Plan,
+  a: Role,
   x: Pulse,
-  b: Device,
+  b: Role,
   y: Pulse,
   lap: Lap,
   change: Change,
   event: Event,
 ) {
-  require a.pulses.has(x),
-    b.pulses.has(y),
-    never_meet(a, b, change.from),
-    never_meet(a, b, change.to)
+  require is_safe(plan, change.from), is_safe(plan, change.to), plan.forbids(a.device, b.device)
+  require a.is_in(plan, change.from, change.to), b.is_in(plan, change.from, change.to)
+  require a.device.pulses.has(x), b.device.pulses.has(y)
   require is_pulse(span_of(x, 0, a), change.from), is_pulse(span_of(y, lap, b), change.from)
-  require change.includes(event), event.overlaps(a, x, b, y, lap)
+  require change.includes(event), event.overlaps(plan, a.device, x, b.device, y, lap)
 
   spec signals = signals_in_order(span_of(x, 0, a), span_of(y, lap, b), change.from)
   claim signals[0] < event.at <= signals[3]
-  claim change.moves(a) or change.moves(b)
+  claim change.affects(a) or change.affects(b)
 
   in_both_bands(change, event.speed)
-  prove not meet_at(a, x, b, y, change.from, event.speed)
-    and not meet_at(a, x, b, y, change.to, event.speed)
-  prove max(
-    rules.begins(x, 0, a.delays, change.from, event.speed),
-    rules.begins(y, lap, b.delays, change.from, event.speed),
-  )
-    >= min(
-      rules.ends(x, 0, a.delays, change.from, event.speed),
-      rules.ends(y, lap, b.delays, change.from, event.speed),
-    )
-  prove max(
-    rules.begins(x, 0, a.delays, change.to, event.speed),
-    rules.begins(y, lap, b.delays, change.to, event.speed),
-  )
-    >= min(
-      rules.ends(x, 0, a.delays, change.to, event.speed),
-      rules.ends(y, lap, b.delays, change.to, event.speed),
-    )
+  table_keeps_apart(plan, a.device, x, b.device, y, lap, change.from, event.speed)
+  table_keeps_apart(plan, a.device, x, b.device, y, lap, change.to, event.speed)
+}
+
+proof fn table_keeps_apart(
+  plan: Plan,
+  a: Device,
+  x: Pulse,
+  b: Device,
+  y: Pulse,
+  lap: Lap,
+  band: Band,
+  speed: Speed,
+) {
+  require is_safe(plan, band), is_in_band(speed, band), plan.forbids(a, b)
+  require plan.devices.has(a), plan.devices.has(b), a.pulses.has(x), b.pulses.has(y)
+
+  claim plan.leaves_out(a, band)
+    or plan.leaves_out(b, band)
+    or max(rules.begins(x, 0, a.delays, band, speed), rules.begins(y, lap, b.delays, band, speed))
+      >= min(rules.ends(x, 0, a.delays, band, speed), rules.ends(y, lap, b.delays, band, speed))
+
+  if not plan.leaves_out(a, band) and not plan.leaves_out(b, band) {
+    prove never_meet(a, b, band)
+    prove not meet_at(a, x, b, y, band, speed)
+  }
 }
 
 proof fn real_meeting_is_found(x: Span, y: Span, change: Change, event: Event) {
@@ -514,6 +560,7 @@ proof fn real_meeting_is_found(x: Span, y: Span, change: Change, event: Event) {
   require signals_in_order(x, y, change.from)[0]
     < event.at
     <= signals_in_order(x, y, change.from)[3]
+  require is_played(x, event), is_played(y, event)
   require effect_of(y.start, event) < effect_of(x.stop, event),
     effect_of(x.start, event) < effect_of(y.stop, event)
 
@@ -547,26 +594,31 @@ proof fn real_meeting_is_found(x: Span, y: Span, change: Change, event: Event) {
 
 proof fn real_conflict_is_found(
   plan: Plan,
-  a: Device,
+  a: Role,
   x: Pulse,
-  b: Device,
+  b: Role,
   y: Pulse,
   lap: Int,
   change: Change,
   event: Event,
 ) {
   require is_safe(plan, change.from), is_safe(plan, change.to)
-  require plan.devices.has(a), plan.devices.has(b), a.pulses.has(x), b.pulses.has(y)
-  require plan.conflicts.has((a.output, b.output)),
+  require a.is_in(plan, change.from, change.to),
+    b.is_in(plan, change.from, change.to),
+    a.device.pulses.has(x),
+    b.device.pulses.has(y)
+  require plan.conflicts.has((a.device.output, b.device.output)),
     change.includes(event),
-    event.overlaps(a, x, b, y, lap)
+    event.overlaps(plan, a.device, x, b.device, y, lap)
 
-  claim change.finds_conflict(plan, a, b, event.at.floor_mod(3600))
+  claim change.finds_conflict(plan, a, b.device, event.at.floor_mod(3600))
 
-  only_near_laps_meet(a, x, b, y, lap, change, event)
+  only_near_laps_meet(plan, a, x, b, y, lap, change, event)
   signal_is_a_pulse(a, x, 0, change.from)
   signal_is_a_pulse(b, y, lap, change.from)
-  overlap_is_mixed(a, x, b, y, lap, change, event)
+  role_is_true(plan, a, x, 0, event)
+  role_is_true(plan, b, y, lap, event)
+  overlap_is_mixed(plan, a, x, b, y, lap, change, event)
   real_meeting_is_found(span_of(x, 0, a), span_of(y, lap, b), change, event)
   prove change.finds_collision(a, x, b, y, event.at.floor_mod(3600))
 }
@@ -574,32 +626,36 @@ proof fn real_conflict_is_found(
 // A conflict is only searched from the side of its lower output.
 proof fn real_conflict_is_found_either_way(
   plan: Plan,
-  a: Device,
-  b: Device,
+  a: Role,
+  b: Role,
   change: Change,
   event: Event,
 ) {
   require is_safe(plan, change.from), is_safe(plan, change.to)
-  require plan.devices.has(a), plan.devices.has(b), plan.forbids(a, b)
-  require change.includes(event), event.brings_together(a, b)
+  require a.is_in(plan, change.from, change.to),
+    b.is_in(plan, change.from, change.to),
+    plan.forbids(a.device, b.device)
+  require change.includes(event), event.brings_together(plan, a.device, b.device)
 
   spec angle = event.at.floor_mod(3600)
-  claim change.finds_conflict(plan, a, b, angle) or change.finds_conflict(plan, b, a, angle)
+  claim change.finds_conflict(plan, a, b.device, angle)
+    or change.finds_conflict(plan, b, a.device, angle)
 
-  prove every x in a.pulses {
-    every y in b.pulses {
+  prove every x in a.device.pulses {
+    every y in b.device.pulses {
       every lap: Int {
-        if event.overlaps(a, x, b, y, lap) {
-          change.finds_conflict(plan, a, b, angle) or change.finds_conflict(plan, b, a, angle)
+        if event.overlaps(plan, a.device, x, b.device, y, lap) {
+          change.finds_conflict(plan, a, b.device, angle)
+            or change.finds_conflict(plan, b, a.device, angle)
         }
       }
     }
   } by {
-    if plan.conflicts.has((a.output, b.output)) {
+    if plan.conflicts.has((a.device.output, b.device.output)) {
       real_conflict_is_found(plan, a, x, b, y, lap, change, event)
     } else {
-      laps_are_alike(a, x, 0, lap, event)
-      laps_are_alike(b, y, lap, lap, event)
+      laps_are_alike(plan, a.device, x, 0, lap, event)
+      laps_are_alike(plan, b.device, y, lap, lap, event)
       real_conflict_is_found(plan, b, y, a, x, -lap, change, seen_from(lap, event))
     }
   }
@@ -615,43 +671,55 @@ proof fn real_harm_is_found(plan: Plan, change: Change, event: Event) {
   claim any a in plan.devices { change.finds_harm(plan, a, angle) }
 
   prove every a in plan.devices {
-    if event.breaks_a_pulse(a) { change.finds_harm(plan, a, angle) }
+    if is_in_either(plan, a, event.from, event.to) and event.seen_by(plan, a).breaks_a_pulse(a) {
+      change.finds_harm(plan, a, angle)
+    }
   } by {
-    real_break_is_found(a, change, event)
+    if role_of(plan, a, change.from, change.to) is some(role) {
+      real_break_is_found(role, change, event)
+    }
   }
 
   prove every a in plan.devices {
     every b in plan.devices {
-      if plan.forbids(a, b) and event.brings_together(a, b) {
+      if plan.forbids(a, b) and event.brings_together(plan, a, b) {
         change.finds_harm(plan, a, angle) or change.finds_harm(plan, b, angle)
       }
     }
   } by {
-    real_conflict_is_found_either_way(plan, a, b, change, event)
+    if role_of(plan, a, change.from, change.to) is some(role)
+        and role_of(plan, b, change.from, change.to) is some(other) {
+      real_conflict_is_found_either_way(plan, role, other, change, event)
+    }
   }
 }
 
-proof fn found_harm_is_real(plan: Plan, a: Device, change: Change, angle: Angle) {
-  require is_safe(plan, change.from), plan.devices.has(a), change.finds_harm(plan, a, angle)
+proof fn found_harm_is_real(plan: Plan, device: Device, change: Change, angle: Angle) {
+  require is_safe(plan, change.from), is_safe(plan, change.to)
+  require plan.devices.has(device), change.finds_harm(plan, device, angle)
 
   claim change.can_harm(plan, angle)
 
-  prove every pulse in a.pulses {
-    if change.finds_break(a, pulse, angle) { change.can_harm(plan, angle) }
-  } by {
-    found_break_is_real(plan, a, pulse, change, angle)
-  }
+  if role_of(plan, device, change.from, change.to) is some(a) {
+    prove every pulse in device.pulses {
+      if change.finds_break(a, pulse, angle) { change.can_harm(plan, angle) }
+    } by {
+      found_break_is_real(plan, a, pulse, change, angle)
+    }
 
-  prove every b in plan.devices {
-    every x in a.pulses {
-      every y in b.pulses {
-        if plan.forbids(a, b) and change.finds_collision(a, x, b, y, angle) {
-          change.can_harm(plan, angle)
+    prove every other in plan.devices {
+      if change.finds_conflict(plan, a, other, angle) { change.can_harm(plan, angle) }
+    } by {
+      if role_of(plan, other, change.from, change.to) is some(b) {
+        prove every x in device.pulses {
+          every y in other.pulses {
+            if change.finds_collision(a, x, b, y, angle) { change.can_harm(plan, angle) }
+          }
+        } by {
+          found_collision_is_real(plan, a, x, b, y, change, angle)
         }
       }
     }
-  } by {
-    found_collision_is_real(plan, a, x, b, y, change, angle)
   }
 }
 
