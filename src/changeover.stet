@@ -258,7 +258,7 @@ fn add_collisions(edit unsafe: AngleSet, a: Role, b: Role, change: Change) {
             or any done in b.device.pulses[..j] { change.finds_collision(a, x, b, done, angle) })
       }
 
-      (first_lap, last_lap) = change.near_laps(a, x, b, y)
+      (first_lap, last_lap) = change.laps_to_try(a, x, b, y)
       spec before_y = unsafe
       for lap in first_lap..last_lap + 1 {
         invariant every angle in 0..3600 {
@@ -272,6 +272,15 @@ fn add_collisions(edit unsafe: AngleSet, a: Role, b: Role, change: Change) {
       }
     }
   }
+}
+
+// If each table has just one of the two, their delays may differ by millions of turns. But then a
+// meeting rules out every change between the two signals, so only the furthest lap matters.
+fn Change.laps_to_try(self, a: Role, x: Pulse, b: Role, y: Pulse) -> (Lap, Lap) {
+  (first, last) = @near_laps(a, x, b, y)
+  if a.only == @from and b.only == @to { return (max(first, last), last) }
+  if a.only == @to and b.only == @from { return (first, min(first, last)) }
+  (first, last)
 }
 
 // The first and last laps of `y` in which it could meet `x`. In any other, one is over before the

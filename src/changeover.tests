@@ -160,6 +160,24 @@ test "conflicting devices can meet in a change, although no table has both" {
   expect safe_run(plan.replace("forbid glue grip", "")) == :between(2000, 1000)
 }
 
+test "if two such devices can meet in two laps, the further one counts too" {
+  // The glue's signal begins at 10°, and it acts up to 354° later. So it can meet the gripper
+  // that's signaled at 20°. If it lasts more than 16°, it can also meet the one a turn later.
+  (glue, grip) = each((0, 1), (1, 0))
+  plan = """
+    device glue output {glue} delay 1000
+    device grip output {grip} delay 0
+    pulse glue 190 206
+    pulse grip 20 30
+    forbid glue grip
+    band 0 60 without grip
+
+    """
+  expect safe_run(plan + "band 0 59 without glue") == :between(300, 100)
+  expect safe_run(plan.replace("glue 190 206", "glue 190 206.1") + "band 0 59 without glue")
+    == :nothing
+}
+
 // A model of the controller changing tables. It runs on the two tables as the old reader plays
 // them, and on the devices' delays, and tries every angle.
 

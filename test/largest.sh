@@ -46,6 +46,19 @@ expect_change 3600000 3600 '0 1' '0 65535' 'no safe angle'
 # and a few angles are still left.
 expect_change 39000 2400 '60 60' '60 61' 'safe from 240.1° to 242.9°'
 
+# Each table has half of the devices, so nothing stops the delays of conflicting ones from differing
+# by millions of turns.
+{
+  dense_devices 0 3600 | sed '/^device d[0-9]*[13579] /s/delay 0/delay 3600000/'
+  echo 'band 0 65535 without d1 d3 d5 d7 d9 d11 d13 d15'
+  echo 'band 1 65535 without d0 d2 d4 d6 d8 d10 d12 d14'
+} > halves.plan
+timeout 300 "$PROGRAM" write halves.plan halves > summary
+tail -n 1 summary | grep -qF 'rpm.cam: no safe angle'
+"$PROGRAM" show halves/0-65535rpm.cam > rows
+test "$(grep -c '[02468]  0101010101010101$' rows)" = 1800
+test "$(grep -c '[13579]  0000000000000000$' rows)" = 1800
+
 # A band for each rpm up to 1000.
 awk 'BEGIN {
   print "device glue output 0 on-delay 12 off-delay 8\ndevice grip output 1 delay 30"
