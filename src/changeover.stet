@@ -135,7 +135,8 @@ fn add_signals(edit unsafe: AngleSet, role: Role, band: Band) {
 
 // Where the controller gives this edge's signal, if it changes tables at the place `at`.
 fn Change.signal(self, edge: Edge, at: Place) -> Place {
-  edge.signal(if edge.signal(@from) < at { @from } else { @to })
+  (before, after) = (edge.signal(@from), edge.signal(@to))
+  if before < at { before } else { after }
 }
 
 // In microdegrees, the least by which the delays widen the gap from `first` to `second`. That's a
@@ -248,6 +249,7 @@ fn add_collisions(edit unsafe: AngleSet, a: Role, b: Role, change: Change) {
       })
   }
 
+  search = change.search_for(a, b)
   for x in a.device.pulses {
     own = span_of(x, 0, a)
     spec before_x = unsafe
@@ -258,7 +260,7 @@ fn add_collisions(edit unsafe: AngleSet, a: Role, b: Role, change: Change) {
             or any done in b.device.pulses[..j] { change.finds_collision(a, x, b, done, angle) })
       }
 
-      (first_lap, last_lap) = change.laps_to_try(a, x, b, y)
+      (first_lap, last_lap) = search.narrow(change.near_laps(a, x, b, y))
       spec before_y = unsafe
       for lap in first_lap..last_lap + 1 {
         invariant every angle in 0..3600 {
@@ -274,13 +276,24 @@ fn add_collisions(edit unsafe: AngleSet, a: Role, b: Role, change: Change) {
   }
 }
 
+// Which of the near laps have to be tried.
+type Search = every_lap | first_lap | last_lap
+
 // If each table has just one of the two, their delays may differ by millions of turns. But then a
 // meeting rules out every change between the two signals, so only the furthest lap matters.
-fn Change.laps_to_try(self, a: Role, x: Pulse, b: Role, y: Pulse) -> (Lap, Lap) {
-  (first, last) = @near_laps(a, x, b, y)
-  if a.only == @from and b.only == @to { return (max(first, last), last) }
-  if a.only == @to and b.only == @from { return (first, min(first, last)) }
-  (first, last)
+fn Change.search_for(self, a: Role, b: Role) -> Search {
+  if a.only == @from and b.only == @to { return :last_lap }
+  if a.only == @to and b.only == @from { return :first_lap }
+  :every_lap
+}
+
+fn Search.narrow(self, near: (Lap, Lap)) -> (Lap, Lap) {
+  (first, last) = near
+  match self {
+    :every_lap => near
+    :first_lap => (first, min(first, last))
+    :last_lap => (max(first, last), last)
+  }
 }
 
 // The first and last laps of `y` in which it could meet `x`. In any other, one is over before the
@@ -322,14 +335,14 @@ fn signals_in_order(x: Span, y: Span, band: Band) -> [Place; 4] {
 // Two pulses stay apart just if the same one comes first at every speed. That needn't be the one
 // that's planned first, since a change can take one short pulse right over another.
 fn Change.can_meet(self, x: Span, y: Span, at: Place) -> Bool {
-  @plays(x, at)
-    and @plays(y, at)
-    and @least_gap(x.stop, y.start, at) < 0
+  @least_gap(x.stop, y.start, at) < 0
     and @least_gap(y.stop, x.start, at) < 0
+    and @plays(x, at)
+    and @plays(y, at)
 }
 
 // A pulse that only one table has is played just if its signal is due while that table is in use.
 fn Change.plays(self, span: Span, at: Place) -> Bool {
   only = span.start.only else return true
-  only == if span.start.signal(only) < at { @from } else { @to }
+  only == if span.start.signal(@from) < at { @from } else { @to }
 }

@@ -34,7 +34,7 @@ spec fn Change.finds_meeting(self, x: Span, y: Span, angle: Int) -> Bool {
 spec fn Change.finds_collision(self, a: Role, x: Pulse, b: Role, y: Pulse, angle: Int) -> Bool {
   opaque
 
-  (first, last) = @laps_to_try(a, x, b, y)
+  (first, last) = @search_for(a, b).narrow(@near_laps(a, x, b, y))
   any lap in first..last + 1 { @finds_meeting(span_of(x, 0, a), span_of(y, lap, b), angle) }
 }
 
@@ -447,7 +447,7 @@ proof fn found_collision_is_real(
 
   claim change.can_harm(plan, angle)
 
-  (first, last) = change.laps_to_try(a, x, b, y)
+  (first, last) = change.search_for(a, b).narrow(change.near_laps(a, x, b, y))
   prove every lap in first..last + 1 {
     if change.finds_meeting(span_of(x, 0, a), span_of(y, lap, b), angle) {
       change.can_harm(plan, angle)
