@@ -23,6 +23,9 @@ spec fn is_reason(reason: Refusal, band: Band, previous: Band?, plan: Plan) -> B
 }
 
 pub fn pick_bands(plan: Plan, speeds: Speeds) -> Picked {
+  // Picked bands have every device.
+  proved require plan.left_out.is_empty()
+
   claim are_picked(result.bands, plan, speeds)
   claim (result.refused is none) == (result.bands.last()?.fastest == speeds.highest)
   claim if result.refused is some(refused) {

@@ -18,6 +18,8 @@ const no_limit = 65_535
 
 // In rpm. A band that's within this may still be refused.
 pub fn width_limit(plan: Plan) -> Rpm {
+  proved require plan.left_out.is_empty()
+
   claim every band: Band {
     if gets_a_table(plan, band) { width(band) <= result }
   }

@@ -555,16 +555,15 @@ proof fn table_keeps_apart(
   }
 }
 
-proof fn real_meeting_is_found(x: Span, y: Span, change: Change, event: Event) {
-  require is_pulse(x, change.from), is_pulse(y, change.from), change.includes(event)
+proof fn real_meeting_is_possible(x: Span, y: Span, change: Change, event: Event) {
+  require change.includes(event), is_played(x, event), is_played(y, event)
   require signals_in_order(x, y, change.from)[0]
     < event.at
     <= signals_in_order(x, y, change.from)[3]
-  require is_played(x, event), is_played(y, event)
   require effect_of(y.start, event) < effect_of(x.stop, event),
     effect_of(x.start, event) < effect_of(y.stop, event)
 
-  claim change.finds_meeting(x, y, event.at.floor_mod(3600))
+  claim change.can_meet(x, y, event.at)
 
   at = event.at
   drift_is_least(
@@ -583,13 +582,59 @@ proof fn real_meeting_is_found(x: Span, y: Span, change: Change, event: Event) {
     change,
     event.speed,
   )
-  prove change.can_meet(x, y, at)
+}
+
+proof fn possible_meeting_is_found(x: Span, y: Span, change: Change, at: Place) {
+  require is_pulse(x, change.from), is_pulse(y, change.from), change.can_meet(x, y, at)
+  require signals_in_order(x, y, change.from)[0] < at <= signals_in_order(x, y, change.from)[3]
+
+  claim change.finds_meeting(x, y, at.floor_mod(3600))
+
   signals = signals_in_order(x, y, change.from)
   i = if at <= signals[1] { 1 } else if at <= signals[2] { 2 } else { 3 }
 
   // The search tries the last place of this stretch, and gets the same answer.
   stretches_are_even(x, y, change, i, at)
   prove is_passed(at.floor_mod(3600), signals[i - 1] + 1, signals[i])
+}
+
+// A change that plays one pulse from each table also plays the one that's furthest from `x`.
+proof fn furthest_lap_meets(
+  a: Role,
+  x: Pulse,
+  b: Role,
+  y: Pulse,
+  lap: Lap,
+  change: Change,
+  at: Place,
+) {
+  require change.search_for(a, b) != :every_lap, change.from != change.to
+  require change.near_laps(a, x, b, y).0 <= lap <= change.near_laps(a, x, b, y).1
+  require is_pulse(span_of(x, 0, a), change.from), is_pulse(span_of(y, lap, b), change.from)
+  require change.can_meet(span_of(x, 0, a), span_of(y, lap, b), at)
+
+  spec furthest = span_of(y, change.search_for(a, b).narrow(change.near_laps(a, x, b, y)).0, b)
+  spec signals = signals_in_order(span_of(x, 0, a), furthest, change.from)
+  claim change.can_meet(span_of(x, 0, a), furthest, at)
+  claim signals[0] < at <= signals[3]
+}
+
+// It only takes one of the laps that are tried.
+proof fn collision_is_shown(
+  a: Role,
+  x: Pulse,
+  b: Role,
+  y: Pulse,
+  lap: Lap,
+  change: Change,
+  angle: Int,
+) {
+  require change.search_for(a, b).narrow(change.near_laps(a, x, b, y)).0
+    <= lap
+    <= change.search_for(a, b).narrow(change.near_laps(a, x, b, y)).1
+  require change.finds_meeting(span_of(x, 0, a), span_of(y, lap, b), angle)
+
+  claim change.finds_collision(a, x, b, y, angle)
 }
 
 proof fn real_conflict_is_found(
@@ -619,8 +664,13 @@ proof fn real_conflict_is_found(
   role_is_true(plan, a, x, 0, event)
   role_is_true(plan, b, y, lap, event)
   overlap_is_mixed(plan, a, x, b, y, lap, change, event)
-  real_meeting_is_found(span_of(x, 0, a), span_of(y, lap, b), change, event)
-  prove change.finds_collision(a, x, b, y, event.at.floor_mod(3600))
+  real_meeting_is_possible(span_of(x, 0, a), span_of(y, lap, b), change, event)
+  search = change.search_for(a, b)
+  if search != :every_lap { furthest_lap_meets(a, x, b, y, lap, change, event.at) }
+  tried = if search == :every_lap { lap } else { search.narrow(change.near_laps(a, x, b, y)).0 }
+  signal_is_a_pulse(b, y, tried, change.from)
+  possible_meeting_is_found(span_of(x, 0, a), span_of(y, tried, b), change, event.at)
+  collision_is_shown(a, x, b, y, tried, change, event.at.floor_mod(3600))
 }
 
 // A conflict is only searched from the side of its lower output.

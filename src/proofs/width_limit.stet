@@ -155,7 +155,7 @@ proof fn pauses_need_room(a: Device, b: Device, band: Band) {
 }
 
 proof fn conflict_needs_room(plan: Plan, a: Device, b: Device) {
-  require plan.devices.has(a), plan.devices.has(b), plan.forbids(a, b)
+  require plan.left_out.is_empty(), plan.devices.has(a), plan.devices.has(b), plan.forbids(a, b)
 
   claim every band: Band {
     if gets_a_table(plan, band) {
