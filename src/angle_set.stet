@@ -107,6 +107,7 @@ fn AngleSet.free_angles(self) -> [Bool; steps_per_turn] {
   // Runs may overlap a great deal, so each goes on from where the earlier ones ended.
   var is_free = [true; steps_per_turn], end = 0
   for start, length in @lengths {
+    // The angles from here up to `end` are already taken.
     invariant every angle in 0..3600 {
       if (angle - start).floor_mod(3600) < end - start { not is_free[angle] }
     }

@@ -26,16 +26,13 @@ pub fn width_limit(plan: Plan) -> Rpm {
 
   var limit: Rpm = no_limit
   for a in plan.devices {
+    // The limit never drops below a band that gets a table.
     invariant every band: Band {
       if gets_a_table(plan, band) { width(band) <= limit }
     }
 
     limit = min(limit, device_limit(a))
     for b in plan.devices {
-      invariant every band: Band {
-        if gets_a_table(plan, band) { width(band) <= limit }
-      }
-
       if plan.conflicts.has((a.output, b.output)) {
         proof conflict_needs_room(plan, a, b)
         limit = min(limit, min(pause_limit(a, b), pause_limit(b, a)))

@@ -50,7 +50,6 @@ proof fn pulse_follows_its_edges(
     }
   }
 
-  prove (place.floor_mod(3600) - on).floor_mod(3600) == (place - on).floor_mod(3600)
   latest = (place - on).floor_div(3600)
   prove event.is_in_signal(plan, device, pulse, latest, place)
     == (is_in and (place - on).floor_mod(3600) < length)

@@ -84,11 +84,6 @@ proof fn common_speeds(a: Band, b: Band) {
   }
 }
 
-proof fn in_both_bands(change: Change, speed: Speed) {
-  claim is_in_band(speed, change.speeds)
-    == (is_in_band(speed, change.from) and is_in_band(speed, change.to))
-}
-
 proof fn harm_is_in_one_direction(plan: Plan, a: Band, b: Band, speeds: Band, angle: Int) {
   require speeds.slowest == max(a.slowest, b.slowest), speeds.fastest == min(a.fastest, b.fastest)
 
@@ -379,9 +374,10 @@ proof fn found_meeting_is_real(x: Span, y: Span, change: Change, angle: Angle) {
     }
   } by {
     at = place_from(signals[i - 1] + 1, angle)
+
+    // What the search found at the end of this stretch holds here too.
     stretches_are_even(x, y, change, i, at)
     meeting_has_a_speed(x, y, change, at)
-    prove at.floor_mod(3600) == angle
   }
 }
 
@@ -526,7 +522,6 @@ proof fn overlap_is_mixed(
   claim signals[0] < event.at <= signals[3]
   claim change.affects(a) or change.affects(b)
 
-  in_both_bands(change, event.speed)
   table_keeps_apart(plan, a.device, x, b.device, y, lap, change.from, event.speed)
   table_keeps_apart(plan, a.device, x, b.device, y, lap, change.to, event.speed)
 }
@@ -550,7 +545,6 @@ proof fn table_keeps_apart(
       >= min(rules.ends(x, 0, a.delays, band, speed), rules.ends(y, lap, b.delays, band, speed))
 
   if not plan.leaves_out(a, band) and not plan.leaves_out(b, band) {
-    prove never_meet(a, b, band)
     prove not meet_at(a, x, b, y, band, speed)
   }
 }
@@ -595,7 +589,6 @@ proof fn possible_meeting_is_found(x: Span, y: Span, change: Change, at: Place) 
 
   // The search tries the last place of this stretch, and gets the same answer.
   stretches_are_even(x, y, change, i, at)
-  prove is_passed(at.floor_mod(3600), signals[i - 1] + 1, signals[i])
 }
 
 // A change that plays one pulse from each table also plays the one that's furthest from `x`.

@@ -149,6 +149,7 @@ proof fn pauses_need_room(a: Device, b: Device, band: Band) {
     if is_closed_at_slowest != is_closed_at_fastest {
       meet_on_closing(a, x, b, y, band)
     } else if is_closed_at_slowest {
+      // It's closed all through the band.
       meet_in_the_middle(a, x, b, y, band)
     }
   }
