@@ -38,6 +38,29 @@ still in use at 40 rpm or less, Leimdüse and Greifer are active together.
 | 2 | The command line, the plan or the table to show is wrong or can't be read. |
 | 3 | Output couldn't be written, or the old reader disagreed with a table. |
 
+## Leaving a device out
+At a crawl, glue would pool on the carton. So a `band` line can end with the devices to leave out:
+
+    device glue output 0 delay 20
+    device grip output 1 delay 50
+    pulse glue 345 25
+    pulse grip 100 210
+    forbid glue grip
+    band 0 20 without glue
+    band 15 60
+
+That band's table keeps their outputs off all the way round, and its line names them:
+
+    0-20rpm.cam: 3 rows, devices within 3.0° of the plan, without glue
+    15-60rpm.cam: 5 rows, devices within 6.8° of the plan
+    change between 0-20rpm.cam and 15-60rpm.cam: safe from 207.1° to 340.5°
+
+The table, its "within" figure and any refusal are what they would be if those devices had no pulses. In the
+chart, each keeps an empty lane that's marked "left out". A band may leave out every device.
+
+File names don't change, so two bands can't have the same speeds, whatever they leave out. A `speeds` line takes
+no `without`: picked bands have every device.
+
 ## Tolerances and picked bands
 In place of `band` lines, a plan can give the line's range of speeds, and how far off each device may be:
 
@@ -87,6 +110,9 @@ each table and the next. An angle is safe if no signal moves across it from one 
 there, in either direction and at any speed that both bands include, brings no conflicting devices together,
 loses no pulse and closes no pause.
 
+If only one of the two tables has a device, an angle inside one of its signals isn't safe, since the device would
+get just a part of that pulse. Its conflicts count too, as it may still be acting after the change.
+
 | The line ends in | Meaning |
 |-|-|
 | `safe from 289.1° to 26.9°` | The longest unbroken run of safe angles, including both ends. This one passes through zero. |
@@ -119,6 +145,7 @@ A UTF-8 text file, with one statement on each line. `#` begins a comment.
 | `forbid glue grip` | These two must never be active together. |
 | `tolerance glue 1.5` | It must start and stop no more than 1.5° from its planned angles, at every speed in a band. One for each device at most. |
 | `band 60 150` | Write a table for 60 to 150 rpm, including both. |
+| `band 0 20 without glue spray` | The same, but keep these devices off. Each has to be declared above, and named once. |
 | `speeds 0 300 overlap 5` | Pick bands from 0 to 300 rpm, each overlapping the one before by 5 rpm. The overlap has to be less than the highest speed minus the lowest. |
 
 A plan has either `band` lines or one `speeds` line.
@@ -132,9 +159,10 @@ The proofs judge the code against five modules that are never run: src/statement
 the plan means, src/rules.stet when a band gets a table, src/table_rules.stet what its table has to be,
 src/change_rules.stet when it's safe to change tables, and src/pick_rules.stet which bands are to be picked.
 
-**Proved,** with the shaft at a steady speed:
-- A plan that's accepted holds just what its lines say. No `forbid`, pulse, device, tolerance, band or range of
-  speeds is dropped or added, and no two devices share an output or a name.
+**Proved,** with the shaft at a steady speed. In a band that leaves a device out, that device counts as having
+no pulses.
+- A plan that's accepted holds just what its lines say. No `forbid`, pulse, device, tolerance, band, name after
+  `without` or range of speeds is dropped or added, and no two devices share an output or a name.
 - No comment runs on past a line break of any kind, where it could pass for a statement.
 - In an accepted band, conflicting devices are never active together, at any speed, including fractions of
   an rpm. Each planned pulse has one signal, and is never lost or joined to another, across zero or elsewhere.
@@ -151,6 +179,8 @@ src/change_rules.stet when it's safe to change tables, and src/pick_rules.stet w
 - Picked bands leave no gap, and each has a safe angle to change from the one before. There's a refusal
   just if they don't cover the whole range. That the program then exits with 1 is only tested.
 - A table holds exactly those signals, in the fewest rows, with simultaneous changes in one row.
+- A table never signals a device that its band leaves out. Every other device's signals depend only on its own
+  pulses and delays and on the band's speeds, so leaving one out moves or drops none of them.
 - With all delays at zero, a table equals that of a model of the old writer, byte for byte.
 - Each band gets either a refusal, or its own table under a name that no other band has. Only those tables
   and a chart for each are handed over to be saved, after the old reader has played every table. The
@@ -158,7 +188,8 @@ src/change_rules.stet when it's safe to change tables, and src/pick_rules.stet w
 - Each table and the next, in order of speed, get their own advice on changing. One change at an angle that's
   found safe, up or down, at any speed that both bands include, never has conflicting devices active together,
   even turns later. Each pulse is still signaled once in each turn, in one piece, and is never lost or joined to
-  another at the device.
+  another at the device. A device that only one of the tables has gets just the pulses whose signals begin while
+  that table is in use, and each of those whole.
 - Two pulses keep their order through a change, if their devices' tolerances add up to no more than the planned
   gap between them.
 - The run that's found is the longest safe one, and the first of its length. "No safe angle", "any angle" and
@@ -177,4 +208,5 @@ at all 3600 angles. Otherwise nothing is written.
 - That the advice on changing tables is printed as it was found, and that finding it takes only seconds for
   a pair of the densest tables.
 - That picking takes only seconds for 16 devices with 100 pulses, from 0 to 1000 rpm.
+- That a band's `without` leaves the other bands' charts as they were.
 - What the charts show, the exit codes, and the wording of messages, including how their numbers are printed.
