@@ -234,7 +234,7 @@ fn add_disorder(edit unsafe: AngleSet, first: Edge, second: Edge, change: Change
   if change.least_gap(first, second, last) <= 0 { unsafe.add(first.signal(change.from) + 1, last) }
 }
 
-// One pulse of a role, in one turn.
+// One pulse of a device, in one turn.
 data Span { start: Edge, stop: Edge }
 
 fn span_of(pulse: Pulse, lap: Lap, role: Role) -> Span {
