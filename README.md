@@ -161,39 +161,47 @@ src/change_rules.stet when it's safe to change tables, and src/pick_rules.stet w
 
 **Proved,** with the shaft at a steady speed. In a band that leaves a device out, that device counts as having
 no pulses.
+
+Of the plan:
 - A plan that's accepted holds just what its lines say. No `forbid`, pulse, device, tolerance, band, name after
   `without` or range of speeds is dropped or added, and no two devices share an output or a name.
 - No comment runs on past a line break of any kind, where it could pass for a statement.
-- In an accepted band, conflicting devices are never active together, at any speed, including fractions of
-  an rpm. Each planned pulse has one signal, and is never lost or joined to another, across zero or elsewhere.
-- In the middle of the band, each device starts and stops within 0.05° of its planned angles.
-- The "within" figure holds for every start and stop at every speed in the band, and 0.1° less wouldn't.
-- No table lets a device start or stop further from the plan than its tolerance, at any speed in its band.
-- A band that's written by hand is refused only if, timed for its middle, it would have such an overlap, would
-  lose or join a pulse in the table or at the device, or would break a tolerance. The pulses that are blamed do
-  have that fault. With no delays, it's refused just when the plan itself has conflicting devices on at one angle.
-- A tolerance is blamed only if the band has no other fault. The device is the first to break its tolerance, and
-  the figure is its own, rounded up.
-- Each picked band is the widest that qualifies, and picking stops short only when none does. Then just the
-  narrowest is refused, for a reason that's true of it.
-- Picked bands leave no gap, and each has a safe angle to change from the one before. There's a refusal
-  just if they don't cover the whole range. That the program then exits with 1 is only tested.
-- A table holds exactly those signals, in the fewest rows, with simultaneous changes in one row.
-- A table never signals a device that its band leaves out. Every other device's signals depend only on its own
-  pulses and delays and on the band's speeds, so leaving one out moves or drops none of them.
-- With all delays at zero, a table equals that of a model of the old writer, byte for byte.
-- Each band gets either a refusal, or its own table under a name that no other band has. Only those tables
-  and a chart for each are handed over to be saved, after the old reader has played every table. The
-  program has no other way to change a file.
-- Each table and the next, in order of speed, get their own advice on changing. One change at an angle that's
-  found safe, up or down, at any speed that both bands include, never has conflicting devices active together,
-  even turns later. Each pulse is still signaled once in each turn, in one piece, and is never lost or joined to
-  another at the device. A device that only one of the tables has gets just the pulses whose signals begin while
-  that table is in use, and each of those whole.
+
+Of each table, at every speed in its own band, including fractions of an rpm:
+- Conflicting devices are never active together.
+- Each planned pulse has one signal, and is never lost or joined to another, across zero or elsewhere.
+- No device starts or stops further from the plan than its tolerance, or than the "within" figure. A figure 0.1°
+  smaller wouldn't be true. In the middle of the band, each device is within 0.05° of the plan.
+- The table holds exactly those signals, in the fewest rows, with simultaneous changes in one row.
+- It never signals a device that its band leaves out, and leaving one out moves or drops no other device's signals.
+- With all delays at zero, it's the same, byte for byte, as the table from a model of the old writer.
+
+Of refusals and picking:
+- A band that's written by hand is refused only if its table would put conflicting devices on together, lose or
+  join a pulse, or break a tolerance. The pulses that are blamed do have that fault. With no delays, it's refused
+  just when the plan itself has conflicting devices on at one angle.
+- A tolerance is blamed only if the band has no other fault. The device that's named is the first one declared
+  that's too far off, and the figure is its own, rounded up.
+- Each picked band is the widest that qualifies. Picked bands leave no gap, and each has a safe angle to change from
+  the one before.
+- Picking either covers the whole range, or stops because no next band qualifies. Only then is a band refused: the
+  narrowest that could have come next, for a reason that's true of it.
+
+Of changing tables, for one change, up or down, at a speed that both bands include:
+- Each table and the next, in order of speed, get their own advice. No other pair is checked, so a band that lies
+  inside another can leave two neighboring tables with none.
+- A change at an angle that's found safe never has conflicting devices active together, even turns later.
+- At such an angle, a device that both tables have still gets each pulse once in each turn, whole and not joined to
+  another. A device that only one has gets just the pulses whose signals begin while that table is in use, each whole.
 - Two pulses keep their order through a change, if their devices' tolerances add up to no more than the planned
   gap between them.
-- The run that's found is the longest safe one, and the first of its length. "No safe angle", "any angle" and
+- The run of safe angles that's found is the longest, and the first of its length. "No safe angle", "any angle" and
   "no speed in common" are each found just when they're true.
+
+Of the whole run:
+- Each band gets either a refusal, or its own table under a name that no other band has.
+- Only those tables and a chart for each are handed over to be saved, and only after the old reader has played
+  every table. The program has no other way to change a file.
 - The Stet code in src/ never overflows or indexes out of range.
 
 **Checked on every run:** the old reader accepts each table, sees its band, and plays exactly those signals
@@ -205,8 +213,8 @@ at all 3600 angles. Otherwise nothing is written.
 - That two names are refused if they differ only in invisible characters or in how an accent was typed.
 - That the files which are handed over reach the disk unchanged, and that the folder appears whole or not at
   all, even after a kill, a power cut or a disk fault.
-- That the advice on changing tables is printed as it was found, and that finding it takes only seconds for
-  a pair of the densest tables.
-- That picking takes only seconds for 16 devices with 100 pulses, from 0 to 1000 rpm.
+- That each table's line, each refusal and the advice on changing tables are printed as they were found.
+- That the advice takes only seconds for a pair of the densest tables, and so does picking for 16 devices with
+  100 pulses, from 0 to 1000 rpm.
 - That a band's `without` leaves the other bands' charts as they were.
 - What the charts show, the exit codes, and the wording of messages, including how their numbers are printed.
