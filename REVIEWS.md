@@ -48,3 +48,38 @@ All but the last exit with 0.
    `forbid` of the second lets the first overlap the glue.
 8. **Picking can stop although the range could be covered.** `delay 500`, pulses `0 90` and `180 270` and
    `speeds 0 90 overlap 4` stop at 64 rpm with a tolerance of 96, but reach 90 rpm with a tolerance of 60.
+
+## 2027-01-09, of ff50ad5
+**No bug was found.** This review used the release build, and looked where the one above didn't.
+
+### What was tried
+- **The longest safe run, and picking,** against a new model that splices two tables' signals at every angle and solves
+  for the speed exactly. It had 47,000 plans of up to 3 devices and 4 pulses, and 58,000 pairs of tables. For the 21,000
+  with a `speeds` line it tried every top, and the same bands written by hand got the same files and lines.
+- **The C code.** With no delays, 2,000 tables of up to 16 devices matched the real C writer's, and `show` listed the
+  rows of 500 correctly. The reader took 300,000 tables, most of them damaged, under the memory sanitizers.
+- **Plans from before `without`.** 2,000 got the same files, messages and exit codes as from a build of 35fbf64.
+- **Every Unicode character,** in a name and in a comment. Each name that was accepted gave a well-formed chart.
+- **Running it:** wrong arguments, paths with spaces, dashes or Latin-1, a 250-letter folder, no environment, and the
+  program moved, reached through a link, or copied without camtab.foreign. That last stops it, and writes nothing.
+- **A search for slow picking,** over 2,400 plans of up to 16 devices, 100 pulses and 3000 rpm. The slowest took 4.5 s.
+
+Nobody has yet looked at a rendered chart in a review. This machine has no browser.
+
+### For the owner to decide
+The eight gaps above still stand. README.md or NOTES.md names the first four of these too. All exit with 0.
+
+9. **Picking can leave just one safe angle.** Give `device glue output 0 delay 20` 18 pulses, `0 10`, `20 30` and so on,
+   with `tolerance glue 6` and `speeds 0 300 overlap 5`. The first change is `safe from 4.1° to 4.1°`, so the fitter has
+   no room for error. A tolerance of 4 leaves 2.5° or more at each change. Should a plan be able to ask for a least run?
+10. **A pulse can all but vanish, and still keep its tolerance.** With `on-delay 30 off-delay 10`, `pulse glue 10 16.1`,
+    `tolerance glue 9` and `band 0 100`, the nozzle is open for 0.1° at 100 rpm, in place of 6.1°. That's 0.17 ms, and
+    only the chart shows it. Should a device be able to have a shortest pulse?
+11. **With no tolerances, picking goes right up to a collision.** Replace the bands of examples/cartoner.plan by
+    `speeds 0 400 overlap 5`. The first table is 0-370 rpm, with devices 38.9° off, and one more rpm would be refused.
+    Should a `speeds` line need a tolerance for each device that has pulses?
+12. **A shared folder stops being shared.** An empty output folder with mode 2770 and a group of its own came back
+    as 750, with the writer's group. Whoever loads the tables through the old group can no longer open it.
+13. **A plan that's cut short can lose a conflict.** A plan has no last line to mark its end. With `pulse glue 10 50`,
+    `pulse grip 40 90`, `band 0 60` and then `forbid glue grip`, the band is refused. Lose that last line, and it gets
+    a table. Putting the bands last, as the examples do, avoids that.
