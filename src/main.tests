@@ -674,3 +674,73 @@ test "a change out of a crawl isn't offered in the middle of the glue's pulse" w
 
     """)
 }
+
+test "a crawl band inside another doesn't take away the advice for the next change" with scenarios {
+  expect_write(crawler + "band 0 60\nband 60 150\nband 5 20 without glue\n", """
+    0-60rpm.cam: 5 rows, devices within 9.0° of the plan
+    60-150rpm.cam: 5 rows, devices within 13.5° of the plan
+    5-20rpm.cam: 3 rows, devices within 2.3° of the plan, without glue
+    change between 0-60rpm.cam and 5-20rpm.cam: safe from 206.3° to 341.4°
+    change between 0-60rpm.cam and 60-150rpm.cam: safe from 201.1° to 332.3°
+
+    """)
+}
+
+test "a band for a dry run gets advice with every other, and they keep their own" with scenarios {
+  expect_write(crawler + "band 0 60\nband 60 150\nband 150 200\nband 0 200 without glue\n", """
+    0-60rpm.cam: 5 rows, devices within 9.0° of the plan
+    60-150rpm.cam: 5 rows, devices within 13.5° of the plan
+    150-200rpm.cam: 5 rows, devices within 7.5° of the plan
+    0-200rpm.cam: 3 rows, devices within 30.0° of the plan, without glue
+    change between 0-60rpm.cam and 0-200rpm.cam: safe from 201.1° to 341.4°
+    change between 0-60rpm.cam and 60-150rpm.cam: safe from 201.1° to 332.3°
+    change between 0-200rpm.cam and 60-150rpm.cam: safe from 180.1° to 332.4°
+    change between 0-200rpm.cam and 150-200rpm.cam: safe from 180.1° to 324.0°
+    change between 60-150rpm.cam and 150-200rpm.cam: safe from 178.6° to 323.9°
+
+    """)
+}
+
+const gluer = "device glue output 0 delay 50\npulse glue 20 30\n"
+
+test "a hole is reported from the last of the tables that reach highest" with scenarios {
+  expect_write(gluer + "band 70 100\nband 20 30\nband 10 60\nband 0 60\n", """
+    70-100rpm.cam: 3 rows, devices within 4.5° of the plan
+    20-30rpm.cam: 3 rows, devices within 1.5° of the plan
+    10-60rpm.cam: 3 rows, devices within 7.5° of the plan
+    0-60rpm.cam: 3 rows, devices within 9.0° of the plan
+    change between 0-60rpm.cam and 10-60rpm.cam: safe from 21.1° to 9.4°
+    change between 0-60rpm.cam and 20-30rpm.cam: safe from 22.6° to 10.9°
+    change between 10-60rpm.cam and 20-30rpm.cam: safe from 22.6° to 9.4°
+    change between 10-60rpm.cam and 70-100rpm.cam: no speed in common
+
+    """)
+}
+
+test "three tables that share a speed get three lines, and a refused band none" with scenarios {
+  expect_write(
+    gluer + "tolerance glue 6\nband 50 60\nband 55 65\nband 60 70\nband 10 100\n",
+    """
+      50-60rpm.cam: 3 rows, devices within 1.5° of the plan
+      55-65rpm.cam: 3 rows, devices within 1.5° of the plan
+      60-70rpm.cam: 3 rows, devices within 1.5° of the plan
+      change between 50-60rpm.cam and 55-65rpm.cam: safe from 13.6° to 1.9°
+      change between 50-60rpm.cam and 60-70rpm.cam: safe from 13.6° to 0.4°
+      change between 55-65rpm.cam and 60-70rpm.cam: safe from 12.1° to 0.4°
+
+      """,
+    exit_code: 1,
+    stderr: "camtab: no table for 10-100 rpm: glue would be 13.5° off, and its tolerance is 6.0°\n",
+  )
+}
+
+test "a picked band is paired only with the next, even if others share a speed" with scenarios {
+  expect_write(gluer + "tolerance glue 1.5\nspeeds 0 18 overlap 6\n", """
+    0-10rpm.cam: 3 rows, devices within 1.5° of the plan
+    4-14rpm.cam: 3 rows, devices within 1.5° of the plan
+    8-18rpm.cam: 3 rows, devices within 1.5° of the plan
+    change between 0-10rpm.cam and 4-14rpm.cam: safe from 28.6° to 17.2°
+    change between 4-14rpm.cam and 8-18rpm.cam: safe from 27.4° to 16.0°
+
+    """)
+}
