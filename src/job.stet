@@ -118,6 +118,30 @@ pub spec fn is_advice_for(advice: [Advice], plan: Plan, bands: [Band]) -> Bool {
   }
 }
 
+// Whichever two of `bands` the controller can change between, the fitter has one line for them.
+pub spec fn covers_every_change(advice: [Advice], bands: [Band]) -> Bool {
+  every a in bands {
+    every b in bands {
+      if a != b and share_a_speed(a, b) {
+        advice.count(
+          pair => (pair.lower, pair.upper) == (a, b) or (pair.lower, pair.upper) == (b, a)
+        ) == 1
+      }
+    }
+  }
+}
+
+// Where a line says "no speed in common", none of `bands` has any of the speeds between its two.
+pub spec fn has_only_real_holes(advice: [Advice], bands: [Band]) -> Bool {
+  every pair in advice {
+    if pair.safe is none {
+      every band in bands {
+        band.fastest <= pair.lower.fastest or band.slowest >= pair.upper.slowest
+      }
+    }
+  }
+}
+
 // Whether the old reader has played this band's table back as the right band and signals.
 pub spec fn was_verified(plan: Plan, band: Band) -> Bool {
   any Legacy.play(bytes) returned playback {
@@ -150,6 +174,12 @@ pub fn Job.new(plan: Plan) -> Job {
         is_dead_end(refused, result.table_bands().last(), plan, speeds)
       }
     }
+  }
+
+  // No band that's written by hand takes away the advice for a change between two others.
+  claim if succeeds and plan.speeds is none {
+    bands = result.table_bands()
+    covers_every_change(result.advice, bands) and has_only_real_holes(result.advice, bands)
   }
 
   claim if fails { CamTable.write failed _ }

@@ -171,3 +171,52 @@ test "a band is as if the devices that it leaves out had no pulses, and no other
   full = devices + kept_pulses + other_pulses + "band 30 31\n"
   expect Job.new(Plan.parse(full + without)).files == Job.new(Plan.parse(full)).files + job.files
 }
+
+type FewRpm = Int where 0 <= it <= 8
+
+data Drawn { x: FewRpm, y: FewRpm, has_glue: Bool }
+
+fn Drawn.band(self) -> Band { Band { slowest: min(@x, @y), fastest: max(@x, @y) } }
+
+// The gripper's tolerance refuses a band that's over 5 rpm wide.
+fn job_with(lines: [Drawn]) -> Job {
+  var text = """
+    device glue output 0 delay 100
+    device grip output 1 delay 500
+    pulse glue 345 25
+    pulse grip 100 210
+    tolerance grip 7.5
+
+    """
+  for line in lines {
+    band = line.band()
+    text.add(
+      "band {band.slowest} {band.fastest} {if line.has_glue { "" } else { "without glue" }}\n"
+    )
+  }
+
+  Job.new(Plan.parse(text))
+}
+
+test "tables that are written by hand are paired as README.md says, with the advice they'd get alone" (
+  drawn: [Drawn; 6],
+) {
+  by_band = Map.of(drawn, line => (line.band(), line))
+  job = job_with(by_band.values())
+  tables = job.accepted.map(accepted => accepted.band).sorted_by(it => (it.slowest, it.fastest))
+  var expected = List<Advice>()
+  for i in 1..tables.size {
+    (earlier, upper) = (tables[..i], tables[i])
+    sharing = earlier.filter(it => max(it.slowest, upper.slowest) <= min(it.fastest, upper.fastest))
+    for lower in sharing {
+      expected.extend(job_with([by_band[lower], by_band[upper]]).advice)
+    }
+
+    if sharing.is_empty() {
+      lower = earlier.sorted_by(it => it.fastest)[i - 1]
+      expected.push(Advice { lower, upper, safe: none })
+    }
+  }
+
+  expect job.advice == expected
+}
