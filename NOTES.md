@@ -25,14 +25,15 @@
 14. A table never signals a device that its band leaves out. The table, its "within" figure and any refusal
     are what they would be if that device had no pulses.
 15. Leaving a device out doesn't move or drop any other device's signals.
-16. A plan with no `without` gets the results that it got before there was one.
+16. A plan with no `without` gets the tables and charts that it got before there was one, and any two of them
+    the same safe angles.
+17. Every two tables that were written by hand and share a speed get one line of true advice, whatever other
+    bands the plan has.
 
 ## Other rules
 - A table is checked inside its own band only, and a conflict drops only its own band.
 - There's no safety margin. One device may start at the very instant that a conflicting one stops, also in a
   change of tables. But a pulse or a pause that shrinks to an instant is lost.
-- The tables that were written are put in order of lowest speed, and then of highest, and each is paired with
-  the next. No other two tables are checked for a change.
 - A start or stop whose rounded advance differs between a pair's tables rules out every angle that it moves
   over, both ends included. One that doesn't move rules out none, and nor does a device with no pulses.
 - A device that just one of a pair's tables has rules out the angles inside its signals, but not the two at which

@@ -3,7 +3,7 @@ Writes the timing tables of a rotary cam controller, in place of the old C write
 for each speed band it advances every signal by its device's delay, puts simultaneous changes in one row,
 and refuses the table if conflicting devices would be active together. Each table is played back by the
 old C reader before it's saved, and gets an SVG timing chart. camtab also says at which angles it's safe to
-change from one table to the next, and can pick the bands itself, from each device's tolerance.
+change from one table to another, and can pick the bands itself, from each device's tolerance.
 
 ## Running it
 Build it with `stet release -o out/camtab`, which needs a C compiler. Ship the whole of out/.
@@ -73,7 +73,7 @@ In place of `band` lines, a plan can give the line's range of speeds, and how fa
     tolerance grip 12
     speeds 0 300 overlap 5
 
-That gets the same tables, charts and lines as if these three bands had been written by hand:
+That gets the same tables and charts as if these three bands had been written by hand:
 
     0-111rpm.cam: 5 rows, devices within 11.7° of the plan
     106-216rpm.cam: 5 rows, devices within 11.6° of the plan
@@ -105,10 +105,15 @@ For two tables the fitter sets one angle, in steps of 0.1°. The controller chan
 speed that both bands include. It plays the old table before that angle, and the new one from that angle on.
 At the wrong angle, that can lose or double a pulse, or put conflicting devices on together.
 
-So `write` puts the tables that it wrote in order of lowest speed, and then of highest, and prints a line for
-each table and the next. An angle is safe if no signal moves across it from one table to the other, and a change
-there, in either direction and at any speed that both bands include, brings no conflicting devices together,
-loses no pulse and closes no pause.
+So `write` puts the tables that it wrote in order of lowest speed, and then of highest, and goes through them from
+the second on. A line names the earlier table first.
+- A band that's written by hand gets a line with every earlier table that shares a speed with it, in that order.
+- If there's none, it gets one `no speed in common` line, with the earlier table whose highest speed is greatest.
+  On a tie, that's the last of them.
+- **Picked bands get a line only for each table and the next,** even where others share a speed.
+
+An angle is safe if no signal moves across it from one table to the other, and a change there, in either direction
+and at any speed that both bands include, brings no conflicting devices together, loses no pulse and closes no pause.
 
 If only one of the two tables has a device, an angle inside one of its signals isn't safe, since the device would
 get just a part of that pulse. Its conflicts count too, as it may still be acting after the change.
@@ -155,9 +160,10 @@ in steps of 0.001 ms, and speeds are whole rpm up to 65535. Write decimals with 
 a table's bytes.
 
 ## How sure it is
-The proofs judge the code against five modules that are never run: src/statement.stet says what a line of
+The proofs judge the code against six modules that are never run: src/statement.stet says what a line of
 the plan means, src/rules.stet when a band gets a table, src/table_rules.stet what its table has to be,
-src/change_rules.stet when it's safe to change tables, and src/pick_rules.stet which bands are to be picked.
+src/change_rules.stet when it's safe to change tables, src/pair_rules.stet which tables get advice on that, and
+src/pick_rules.stet which bands are to be picked.
 
 **Proved,** with the shaft at a steady speed. In a band that leaves a device out, that device counts as having
 no pulses.
@@ -188,8 +194,9 @@ Of refusals and picking:
   narrowest that could have come next, for a reason that's true of it.
 
 Of changing tables, for one change, up or down, at a speed that both bands include:
-- Each table and the next, in order of speed, get their own advice. No other pair is checked, so a band that lies
-  inside another can leave two neighboring tables with none.
+- Just the pairs that "Changing tables" describes get advice, and in that order. Any two tables that are written by hand
+  and share a speed get it exactly once, whatever other bands there are. They get "no speed in common" only if no
+  table has the speeds between them.
 - A change at an angle that's found safe never has conflicting devices active together, even turns later.
 - At such an angle, a device that both tables have still gets each pulse once in each turn, whole and not joined to
   another. A device that only one has gets just the pulses whose signals begin while that table is in use, each whole.

@@ -5,6 +5,8 @@ import ./change_rules { safety_by_angle, share_a_speed }
 import ./changeover { safe_angles }
 import ./chart
 import ./legacy { Legacy }
+import ./pair_rules { are_pairs_by_hand, are_picked_pairs }
+import ./pairing { Pair, pairs_by_hand, picked_pairs }
 import ./pick_rules { are_picked, covers }
 import ./picker { is_dead_end, pick_bands }
 import ./plan { Plan }
@@ -110,12 +112,15 @@ pub spec fn Advice.is_true_of(self, plan: Plan) -> Bool {
   }
 }
 
-// In order of lowest speed and then of highest, each of `bands` and the next have their own advice.
+// Just the right pairs of `bands` have advice, in order, and it's all true.
 pub spec fn is_advice_for(advice: [Advice], plan: Plan, bands: [Band]) -> Bool {
-  sorted = bands.sorted_by(band => (band.slowest, band.fastest))
-  advice.size == max(sorted.size - 1, 0) and every i, pair in advice {
-    pair.lower == sorted[i] and pair.upper == sorted[i + 1] and pair.is_true_of(plan)
-  }
+  pairs = advice.map(line => Pair { lower: line.lower, upper: line.upper })
+  advice.all(line => line.is_true_of(plan))
+    and if plan.speeds is none {
+      are_pairs_by_hand(pairs, bands)
+    } else {
+      are_picked_pairs(pairs, bands)
+    }
 }
 
 // Whichever two of `bands` the controller can change between, the fitter has one line for them.
@@ -222,25 +227,17 @@ fn Job.for_bands(plan: Plan, bands: [Band]) -> Job {
   job
 }
 
-// Each table is paired with the next, in order of speed.
 fn advice_for(plan: Plan, bands: [Band]) -> List<Advice> {
   proved require every band in bands { is_safe(plan, band) }
 
   claim is_advice_for(result, plan, bands)
 
-  sorted = bands.sorted_by(band => (band.slowest, band.fastest))
-  var advice = List<Advice>()
-  for i in 1..sorted.size {
-    invariant advice.size == i - 1,
-      every k, pair in advice {
-        pair.lower == sorted[k] and pair.upper == sorted[k + 1] and pair.is_true_of(plan)
-      }
-
-    (lower, upper) = (sorted[i - 1], sorted[i])
-    advice.push(Advice { lower, upper, safe: safe_angles(plan, lower, upper) })
-  }
-
-  advice
+  pairs = if plan.speeds is none { pairs_by_hand(bands) } else { picked_pairs(bands) }
+  pairs.map((Pair { lower, upper }) => Advice {
+    lower,
+    upper,
+    safe: safe_angles(plan, lower, upper),
+  })
 }
 
 fn Job.add(edit self, schedule: Schedule) {

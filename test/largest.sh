@@ -68,3 +68,8 @@ awk 'BEGIN {
 "$PROGRAM" write fine.plan fine > summary
 test "$(ls fine | wc -l)" -eq 2000
 test "$(grep -c '^change between .*: safe ' summary)" -eq 999
+
+# 150 bands that all share a speed, so every two get a line.
+awk '!/^band/; END { for (rpm = 1; rpm <= 150; rpm++) print "band 0 " rpm }' fine.plan > nested.plan
+"$PROGRAM" write nested.plan nested > summary
+test "$(grep -c '^change between .*: safe ' summary)" -eq $((150 * 149 / 2))

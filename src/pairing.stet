@@ -1,0 +1,32 @@
+// Finds the pairs of tables that get a line on changing between them.
+import ./pair_rules { are_pairs_by_hand, are_picked_pairs }
+import ./shaft { Band }
+
+pub data Pair { lower: Band, upper: Band }
+
+fn in_order(bands: [Band]) -> List<Band> { bands.sorted_by(band => (band.slowest, band.fastest)) }
+
+pub fn picked_pairs(bands: [Band]) -> List<Pair> {
+  claim are_picked_pairs(result, bands)
+
+  sorted = in_order(bands)
+  List.filled_by(max(sorted.size - 1, 0), i => Pair { lower: sorted[i], upper: sorted[i + 1] })
+}
+
+// Each band is paired with every earlier one that shares a speed, or else with the nearest below.
+pub fn pairs_by_hand(bands: [Band]) -> List<Pair> {
+  claim are_pairs_by_hand(result, bands)
+
+  // A band that ends below one band's lowest speed ends below all the later ones' too. So only
+  // those in `reaching` are looked at again, and a long chain of bands takes no time.
+  var pairs = List<Pair>(), reaching = List<Band>()
+  for upper in in_order(bands) {
+    highest = reaching.max_by(band => (band.fastest, band.slowest))
+    reaching.retain(band => band.fastest >= upper.slowest)
+    pairs.append(reaching.map(lower => Pair { lower, upper }))
+    if reaching.is_empty() and highest is some(lower) { pairs.push(Pair { lower, upper }) }
+    reaching.push(upper)
+  }
+
+  pairs
+}
