@@ -1,11 +1,13 @@
 // All that one run makes of a plan. It's worked out in full before anything is saved.
+part proofs/job
+
 import ./angle_set { FreeRun }
 import ./cam_table { CamTable }
 import ./change_rules { safety_by_angle, share_a_speed }
 import ./changeover { safe_angles }
 import ./chart
 import ./legacy { Legacy }
-import ./pair_rules { are_pairs_by_hand, are_picked_pairs }
+import ./pair_rules { are_in_order, are_pairs_by_hand, are_picked_pairs, comes_before }
 import ./pairing { Pair, pairs_by_hand, picked_pairs }
 import ./pick_rules { are_picked, covers }
 import ./picker { is_dead_end, pick_bands }
@@ -123,15 +125,15 @@ pub spec fn is_advice_for(advice: [Advice], plan: Plan, bands: [Band]) -> Bool {
     }
 }
 
+pub spec fn Advice.is_about(self, a: Band, b: Band) -> Bool {
+  (@lower == a and @upper == b) or (@lower == b and @upper == a)
+}
+
 // Whichever two of `bands` the controller can change between, the fitter has one line for them.
 pub spec fn covers_every_change(advice: [Advice], bands: [Band]) -> Bool {
   every a in bands {
     every b in bands {
-      if a != b and share_a_speed(a, b) {
-        advice.count(
-          pair => (pair.lower, pair.upper) == (a, b) or (pair.lower, pair.upper) == (b, a)
-        ) == 1
-      }
+      if a != b and share_a_speed(a, b) { advice.count(line => line.is_about(a, b)) == 1 }
     }
   }
 }
@@ -185,6 +187,8 @@ pub fn Job.new(plan: Plan) -> Job {
   claim if succeeds and plan.speeds is none {
     bands = result.table_bands()
     covers_every_change(result.advice, bands) and has_only_real_holes(result.advice, bands)
+  } by {
+    no_change_is_missed(result.advice, plan, result.table_bands())
   }
 
   claim if fails { CamTable.write failed _ }
@@ -199,6 +203,8 @@ pub fn Job.new(plan: Plan) -> Job {
 }
 
 fn Job.for_bands(plan: Plan, bands: [Band]) -> Job {
+  proved require if plan.speeds is none { bands.all_distinct(band => band) }
+
   claim if succeeds { result.answers(plan, bands) }
   claim if succeeds {
     every accepted in result.accepted { was_verified(plan, accepted.band) }
@@ -229,6 +235,7 @@ fn Job.for_bands(plan: Plan, bands: [Band]) -> Job {
 
 fn advice_for(plan: Plan, bands: [Band]) -> List<Advice> {
   proved require every band in bands { is_safe(plan, band) }
+  proved require if plan.speeds is none { bands.all_distinct(band => band) }
 
   claim is_advice_for(result, plan, bands)
 

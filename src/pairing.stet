@@ -1,5 +1,11 @@
 // Finds the pairs of tables that get a line on changing between them.
-import ./pair_rules { are_pairs_by_hand, are_picked_pairs }
+part proofs/pairing
+
+import ./change_rules { share_a_speed }
+import ./changeover
+import ./pair_rules {
+  are_in_order, are_pairs_by_hand, are_picked_pairs, comes_before, gets_a_line, spans_a_hole,
+}
 import ./shaft { Band }
 
 pub data Pair { lower: Band, upper: Band }
@@ -15,16 +21,27 @@ pub fn picked_pairs(bands: [Band]) -> List<Pair> {
 
 // Each band is paired with every earlier one that shares a speed, or else with the nearest below.
 pub fn pairs_by_hand(bands: [Band]) -> List<Pair> {
+  proved require bands.all_distinct(band => band)
+
   claim are_pairs_by_hand(result, bands)
+
+  sorted = in_order(bands)
+  prove is_ascending(sorted)
+  prove every band: Band { sorted.has(band) == bands.has(band) }
 
   // A band that ends below one band's lowest speed ends below all the later ones' too. So only
   // those in `reaching` are looked at again, and a long chain of bands takes no time.
   var pairs = List<Pair>(), reaching = List<Band>()
-  for upper in in_order(bands) {
+  for i, upper in sorted {
+    invariant are_reaching(reaching, sorted[..i]), are_pairs_by_hand(pairs, sorted[..i])
+
+    spec (pairs_before, reaching_before) = (pairs, reaching)
     highest = reaching.max_by(band => (band.fastest, band.slowest))
     reaching.retain(band => band.fastest >= upper.slowest)
     pairs.append(reaching.map(lower => Pair { lower, upper }))
     if reaching.is_empty() and highest is some(lower) { pairs.push(Pair { lower, upper }) }
+    proof one_more_band(sorted[..i], upper, pairs_before, reaching_before, highest, reaching, pairs)
+    prove sorted[..i + 1] == sorted[..i] + [upper]
     reaching.push(upper)
   }
 

@@ -75,7 +75,7 @@ spec fn Change.can_harm(self, plan: Plan, angle: Int) -> Bool {
   }
 }
 
-proof fn common_speeds(a: Band, b: Band) {
+pub proof fn common_speeds(a: Band, b: Band) {
   claim share_a_speed(a, b) == (max(a.slowest, b.slowest) <= min(a.fastest, b.fastest))
 
   slowest = at_rpm(max(a.slowest, b.slowest))

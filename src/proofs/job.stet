@@ -1,0 +1,41 @@
+part of job
+
+proof fn no_change_is_missed(advice: [Advice], plan: Plan, bands: [Band]) {
+  claim if plan.speeds is none and is_advice_for(advice, plan, bands) {
+    covers_every_change(advice, bands) and has_only_real_holes(advice, bands)
+  }
+
+  if plan.speeds is none and is_advice_for(advice, plan, bands) {
+    prove every a in bands {
+      every b in bands {
+        if a != b and share_a_speed(a, b) { advice.count(line => line.is_about(a, b)) == 1 }
+      }
+    } by {
+      has_one_line(advice, plan, bands, a, b)
+    }
+  }
+}
+
+proof fn has_one_line(advice: [Advice], plan: Plan, bands: [Band], a: Band, b: Band) {
+  require plan.speeds is none, is_advice_for(advice, plan, bands)
+  require bands.has(a), bands.has(b), a != b, share_a_speed(a, b)
+
+  claim advice.count(line => line.is_about(a, b)) == 1
+
+  spec pairs = advice.map(line => Pair { lower: line.lower, upper: line.upper })
+  spec pair = if comes_before(a, b) {
+    Pair { lower: a, upper: b }
+  } else {
+    Pair { lower: b, upper: a }
+  }
+
+  prove pairs.has(pair)
+  if pairs.find(pair) is some(at) {
+    prove every i, line in advice { comes_before(line.lower, line.upper) } by {
+      prove pairs.has(pairs[i])
+    }
+
+    prove every i, line in advice { line.is_about(a, b) == (i == at) }
+    count_differs_at(advice, at, line => line.is_about(a, b), _ => false)
+  }
+}
