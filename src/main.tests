@@ -744,3 +744,58 @@ test "a picked band is paired only with the next, even if others share a speed" 
 
     """)
 }
+
+const differs_in_alphabets = "and the two names differ only in letters of different alphabets"
+
+test "no table is written if a conflict names a twin with a Cyrillic letter" with scenarios {
+  expect_write(
+    """
+      # The third device's first letter is Cyrillic, here and in the forbid line.
+      device glue output 0 delay 20
+      device Presse output 1 delay 20
+      device \u{420}resse output 2 delay 20
+      pulse glue 10 50
+      pulse Presse 40 90
+      forbid glue \u{420}resse
+      band 0 60
+      """,
+    "",
+    exit_code: 2,
+    stderr: "camtab: line.plan:4: there's already a device named Presse, {differs_in_alphabets}\n",
+  )
+}
+
+test "names can be twins although neither mixes alphabets" with scenarios {
+  expect_write(
+    """
+      # The first name is all Greek but for its digit, and the last is Latin.
+      device \u{39a}\u{3a4}1 output 0 delay 20
+      device glue output 1 delay 20
+      device KT1 output 2 delay 20
+      pulse glue 10 50
+      band 0 60
+      """,
+    "",
+    exit_code: 2,
+    stderr: "camtab: line.plan:4: there's already a device named \u{39a}\u{3a4}1, {differs_in_alphabets}\n",
+  )
+}
+
+test "names that aren't twins may use or mix any alphabets" with scenarios {
+  expect_write(
+    """
+      # No twins: the lengths differ, or a place differs within one alphabet, or in a digit.
+      device Presse output 0 delay 20
+      device Пресс output 1 delay 20
+      device ΔP output 2 delay 20
+      device DQ output 3 delay 20
+      device Ventil1 output 4 delay 20
+      device Ventill output 5 delay 20
+      pulse Presse 10 50
+      pulse Пресс 100 200
+      forbid Presse Пресс
+      band 0 60
+      """,
+    "0-60rpm.cam: 5 rows, devices within 3.6° of the plan\n",
+  )
+}
