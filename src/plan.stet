@@ -1,5 +1,6 @@
 // A machine's plan, and the text file that it's read from.
 import unicode
+import ./names { are_twins }
 import ./shaft { Angle, Band, Output, Pulse, Rpm, Speeds, Tolerance, distance, steps_per_turn }
 import ./statement {
   Statement, has_comment_on_one_line, is_same, micros, says, statement_in, tenths,
@@ -25,6 +26,11 @@ pub type Plan {
   // No two devices share a name or an output.
   claim every i, a in @devices {
     every j, b in @devices { i == j or (a.name != b.name and a.output != b.output) }
+  }
+
+  // No device's name is a twin of an earlier one's.
+  claim every j, later in @devices {
+    every earlier in @devices[..j] { not are_twins(earlier.name, later.name) }
   }
 
   claim every device in @devices { has_separate_pulses(device) }
