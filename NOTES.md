@@ -3,6 +3,9 @@
 ## Open questions
 - May a change of tables cut a pulse short, if only one of the two tables has that device? The ticket for
   `without` doesn't say. camtab takes rule 9 to forbid it, so no angle inside such a signal is called safe.
+- Is a letter that Unicode gives to no one script, such as the micro sign µ or a mathematical 𝐏, of a different
+  alphabet from a Greek or a Latin one? camtab takes all such letters as one more alphabet, so `µP` is a twin of
+  `μP` with a Greek mu, and also of `uP`.
 
 ## Rules that must always hold
 1. No table lets two conflicting devices be active together, at any speed in its band.
@@ -29,6 +32,7 @@
     the same safe angles.
 17. Every two tables that were written by hand and share a speed get one line of true advice, whatever other
     bands the plan has.
+18. No accepted plan has twin names.
 
 ## Other rules
 - A table is checked inside its own band only, and a conflict drops only its own band.
@@ -66,8 +70,8 @@
 - A device with no pulses can be left out too, and is then named and marked like any other.
 - A number that's out of range, or finer than its step, is refused and never rounded.
 - A device's name is one word with no `#` or control character, and upper and lower case differ.
-- Two devices' names may not differ only in invisible characters, in special spaces, or in whether an accent
-  is a character of its own. Letters of different alphabets differ, even if they look alike. Later lines have
-  to spell a name exactly as it was declared.
+- Later lines have to spell a name exactly as it was declared. A name that's a twin of several is blamed on the
+  first of them.
+- When names are compared, a Korean syllable counts as the two or three letters that it's made of.
 - A line ends with LF or CR LF. A comment is refused if it has any other line break, a mark that changes the
   direction of text, or a control character other than a tab, since that could hide a statement.

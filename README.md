@@ -159,6 +159,15 @@ Angles and tolerances go from 0 to 360 in steps of 0.1, and a tolerance of 360 i
 in steps of 0.001 ms, and speeds are whole rpm up to 65535. Write decimals with a point. legacy/nock.h describes
 a table's bytes.
 
+**Two devices can't have twin names,** since a `forbid` of one could pass for a `forbid` of the other. Set aside
+invisible characters and special spaces, and count each accent as a character of its own. Two names are twins if
+they're then equally long, and every place where they differ has two letters of different alphabets (Unicode
+scripts), as with `Presse` and a `Рresse` whose first letter is Cyrillic. The later `device` line is blamed. Any other
+name may use or mix any alphabets.
+
+That rule doesn't go by looks. It refuses some names that don't look alike, such as `ΔP` and `DP`, and lets
+`Ventil1` and `Ventill` through.
+
 ## How sure it is
 The proofs judge the code against six modules that are never run: src/statement.stet says what a line of
 the plan means, src/rules.stet when a band gets a table, src/table_rules.stet what its table has to be,
@@ -171,6 +180,7 @@ no pulses.
 Of the plan:
 - A plan that's accepted holds just what its lines say. No `forbid`, pulse, device, tolerance, band, name after
   `without` or range of speeds is dropped or added, and no two devices share an output or a name.
+- No device's name is a twin of an earlier one's. Telling whether two names are twins is only tested.
 - No comment runs on past a line break of any kind, where it could pass for a statement.
 
 Of each table, at every speed in its own band, including fractions of an rpm:
@@ -217,7 +227,7 @@ at all 3600 angles. Otherwise nothing is written.
 **Only tested,** which is where the proofs stop:
 - That the real C writer agrees with its model, and all the rest of the C code.
 - That a well-formed plan gets past the parser, and which line is blamed if one doesn't.
-- That two names are refused if they differ only in invisible characters or in how an accent was typed.
+- Which names are twins, by their invisible characters, accents and alphabets.
 - That the files which are handed over reach the disk unchanged, and that the folder appears whole or not at
   all, even after a kill, a power cut or a disk fault.
 - That each table's line, each refusal and the advice on changing tables are printed as they were found.

@@ -3,6 +3,8 @@ import unicode
 
 // If two devices had such names, a reader might not see which of them a `forbid` was about.
 pub fn are_twins(a: Str, b: Str) -> Bool {
+  claim if a == b { result }
+
   (xs, ys) = (visible_chars(a), visible_chars(b))
   xs.size == ys.size
     and every i in 0..xs.size { xs[i] == ys[i] or differ_in_alphabet(xs[i], ys[i]) }

@@ -1,6 +1,5 @@
 // A machine's plan, and the text file that it's read from.
-import unicode
-import ./names { are_twins }
+import ./names { are_twins, visible_chars }
 import ./shaft { Angle, Band, Output, Pulse, Rpm, Speeds, Tolerance, distance, steps_per_turn }
 import ./statement {
   Statement, has_comment_on_one_line, is_same, micros, says, statement_in, tenths,
@@ -30,7 +29,9 @@ pub type Plan {
 
   // No device's name is a twin of an earlier one's.
   claim every j, later in @devices {
-    every earlier in @devices[..j] { not are_twins(earlier.name, later.name) }
+    every earlier in @devices[..j] {
+      if are_twins(earlier.name, later.name) returns answer { not answer }
+    }
   }
 
   claim every device in @devices { has_separate_pulses(device) }
@@ -237,8 +238,8 @@ fn Plan.add_device(edit self, name: Str, number: Str, on_delay: Str, off_delay: 
     fail Mistake { reason: "a name can't have a control character" }
   }
 
-  if @devices.first_where(device => look_alike(device.name, name)) is some(twin) {
-    fail Mistake { reason: "there's already a device named {twin.name}" }
+  if @devices.first_where(device => are_twins(device.name, name)) is some(twin) {
+    fail Mistake { reason: twin_reason(twin.name, name) }
   }
 
   output = parse_output(number)
@@ -251,17 +252,10 @@ fn Plan.add_device(edit self, name: Str, number: Str, on_delay: Str, off_delay: 
   @devices.push(Device { name, output, delays })
 }
 
-// If two devices had such names, nobody could see which of them a `forbid` was about.
-fn look_alike(a: Str, b: Str) -> Bool { letters_of(a) == letters_of(b) }
-
-// A name without its blank characters, and with each accented letter in one piece.
-fn letters_of(name: Str) -> Text {
-  var letters = ""
-  for c in name.chars {
-    if not c.is_space() and not unicode.is_default_ignorable(c) { letters.push_char(c) }
-  }
-
-  unicode.nfc(letters)
+fn twin_reason(earlier: Str, name: Str) -> Text {
+  reason = "there's already a device named {earlier}"
+  if visible_chars(earlier) == visible_chars(name) { return reason }
+  "{reason}, and the two names differ only in letters of different alphabets"
 }
 
 fn Plan.add_pulse(edit self, name: Str, on_text: Str, off_text: Str) {
