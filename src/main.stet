@@ -2,9 +2,11 @@
 must only panic explicitly
 
 import cli
+import file_details
 import file_trees
 import io
 import system
+import unix { Process }
 import ./cam_table { Misread }
 import ./job { Job, OutputFile, are_files_for, are_table_bands, is_complete, was_verified }
 import ./legacy { Legacy, max_table_bytes }
@@ -59,6 +61,22 @@ fn read_plan(file: cli.File) -> Plan {
 // is now refused. It appears whole or not at all.
 fn save(folder: cli.File, files: [OutputFile]) {
   claim if succeeds { file_trees.save_tree_with returned _ }
+
+  // Nothing is changed until it's been seen that there's no empty folder of another group to lose.
+  claim never uses files except [
+    files.read,
+    file_trees.save_tree_with,
+    file_trees.TreeWriter.add_file,
+  ]
+  claim before file_trees.save_tree_with(to, _, _) {
+    any file_details.metadata(path, _) returned found {
+      path == to
+        and if found is some(there) and there.kind is :folder {
+          (any Process.group() returned ours { there.group == ours })
+            or any io.list_names(listed) returned names { listed == to and not names.is_empty() }
+        }
+    }
+  }
 
   options = system.TreeOptions {
     max_total_bytes: Size.largest(),

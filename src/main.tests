@@ -4,6 +4,7 @@ import server/scenarios {
   CommandResult, check_all_or_nothing, check_concurrent, read_file, read_file_bytes, run_command,
   write_file,
 }
+import unix { Metadata }
 import ./legacy { Cam }
 import ./shaft { Band, Pulse }
 
@@ -798,4 +799,48 @@ test "names that aren't twins may use or mix any alphabets" with scenarios {
       """,
     "0-60rpm.cam: 5 rows, devices within 3.6° of the plan\n",
   )
+}
+
+type Mode = Int where 0 <= it <= 0o77
+
+data Folder { is_setgid: Bool, others_may: Mode, has_our_group: Bool, has_file: Bool }
+
+test "an existing folder is either replaced by one of the same group, or left untouched" (
+  folder: Folder,
+  has_slash: Bool,
+  has_refused_band: Bool,
+) with scenarios {
+  with_tool(() => {
+    file_details.make_folder("out", 0o700)
+    if folder.has_file { write_file("out/.note", "") }
+    if not folder.has_our_group { file_details.chown("out", none, Process.group() + 1) }
+    file_details.chmod("out", (if folder.is_setgid { 0o2700 } else { 0o700 }) + folder.others_may)
+    before = details_of("out")
+    (plan, exit_code) = if has_refused_band { ("partly", 1) } else { ("safe", 0) }
+    name = if has_slash { "out/" } else { "out" }
+    result = run_command("write {plan} {name}")
+    after = details_of("out")
+    expect after.group == before.group
+    if folder.has_our_group and not folder.has_file {
+      expect result.exit_code == exit_code and io.list_names("out").size == 2
+      return
+    }
+
+    why = if folder.has_file { "it already exists" } else { loses_its_group }
+    expect result.exit_code == 3 and result.stdout == ""
+    expect result.stderr.ends_with("camtab: can't create the folder {name}: {why}\n")
+    expect after == Metadata { ..before, accessed: after.accessed }
+    expect io.list_names("out").size == Int(folder.has_file)
+
+    // The way out that the message offers.
+    expect run_command("write {plan} out/new").exit_code == exit_code
+    if folder.is_setgid { expect details_of("out/new").group == before.group }
+  })
+}
+
+const loses_its_group =
+  "the empty folder that's there would lose its group, so name a new folder inside it"
+
+fn details_of(path: Path) -> Metadata {
+  file_details.metadata(path, follow: false) else panic("the folder is there")
 }
