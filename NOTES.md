@@ -33,6 +33,7 @@
 17. Every two tables that were written by hand and share a speed get one line of true advice, whatever other
     bands the plan has.
 18. No accepted plan has twin names.
+19. A folder that's refused is left untouched.
 
 ## Other rules
 - A table is checked inside its own band only, and a conflict drops only its own band.
@@ -60,6 +61,8 @@
   `no safe angle` only if it would get a table when written by hand.
 - A chart's bars are rounded outward to 0.1°, so two that only come close can seem to touch or overlap.
 - A chart lists all of the plan's conflicts, even those of a device that's left out.
+- A folder of another group that camtab may not list is refused as if it were empty. A plan's mistakes, and any refused
+  bands, are reported before the folder is looked at.
 - If every band is refused, the output folder is made, and is empty.
 - Pulses of one device may not touch or overlap in the plan, so one that crosses zero can't be given as
   two halves. A pulse can't be empty or last a whole turn. 360° is the same angle as 0°.

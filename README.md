@@ -22,7 +22,12 @@ Build it with `stet release -o out/camtab`, which needs a C compiler. Ship the w
     ...
 
 `write` puts each band's .cam and .svg in a folder that has to be new or empty. An empty folder is replaced
-by a new one, so it can't be `.` or a link, and it doesn't keep its group or access list.
+by a new one, so it can't be `.` or a link.
+
+**To write into a shared folder, name a new folder inside it.** An empty folder whose group isn't the effective group
+that camtab runs under would lose that group. So it's refused with exit code 3, and left just as it was. Any other
+empty folder is replaced, and still loses its access list, and the permissions that the umask takes away. If the folder
+above it has the setgid bit, it gets that one's group, as any new folder there does.
 
 A table is timed for the middle of its band, so narrower bands keep the devices closer to the plan, and may
 cure an overlap.
@@ -36,7 +41,7 @@ still in use at 40 rpm or less, Leimdüse and Greifer are active together.
 | 0 | Every band has a table. Picked bands cover the whole range. |
 | 1 | Some band has none, or picking stopped short, and the message says why. The other bands' tables are written. |
 | 2 | The command line, the plan or the table to show is wrong or can't be read. |
-| 3 | Output couldn't be written, or the old reader disagreed with a table. |
+| 3 | Output couldn't be written, the folder was refused, or the old reader disagreed with a table. |
 
 ## Leaving a device out
 At a crawl, glue would pool on the carton. So a `band` line can end with the devices to leave out:
@@ -219,6 +224,8 @@ Of the whole run:
 - Each band gets either a refusal, or its own table under a name that no other band has.
 - Only those tables and a chart for each are handed over to be saved, and only after the old reader has played
   every table. The program has no other way to change a file.
+- Nothing on the disk is changed if the output folder is found to be empty and of another group. It's looked at just
+  before saving, so that doesn't cover a folder that someone makes or changes meanwhile.
 - The Stet code in src/ never overflows or indexes out of range.
 
 **Checked on every run:** the old reader accepts each table, sees its band, and plays exactly those signals
@@ -230,6 +237,7 @@ at all 3600 angles. Otherwise nothing is written.
 - Which names are twins, by their invisible characters, accents and alphabets.
 - That the files which are handed over reach the disk unchanged, and that the folder appears whole or not at
   all, even after a kill, a power cut or a disk fault.
+- That any other empty folder is replaced, and that a new folder inside a shared one gets its group.
 - That each table's line, each refusal and the advice on changing tables are printed as they were found.
 - That the advice takes only seconds for a pair of the densest tables, and so does picking for 16 devices with
   100 pulses, from 0 to 1000 rpm.

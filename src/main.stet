@@ -37,6 +37,10 @@ fn bad_input(message: Str) -> Failure { Failure { trouble: :bad_input, message }
 
 fn not_written(message: Str) -> Failure { Failure { trouble: :not_written, message } }
 
+fn not_created(folder: cli.File, reason: Str) -> Failure {
+  not_written("can't create the folder {folder.text()}: {reason}")
+}
+
 fn complain(message: Str) { Log.line("camtab: {system.unquoted_line(message)}") }
 
 fn print(text: Str) {
@@ -55,6 +59,16 @@ fn read_plan(file: cli.File) -> Plan {
     place = if e.line is some(line) { "{file.text()}:{line}" } else { "{file.text()}" }
     fail bad_input("{place}: {e.reason}")
   }
+}
+
+// Saving replaces an empty folder by a new one, which doesn't get the old one's group.
+fn would_lose_its_group(path: Path) -> Bool {
+  there = file_details.metadata(path, follow: false) else return false
+  if there.kind is not :folder or there.group == Process.group() { return false }
+
+  // A folder that can't be listed may well be empty.
+  names = io.list_names(path) catch io.Error { reason: :denied, .. } { return true }
+  names.is_empty()
 }
 
 // The folder has to be new or empty, or an earlier run's table could pass for that of a band which
@@ -78,6 +92,14 @@ fn save(folder: cli.File, files: [OutputFile]) {
     }
   }
 
+  is_shared = would_lose_its_group(folder.path()) catch e { fail not_created(folder, "{e.reason}") }
+  if is_shared {
+    fail not_created(
+      folder,
+      "the empty folder that's there would lose its group, so name a new folder inside it",
+    )
+  }
+
   options = system.TreeOptions {
     max_total_bytes: Size.largest(),
     max_entries: Size.largest(),
@@ -88,7 +110,7 @@ fn save(folder: cli.File, files: [OutputFile]) {
   file_trees.save_tree_with(folder.path(), options, (edit tree) => {
     for file in files { tree.add_file(file.name, add => add(file.bytes)) }
   }) catch e {
-    fail not_written("can't create the folder {folder.text()}: {e}")
+    fail not_created(folder, "{e}")
   }
 }
 

@@ -832,9 +832,23 @@ test "an existing folder is either replaced by one of the same group, or left un
     expect after == Metadata { ..before, accessed: after.accessed }
     expect io.list_names("out").size == Int(folder.has_file)
 
-    // The way out that the message offers.
+    // The way out that the message offers. A fake disk doesn't hand the setgid bit down as a real
+    // one does, so it's test/shared_folder.sh that checks the new folder's group.
     expect run_command("write {plan} out/new").exit_code == exit_code
-    if folder.is_setgid { expect details_of("out/new").group == before.group }
+  })
+}
+
+test "a folder of another group is refused even if it can't be listed" with scenarios {
+  with_tool(() => {
+    file_details.make_folder("out", 0o370)
+    file_details.chown("out", none, Process.group() + 1)
+    before = details_of("out")
+    expect run_command("write safe out") == CommandResult {
+      exit_code: 3,
+      stderr: "camtab: can't create the folder out: {loses_its_group}\n",
+    }
+
+    expect details_of("out") == before
   })
 }
 
