@@ -1,8 +1,6 @@
 # Notes
 
 ## Open questions
-- May a change of tables cut a pulse short, if only one of the two tables has that device? The ticket for
-  `without` doesn't say. camtab takes rule 9 to forbid it, so no angle inside such a signal is called safe.
 - Is a letter that Unicode gives to no one script, such as the micro sign µ or a mathematical 𝐏, of a different
   alphabet from a Greek or a Latin one? camtab takes all such letters as one more alphabet, so `µP` is a twin of
   `μP` with a Greek mu, and also of `uP`.
@@ -19,7 +17,8 @@
 7. Each band gets either its own table, under its own name, or a refusal that's true of the plan.
 8. No device strays further from the plan than the "within" figure, at any speed in the band.
 9. Changing tables at an angle that's reported as safe never puts conflicting devices on together, and never
-   loses, repeats, splits or joins a pulse. If only one table has a device, each of its pulses is whole or absent.
+   loses, repeats, splits or joins a pulse. It never cuts one short either: if only one table has a device, each of
+   its pulses is whole or absent.
 10. The run of angles that's reported is the longest safe one, and `no safe angle` is said only when there is none.
 11. No table lets a device stray past its tolerance, at any speed in its band.
 12. Picked bands leave no gap, and each has a safe angle to change from the one before. The exit code is 0 only

@@ -105,6 +105,12 @@ narrowest band that could have come next:
 **camtab never goes back to narrow an earlier band.** A wide band can leave no safe angle to whatever follows it.
 So after `no safe angle`, a tighter tolerance may get further.
 
+**Picking leaves no margin.** One safe angle is enough for a band, so a line can say `safe from 4.1° to 4.1°`. And with
+no tolerances, a band is widened until one more rpm would be a collision. Tighter tolerances give narrower bands.
+
+**A tolerance doesn't keep a pulse's length.** If a device's on and off delays differ, a pulse can shrink to almost
+nothing at one end of a band, and still start and stop within its tolerance. Only the chart shows that.
+
 ## Changing tables
 For two tables the fitter sets one angle, in steps of 0.1°. The controller changes there, up or down, at a
 speed that both bands include. It plays the old table before that angle, and the new one from that angle on.
@@ -131,7 +137,8 @@ get just a part of that pulse. Its conflicts count too, as it may still be actin
 | `no speed in common` | The bands share no speed, so the controller can't change between them. |
 
 For bands that are written by hand, these lines are advice. They refuse no table, and don't affect the exit code.
-Picked bands always have a safe angle.
+So the exit code can be 0 although some speeds have no table, or a pair has no safe angle. Picked bands always have
+a safe angle.
 
 **Let neighboring bands overlap by a few rpm,** as in `band 0 65` and `band 60 150`, to leave the controller
 time to reach the angle.
@@ -158,7 +165,8 @@ A UTF-8 text file, with one statement on each line. `#` begins a comment.
 | `band 0 20 without glue spray` | The same, but keep these devices off. Each has to be declared above, and named once. |
 | `speeds 0 300 overlap 5` | Pick bands from 0 to 300 rpm, each overlapping the one before by 5 rpm. The overlap has to be less than the highest speed minus the lowest. |
 
-A plan has either `band` lines or one `speeds` line.
+A plan has either `band` lines or one `speeds` line. **Put them last.** Nothing marks the end of a plan, so one that's
+cut short can lose a `forbid` unnoticed, and still get its tables.
 
 Angles and tolerances go from 0 to 360 in steps of 0.1, and a tolerance of 360 isn't 0. Delays go up to an hour
 in steps of 0.001 ms, and speeds are whole rpm up to 65535. Write decimals with a point. legacy/nock.h describes

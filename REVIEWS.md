@@ -83,3 +83,6 @@ The eight gaps above still stand. README.md or NOTES.md names the first four of 
 13. **A plan that's cut short can lose a conflict.** A plan has no last line to mark its end. With `pulse glue 10 50`,
     `pulse grip 40 90`, `band 0 60` and then `forbid glue grip`, the band is refused. Lose that last line, and it gets
     a table. Putting the bands last, as the examples do, avoids that.
+
+## The owner's answer, 2027-01-09
+Gaps 1, 7 and 12 were faults, and are mended. The others stay as limits, and README.md names each of them.
