@@ -7,7 +7,7 @@ import ./change_rules { safety_by_angle, share_a_speed }
 import ./changeover { safe_angles }
 import ./chart
 import ./legacy { Legacy }
-import ./pair_rules { are_in_order, are_pairs_by_hand, are_picked_pairs, comes_before }
+import ./pair_rules { are_pairs_by_hand, are_picked_pairs, comes_before }
 import ./pairing { Pair, pairs_by_hand, picked_pairs }
 import ./pick_rules { are_picked, covers }
 import ./picker { is_dead_end, pick_bands }

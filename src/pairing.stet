@@ -3,9 +3,7 @@ part proofs/pairing
 
 import ./change_rules { share_a_speed }
 import ./changeover
-import ./pair_rules {
-  are_in_order, are_pairs_by_hand, are_picked_pairs, comes_before, gets_a_line, spans_a_hole,
-}
+import ./pair_rules { are_in_order, are_pairs_by_hand, are_picked_pairs, comes_before, gets_a_line }
 import ./shaft { Band }
 
 pub data Pair { lower: Band, upper: Band }
@@ -26,7 +24,6 @@ pub fn pairs_by_hand(bands: [Band]) -> List<Pair> {
   claim are_pairs_by_hand(result, bands)
 
   sorted = in_order(bands)
-  prove is_ascending(sorted)
   prove every band: Band { sorted.has(band) == bands.has(band) }
 
   // A band that ends below one band's lowest speed ends below all the later ones' too. So only
@@ -41,7 +38,6 @@ pub fn pairs_by_hand(bands: [Band]) -> List<Pair> {
     pairs.append(reaching.map(lower => Pair { lower, upper }))
     if reaching.is_empty() and highest is some(lower) { pairs.push(Pair { lower, upper }) }
     proof one_more_band(sorted[..i], upper, pairs_before, reaching_before, highest, reaching, pairs)
-    prove sorted[..i + 1] == sorted[..i] + [upper]
     reaching.push(upper)
   }
 

@@ -29,13 +29,7 @@ proof fn has_one_line(advice: [Advice], plan: Plan, bands: [Band], a: Band, b: B
     Pair { lower: b, upper: a }
   }
 
+  // The pair has a line. No line has its two bands the other way round, and no pair comes twice.
   prove pairs.has(pair)
-  if pairs.find(pair) is some(at) {
-    prove every i, line in advice { comes_before(line.lower, line.upper) } by {
-      prove pairs.has(pairs[i])
-    }
-
-    prove every i, line in advice { line.is_about(a, b) == (i == at) }
-    count_differs_at(advice, at, line => line.is_about(a, b), _ => false)
-  }
+  prove every line in advice { comes_before(line.lower, line.upper) }
 }

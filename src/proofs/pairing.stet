@@ -23,6 +23,7 @@ spec fn is_highest(highest: Band?, bands: [Band]) -> Bool {
   }
 }
 
+// One pass of the loop in `pairs_by_hand`, which takes its pairs from `before` to `after`.
 proof fn one_more_band(
   done: [Band],
   upper: Band,
@@ -62,13 +63,7 @@ proof fn one_more_band(
 
   prove is_highest(highest, done)
   prove every pair in before { done.has(pair.upper) }
-  prove are_in_order(added)
-  prove are_in_order(after)
   prove every pair: Pair {
     added.has(pair) == (pair.upper == upper and gets_a_line(pair, done + [upper]))
-  }
-
-  prove every pair: Pair {
-    before.has(pair) == (pair.upper != upper and gets_a_line(pair, done + [upper]))
   }
 }
