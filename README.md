@@ -217,9 +217,9 @@ Of refusals and picking:
   narrowest that could have come next, for a reason that's true of it.
 
 Of changing tables, for one change, up or down, at a speed that both bands include:
-- Just the pairs that "Changing tables" describes get advice, and in that order. Any two tables that are written by hand
-  and share a speed get it exactly once, whatever other bands there are. They get "no speed in common" only if no
-  table has the speeds between them.
+- Just the pairs that "Changing tables" describes get advice, and in that order. Among tables that are written by
+  hand, any two that share a speed get it exactly once, whatever other bands there are. Two get "no speed in common"
+  only if no table has any speed between theirs.
 - A change at an angle that's found safe never has conflicting devices active together, even turns later.
 - At such an angle, a device that both tables have still gets each pulse once in each turn, whole and not joined to
   another. A device that only one has gets just the pulses whose signals begin while that table is in use, each whole.
@@ -245,7 +245,7 @@ at all 3600 angles. Otherwise nothing is written.
 - Which names are twins, by their invisible characters, accents and alphabets.
 - That the files which are handed over reach the disk unchanged, and that the folder appears whole or not at
   all, even after a kill, a power cut or a disk fault.
-- That any other empty folder is replaced, and that a new folder inside a shared one gets its group.
+- That an empty folder of camtab's own group is replaced, and that a new folder inside a shared one gets its group.
 - That each table's line, each refusal and the advice on changing tables are printed as they were found.
 - That the advice takes only seconds for a pair of the densest tables, and so does picking for 16 devices with
   100 pulses, from 0 to 1000 rpm.
