@@ -176,7 +176,8 @@ a table's bytes.
 invisible characters and special spaces, and count each accent as a character of its own. Two names are twins if
 they're then equally long, and every place where they differ has two letters of different alphabets (Unicode
 scripts), as with `Presse` and a `Рresse` whose first letter is Cyrillic. The later `device` line is blamed. Any other
-name may use or mix any alphabets.
+name may use or mix any alphabets. Letters that Unicode gives to no one script count as one more alphabet. So `µP`
+with a micro sign is a twin of `μP` with a Greek mu, and also of `uP`.
 
 That rule doesn't go by looks. It refuses some names that don't look alike, such as `ΔP` and `DP`, and lets
 `Ventil1` and `Ventill` through.
