@@ -41,6 +41,22 @@ test "a chart names its band, the delays and the conflicts" {
   )
 }
 
+test "conflicts are listed in order of declaration, each with its lower output first" {
+  svg = chart_for("""
+    device c output 7 delay 0
+    device a output 2 delay 0
+    device d output 9 delay 0
+    device b output 4 delay 0
+    forbid b a
+    forbid d b
+    forbid c a
+    forbid c d
+    band 0 60
+    """)
+  notes = svg.split('>').filter_map(text => text.strip_suffix(" are never active together.</text"))
+  expect notes == ["c and d", "a and c", "a and b", "b and d"]
+}
+
 test "a name can't break the chart" {
   svg = chart_for(sealer.replace("glue", "<Düse&Co>"))
   expect svg.contains("&lt;Düse&amp;Co&gt;") and not svg.contains("<Düse")

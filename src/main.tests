@@ -858,3 +858,118 @@ const loses_its_group =
 fn details_of(path: Path) -> Metadata {
   file_details.metadata(path, follow: false) else panic("the folder is there")
 }
+
+test "a plan from a Windows editor gets a table, which a later run can't replace" with scenarios {
+  plan = [
+    "# From a Windows editor. The glue's signal is moved across zero, and its stop is a tie: 0.15 becomes 0.2.",
+    "device glue\toutput 0 on-delay 10 off-delay 0.25",
+    "device grip\toutput 15 delay 0",
+    "",
+    "pulse glue 2 20.2",
+    "pulse grip 20 90",
+    "pulse grip 358 360",
+    "band 80 120",
+    "",
+  ]
+
+  with_tool(() => {
+    write_file("line.plan", plan.join("\r\n"))
+    expect run_command("write line.plan tables")
+      == CommandResult { stdout: "80-120rpm.cam: 5 rows, devices within 1.2° of the plan\n" }
+
+    write_file("other.plan", "device glue output 0 delay 0\npulse glue 100 200\nband 80 120\n")
+    expect run_command("write other.plan tables") == CommandResult {
+      exit_code: 3,
+      stderr: "camtab: can't create the folder tables: it already exists\n",
+    }
+
+    expect run_command("show tables/80-120rpm.cam") == CommandResult {
+      stdout: """
+        80-120 rpm
+        angle  outputs 15..0
+          0.0  0000000000000001
+         20.0  1000000000000000
+         90.0  0000000000000000
+        356.0  0000000000000001
+        358.0  1000000000000001
+
+        """,
+    }
+
+    expect run_command("show tables/80-120rpm.svg") == CommandResult {
+      exit_code: 2,
+      stderr: "camtab: tables/80-120rpm.svg: it isn't a cam table\n",
+    }
+  })
+}
+
+test "a change isn't offered where two devices would meet, although no table has both"
+    with scenarios {
+  expect_write(
+    """
+      # No table has both devices. Going up, a change from 40.0 to 312.8 has them active together.
+      device grip output 0 delay 20
+      device glue output 1 delay 1000
+      pulse glue 190 220
+      pulse grip 320 350
+      forbid glue grip
+      band 0 60 without grip
+      band 50 70 without glue
+      """,
+    """
+      0-60rpm.cam: 3 rows, devices within 180.0° of the plan, without grip
+      50-70rpm.cam: 3 rows, devices within 1.2° of the plan, without glue
+      change between 0-60rpm.cam and 50-70rpm.cam: safe from 342.8° to 10.0°
+
+      """,
+  )
+}
+
+test "a collision between two whole rpm is refused, and names the lower output first"
+    with scenarios {
+  expect_write(
+    """
+      # The two meet only between 10 and 11 rpm. The device on the lower output is named first.
+      device glue output 5 delay 1000
+      device grip output 2 delay 0
+      pulse glue 100 100.1
+      pulse grip 101.3 101.4
+      forbid glue grip
+      band 10 11
+      """,
+    "",
+    exit_code: 1,
+    stderr: "camtab: no table for 10-11 rpm: grip (101.3-101.4) and glue (100.0-100.1) would be active together at about 10.7 rpm\n",
+  )
+}
+
+test "letters of no one script count as one more alphabet" with scenarios {
+  expect_write(
+    """
+      # The second name begins with a micro sign, which belongs to no one script.
+      device uP output 0 delay 20
+      device \u{b5}P output 1 delay 20
+      pulse uP 10 50
+      band 0 60
+      """,
+    "",
+    exit_code: 2,
+    stderr: "camtab: line.plan:3: there's already a device named uP, {differs_in_alphabets}\n",
+  )
+}
+
+test "no table is written if a comment hides a conflict behind a carriage return" with scenarios {
+  expect_write(
+    """
+      device glue output 0 delay 20
+      device grip output 1 delay 20
+      pulse glue 10 50
+      pulse grip 40 90
+      # Keep them apart.\rforbid glue grip
+      band 0 60
+      """,
+    "",
+    exit_code: 2,
+    stderr: "camtab: line.plan:5: this comment has the control character U+000D, which could hide a statement. Remove it, or end the line with LF or CR LF\n",
+  )
+}

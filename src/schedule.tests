@@ -28,6 +28,29 @@ test "each band is judged by itself" {
 
 test "devices that don't conflict may overlap" { expect verdicts(sealer) == ["safe", "safe"] }
 
+test "of several collisions, the one that the chart would list first is reported" {
+  devices = """
+    device c output 7 delay 0
+    device a output 2 delay 0
+    device d output 9 delay 0
+    device b output 4 delay 0
+    pulse a 10 20
+    pulse b 10 20
+    pulse c 10 20
+    pulse d 10 20
+    band 0 60
+
+    """
+  (conflicts, first, second) = each(
+    ("forbid b a\nforbid d b\nforbid c a\nforbid c d", "c", "d"),
+    ("forbid b a\nforbid d b\nforbid c a", "a", "c"),
+    ("forbid d b\nforbid b a", "a", "b"),
+  )
+
+  expect verdicts(devices + conflicts)
+    == ["{first} (10.0-20.0) and {second} (10.0-20.0) would be active together at about 0.0 rpm"]
+}
+
 test "it's the devices that mustn't overlap, and not their signals" {
   // The gripper's signal goes on 18 degrees before the glue's goes off.
   expect verdicts("""
