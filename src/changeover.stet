@@ -26,25 +26,27 @@ pub fn safe_angles(plan: Plan, a: Band, b: Band) -> FreeRun? {
   proof common_speeds(a, b)
   if slowest > fastest { return none }
 
+  speeds = Band { slowest, fastest }
+  (there, back) = (Change { from: a, to: b, speeds }, Change { from: b, to: a, speeds })
   var unsafe = AngleSet.new()
   for i, device in plan.devices {
     invariant every angle in 0..3600 {
       unsafe.has(angle) == any done in plan.devices[..i] { upsets(plan, done, a, b, angle) }
     }
 
-    role = role_of(plan, device, a, b) else continue
-    match role.only {
-      none => add_moves(edit unsafe, role, a, b)
-      some(band) => add_signals(edit unsafe, role, band)
+    role = there.role_of(plan, device)
+    match role.presence {
+      :both => add_moves(edit unsafe, role)
+      :old_only | :new_only => add_signals(edit unsafe, role)
+      :neither => {}
     }
   }
 
   // This saves time on a dense plan. Signals that move far have the most pulses to meet.
   if unsafe.longest_free_run() is :nothing { return :nothing }
 
-  speeds = Band { slowest, fastest }
-  add_harm(edit unsafe, plan, Change { from: a, to: b, speeds })
-  add_harm(edit unsafe, plan, Change { from: b, to: a, speeds })
+  add_harm(edit unsafe, plan, there)
+  add_harm(edit unsafe, plan, back)
   prove every angle in 0..3600 { unsafe.has(angle) == not is_safe_angle(plan, a, b, angle) } by {
     harm_is_in_one_direction(plan, a, b, speeds, angle)
   }
@@ -57,86 +59,88 @@ data Change { from: Band, to: Band, speeds: Band }
   where speeds.slowest == max(from.slowest, to.slowest)
     and speeds.fastest == min(from.fastest, to.fastest)
 
-// A device that's in at least one of two tables. If it's in just one, `only` is that table's band.
-data Role { device: read Device, only: Band? }
+// Which of a change's two tables have a device.
+type Presence = both | old_only | new_only | neither
 
-// This is none if both tables leave the device out.
-fn role_of(plan: Plan, device: Device, a: Band, b: Band) -> Role? {
-  match (plan.leaves_out(device, a), plan.leaves_out(device, b)) {
-    (false, false) => Role { device, only: none }
-    (false, true) => Role { device, only: a }
-    (true, false) => Role { device, only: b }
-    (true, true) => none
+// A device in one change. `from` and `to` are the bands that time its signals before and after the
+// change. If just one table has the device, both are that table's.
+data Role { device: read Device, presence: Presence, from: Band, to: Band }
+  where presence == :both or from == to
+
+fn Change.role_of(self, plan: Plan, device: Device) -> Role {
+  match (plan.leaves_out(device, @from), plan.leaves_out(device, @to)) {
+    (false, false) => Role { device, presence: :both, from: @from, to: @to }
+    (false, true) => Role { device, presence: :old_only, from: @from, to: @from }
+    (true, false) => Role { device, presence: :new_only, from: @to, to: @to }
+    (true, true) => Role { device, presence: :neither, from: @to, to: @to }
   }
 }
 
 // The longest delay at the highest speed is under four million turns, and so is an advance.
 type Lap = Int where -10_000_000 <= it <= 10_000_000
 
-// Where the plan has a device start or stop, in steps from the zero of some turn.
-type Planned = Int where -100_000_000_000 <= it <= 100_000_000_000
+// Where a signal is due, in steps from the zero of some turn.
+type Due = Int where -100_000_000_000 <= it <= 100_000_000_000
 
-// A start or a stop. If only one table has it, it's timed for that one on both sides of a change.
-data Edge { planned: Planned, delay: Delay, only: Band? }
+// A start or a stop, and where its signal is due before and after the change.
+data Edge { before: Due, after: Due, delay: Delay }
 
-fn Edge.signal(self, band: Band) -> Place { @planned - advance(@delay, @only else band) }
+fn Role.start(self, pulse: Pulse, lap: Lap) -> Edge { @edge(pulse.on, lap, @device.delays.on) }
 
-fn start_of(pulse: Pulse, lap: Lap, role: Role) -> Edge {
-  Edge { planned: pulse.on + lap * steps_per_turn, delay: role.device.delays.on, only: role.only }
+fn Role.stop(self, pulse: Pulse, lap: Lap) -> Edge {
+  @edge(pulse.on + pulse.length(), lap, @device.delays.off)
 }
 
-fn stop_of(pulse: Pulse, lap: Lap, role: Role) -> Edge {
-  Edge {
-    planned: pulse.on + pulse.length() + lap * steps_per_turn,
-    delay: role.device.delays.off,
-    only: role.only,
-  }
+// A pulse that crosses zero stops in the next turn.
+type Planned = Int where 0 <= it < 2 * steps_per_turn
+
+fn Role.edge(self, planned: Planned, lap: Lap, delay: Delay) -> Edge {
+  place = planned + lap * steps_per_turn
+  Edge { before: place - advance(delay, @from), after: place - advance(delay, @to), delay }
 }
 
 // A change where a signal moves would skip that signal in one direction, and repeat it in the
 // other.
-fn add_moves(edit unsafe: AngleSet, role: Role, a: Band, b: Band) {
-  proved require role.only is none
-
+fn add_moves(edit unsafe: AngleSet, role: Role) {
   claim every angle in 0..3600 {
-    unsafe.has(angle) == ((old unsafe).has(angle) or has_move_over(role.device, a, b, angle))
+    unsafe.has(angle)
+      == ((old unsafe).has(angle) or has_move_over(role.device, role.from, role.to, angle))
   }
 
   for pulse in role.device.pulses {
-    add_move(edit unsafe, start_of(pulse, 0, role), a, b)
-    add_move(edit unsafe, stop_of(pulse, 0, role), a, b)
+    add_move(edit unsafe, role.start(pulse, 0))
+    add_move(edit unsafe, role.stop(pulse, 0))
   }
 }
 
-fn add_move(edit unsafe: AngleSet, edge: Edge, a: Band, b: Band) {
-  proved require edge.only is none
-
+fn add_move(edit unsafe: AngleSet, edge: Edge) {
+  spec first = min(edge.before, edge.after)
+  spec last = max(edge.before, edge.after)
   claim every angle in 0..3600 {
     unsafe.has(angle)
-      == ((old unsafe).has(angle) or moves_over(edge.planned, edge.delay, a, b, angle))
+      == ((old unsafe).has(angle) or (first != last and is_passed(angle, first, last)))
   }
 
-  (here, there) = (edge.signal(a), edge.signal(b))
-  if here != there { unsafe.add(min(here, there), max(here, there)) }
+  if edge.before != edge.after {
+    unsafe.add(min(edge.before, edge.after), max(edge.before, edge.after))
+  }
 }
 
 // A change inside a signal that only one table has would play just a part of its pulse.
-fn add_signals(edit unsafe: AngleSet, role: Role, band: Band) {
-  proved require role.only == band
-
+fn add_signals(edit unsafe: AngleSet, role: Role) {
   claim every angle in 0..3600 {
-    unsafe.has(angle) == ((old unsafe).has(angle) or has_signal_across(role.device, band, angle))
+    unsafe.has(angle)
+      == ((old unsafe).has(angle) or has_signal_across(role.device, role.from, angle))
   }
 
   for pulse in role.device.pulses {
-    unsafe.add(start_of(pulse, 0, role).signal(band) + 1, stop_of(pulse, 0, role).signal(band) - 1)
+    unsafe.add(role.start(pulse, 0).before + 1, role.stop(pulse, 0).before - 1)
   }
 }
 
 // Where the controller gives this edge's signal, if it changes tables at the place `at`.
-fn Change.signal(self, edge: Edge, at: Place) -> Place {
-  (before, after) = (edge.signal(@from), edge.signal(@to))
-  if before < at { before } else { after }
+fn Edge.signal(self, at: Place) -> Due {
+  if @before < at { @before } else { @after }
 }
 
 // In microdegrees, the least by which the delays widen the gap from `first` to `second`. That's a
@@ -149,7 +153,7 @@ fn Change.least_drift(self, first: Edge, second: Edge) -> Int {
 // In microdegrees, the least that the shaft turns from when `first` takes effect until `second`
 // does.
 fn Change.least_gap(self, first: Edge, second: Edge, at: Place) -> Int {
-  (@signal(second, at) - @signal(first, at)) * step + @least_drift(first, second)
+  (second.signal(at) - first.signal(at)) * step + @least_drift(first, second)
 }
 
 // Each table is safe by itself, so harm needs an edge from each. The places of a change are counted
@@ -168,8 +172,8 @@ fn add_harm(edit unsafe: AngleSet, plan: Plan, change: Change) {
           or any done in plan.devices[..i] { change.finds_harm(plan, done, angle) })
     }
 
-    role = role_of(plan, a, change.from, change.to) else continue
-    if change.moves(role) { add_broken_pulses(edit unsafe, role, change) }
+    role = change.role_of(plan, a)
+    if role.is_moved() { add_broken_pulses(edit unsafe, role, change) }
     spec before = unsafe
     for j, b in plan.devices {
       invariant every angle in 0..3600 {
@@ -178,10 +182,9 @@ fn add_harm(edit unsafe: AngleSet, plan: Plan, change: Change) {
             or any done in plan.devices[..j] { change.finds_conflict(plan, role, done, angle) })
       }
 
-      if plan.conflicts.has((a.output, b.output))
-          and role_of(plan, b, change.from, change.to) is some(other)
-          and (change.affects(role) or change.affects(other)) {
-        add_collisions(edit unsafe, role, other, change)
+      if plan.conflicts.has((a.output, b.output)) {
+        other = change.role_of(plan, b)
+        if may_collide(role, other) { add_collisions(edit unsafe, role, other, change) }
       }
     }
   }
@@ -190,14 +193,20 @@ fn add_harm(edit unsafe: AngleSet, plan: Plan, change: Change) {
 }
 
 // Whether the two tables time this device differently.
-fn Change.moves(self, role: Role) -> Bool {
-  delays = role.device.delays
-  role.only is none
-    and (advance(delays.on, @from) != advance(delays.on, @to)
-      or advance(delays.off, @from) != advance(delays.off, @to))
+fn Role.is_moved(self) -> Bool {
+  delays = @device.delays
+  advance(delays.on, @from) != advance(delays.on, @to)
+    or advance(delays.off, @from) != advance(delays.off, @to)
 }
 
-fn Change.affects(self, role: Role) -> Bool { role.only is not none or @moves(role) }
+// Two devices that both tables have, and time alike, stay as far apart as they are in either.
+fn may_collide(a: Role, b: Role) -> Bool {
+  match (a.presence, b.presence) {
+    (:neither, _) | (_, :neither) => false
+    (:both, :both) => a.is_moved() or b.is_moved()
+    else => true
+  }
+}
 
 // A pulse has to start before it stops, and stop before any later one starts.
 fn add_broken_pulses(edit unsafe: AngleSet, role: Role, change: Change) {
@@ -208,8 +217,8 @@ fn add_broken_pulses(edit unsafe: AngleSet, role: Role, change: Change) {
   }
 
   for pulse in role.device.pulses {
-    stop = stop_of(pulse, 0, role)
-    add_disorder(edit unsafe, start_of(pulse, 0, role), stop, change)
+    stop = role.stop(pulse, 0)
+    add_disorder(edit unsafe, role.start(pulse, 0), stop, change)
     spec before = unsafe
     for j, next in role.device.pulses {
       invariant every angle in 0..3600 {
@@ -219,7 +228,7 @@ fn add_broken_pulses(edit unsafe: AngleSet, role: Role, change: Change) {
       }
 
       lap = if next.on <= pulse.on { 1 } else { 0 }
-      add_disorder(edit unsafe, stop, start_of(next, lap, role), change)
+      add_disorder(edit unsafe, stop, role.start(next, lap), change)
     }
   }
 }
@@ -230,15 +239,16 @@ fn add_disorder(edit unsafe: AngleSet, first: Edge, second: Edge, change: Change
     unsafe.has(angle) == ((old unsafe).has(angle) or change.finds_disorder(first, second, angle))
   }
 
-  last = second.signal(change.from)
-  if change.least_gap(first, second, last) <= 0 { unsafe.add(first.signal(change.from) + 1, last) }
+  if change.least_gap(first, second, second.before) <= 0 {
+    unsafe.add(first.before + 1, second.before)
+  }
 }
 
 // One pulse of a device, in one turn.
-data Span { start: Edge, stop: Edge }
+data Span { start: Edge, stop: Edge, presence: Presence }
 
-fn span_of(pulse: Pulse, lap: Lap, role: Role) -> Span {
-  Span { start: start_of(pulse, lap, role), stop: stop_of(pulse, lap, role) }
+fn Role.span(self, pulse: Pulse, lap: Lap) -> Span {
+  Span { start: @start(pulse, lap), stop: @stop(pulse, lap), presence: @presence }
 }
 
 fn add_collisions(edit unsafe: AngleSet, a: Role, b: Role, change: Change) {
@@ -249,9 +259,9 @@ fn add_collisions(edit unsafe: AngleSet, a: Role, b: Role, change: Change) {
       })
   }
 
-  search = change.search_for(a, b)
+  search = search_for(a, b)
   for x in a.device.pulses {
-    own = span_of(x, 0, a)
+    own = a.span(x, 0)
     spec before_x = unsafe
     for j, y in b.device.pulses {
       invariant every angle in 0..3600 {
@@ -265,12 +275,11 @@ fn add_collisions(edit unsafe: AngleSet, a: Role, b: Role, change: Change) {
       for lap in first_lap..last_lap + 1 {
         invariant every angle in 0..3600 {
           unsafe.has(angle)
-            == (before_y.has(angle) or any done in first_lap..lap {
-              change.finds_meeting(own, span_of(y, done, b), angle)
-            })
+            == (before_y.has(angle)
+              or any done in first_lap..lap { change.finds_meeting(own, b.span(y, done), angle) })
         }
 
-        add_meetings(edit unsafe, own, span_of(y, lap, b), change)
+        add_meetings(edit unsafe, own, b.span(y, lap), change)
       }
     }
   }
@@ -281,9 +290,9 @@ type Search = every_lap | first_lap | last_lap
 
 // If each table has just one of the two, their delays may differ by millions of turns. But then a
 // meeting rules out every change between the two signals, so only the furthest lap matters.
-fn Change.search_for(self, a: Role, b: Role) -> Search {
-  if a.only == @from and b.only == @to { return :last_lap }
-  if a.only == @to and b.only == @from { return :first_lap }
+fn search_for(a: Role, b: Role) -> Search {
+  if a.presence == :old_only and b.presence == :new_only { return :last_lap }
+  if a.presence == :new_only and b.presence == :old_only { return :first_lap }
   :every_lap
 }
 
@@ -299,7 +308,7 @@ fn Search.narrow(self, near: (Lap, Lap)) -> (Lap, Lap) {
 // The first and last laps of `y` in which it could meet `x`. In any other, one is over before the
 // other starts, whichever table each edge is from.
 fn Change.near_laps(self, a: Role, x: Pulse, b: Role, y: Pulse) -> (Lap, Lap) {
-  (own, other) = (span_of(x, 0, a), span_of(y, 0, b))
+  (own, other) = (a.span(x, 0), b.span(y, 0))
   first = @worst_gap(other.stop, own.start).floor_div(turn) + 1
   last = -@worst_gap(own.stop, other.start).floor_div(turn) - 1
   (first, last)
@@ -307,8 +316,8 @@ fn Change.near_laps(self, a: Role, x: Pulse, b: Role, y: Pulse) -> (Lap, Lap) {
 
 // The least gap that any mix of the two tables could leave.
 fn Change.worst_gap(self, first: Edge, second: Edge) -> Int {
-  latest = max(first.signal(@from), first.signal(@to))
-  earliest = min(second.signal(@from), second.signal(@to))
+  latest = max(first.before, first.after)
+  earliest = min(second.before, second.after)
   (earliest - latest) * step + @least_drift(first, second)
 }
 
@@ -319,15 +328,15 @@ fn add_meetings(edit unsafe: AngleSet, x: Span, y: Span, change: Change) {
     unsafe.has(angle) == ((old unsafe).has(angle) or change.finds_meeting(x, y, angle))
   }
 
-  signals = signals_in_order(x, y, change.from)
+  signals = signals_in_order(x, y)
   for i in 1..4 {
     if change.can_meet(x, y, signals[i]) { unsafe.add(signals[i - 1] + 1, signals[i]) }
   }
 }
 
-fn signals_in_order(x: Span, y: Span, band: Band) -> [Place; 4] {
-  (x_on, x_off) = (x.start.signal(band), x.stop.signal(band))
-  (y_on, y_off) = (y.start.signal(band), y.stop.signal(band))
+fn signals_in_order(x: Span, y: Span) -> [Due; 4] {
+  (x_on, x_off) = (x.start.before, x.stop.before)
+  (y_on, y_off) = (y.start.before, y.stop.before)
   (later_on, earlier_off) = (max(x_on, y_on), min(x_off, y_off))
   [min(x_on, y_on), min(later_on, earlier_off), max(later_on, earlier_off), max(x_off, y_off)]
 }
@@ -337,12 +346,16 @@ fn signals_in_order(x: Span, y: Span, band: Band) -> [Place; 4] {
 fn Change.can_meet(self, x: Span, y: Span, at: Place) -> Bool {
   @least_gap(x.stop, y.start, at) < 0
     and @least_gap(y.stop, x.start, at) < 0
-    and @plays(x, at)
-    and @plays(y, at)
+    and x.is_played(at)
+    and y.is_played(at)
 }
 
-// A pulse that only one table has is played just if its signal is due while that table is in use.
-fn Change.plays(self, span: Span, at: Place) -> Bool {
-  only = span.start.only else return true
-  only == if span.start.signal(@from) < at { @from } else { @to }
+// A pulse is played just if the table that's in use when its signal is due has the device.
+fn Span.is_played(self, at: Place) -> Bool {
+  match @presence {
+    :both => true
+    :old_only => @start.before < at
+    :new_only => @start.before >= at
+    :neither => false
+  }
 }

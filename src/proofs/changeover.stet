@@ -5,27 +5,27 @@ part of changeover
 spec fn Change.finds_disorder(self, first: Edge, second: Edge, angle: Int) -> Bool {
   opaque
 
-  @least_gap(first, second, second.signal(@from)) <= 0
-    and is_passed(angle, first.signal(@from) + 1, second.signal(@from))
+  @least_gap(first, second, second.before) <= 0
+    and is_passed(angle, first.before + 1, second.before)
 }
 
 spec fn Change.finds_join(self, role: Role, pulse: Pulse, next: Pulse, angle: Int) -> Bool {
   @finds_disorder(
-    stop_of(pulse, 0, role),
-    start_of(next, if next.on <= pulse.on { 1 } else { 0 }, role),
+    role.stop(pulse, 0),
+    role.start(next, if next.on <= pulse.on { 1 } else { 0 }),
     angle,
   )
 }
 
 spec fn Change.finds_break(self, role: Role, pulse: Pulse, angle: Int) -> Bool {
-  @finds_disorder(start_of(pulse, 0, role), stop_of(pulse, 0, role), angle)
+  @finds_disorder(role.start(pulse, 0), role.stop(pulse, 0), angle)
     or any next in role.device.pulses { @finds_join(role, pulse, next, angle) }
 }
 
 spec fn Change.finds_meeting(self, x: Span, y: Span, angle: Int) -> Bool {
   opaque
 
-  signals = signals_in_order(x, y, @from)
+  signals = signals_in_order(x, y)
   any i in 1..4 {
     @can_meet(x, y, signals[i]) and is_passed(angle, signals[i - 1] + 1, signals[i])
   }
@@ -34,27 +34,31 @@ spec fn Change.finds_meeting(self, x: Span, y: Span, angle: Int) -> Bool {
 spec fn Change.finds_collision(self, a: Role, x: Pulse, b: Role, y: Pulse, angle: Int) -> Bool {
   opaque
 
-  (first, last) = @search_for(a, b).narrow(@near_laps(a, x, b, y))
-  any lap in first..last + 1 { @finds_meeting(span_of(x, 0, a), span_of(y, lap, b), angle) }
+  (first, last) = search_for(a, b).narrow(@near_laps(a, x, b, y))
+  any lap in first..last + 1 { @finds_meeting(a.span(x, 0), b.span(y, lap), angle) }
 }
 
 spec fn Change.finds_conflict(self, plan: Plan, a: Role, device: Device, angle: Int) -> Bool {
+  b = @role_of(plan, device)
   plan.conflicts.has((a.device.output, device.output))
-    and role_of(plan, device, @from, @to) is some(b)
-    and (@affects(a) or @affects(b))
+    and may_collide(a, b)
     and any x in a.device.pulses {
       any y in b.device.pulses { @finds_collision(a, x, b, y, angle) }
     }
 }
 
 spec fn Change.finds_harm(self, plan: Plan, device: Device, angle: Int) -> Bool {
-  a = role_of(plan, device, @from, @to) else return false
-  (@moves(a) and any pulse in device.pulses { @finds_break(a, pulse, angle) })
+  a = @role_of(plan, device)
+  (a.is_moved() and any pulse in device.pulses { @finds_break(a, pulse, angle) })
     or any b in plan.devices { @finds_conflict(plan, a, b, angle) }
 }
 
-spec fn Role.is_in(self, plan: Plan, a: Band, b: Band) -> Bool {
-  plan.devices.has(@device) and role_of(plan, @device, a, b) is some(role) and role.only == @only
+// Whether it's the role of one of the plan's devices, which at least one of the two tables has.
+spec fn Role.is_in(self, plan: Plan, change: Change) -> Bool {
+  role = change.role_of(plan, @device)
+  plan.devices.has(@device)
+    and @presence != :neither
+    and (@presence, @from, @to) == (role.presence, role.from, role.to)
 }
 
 // The events that a Change stands for.
@@ -126,13 +130,11 @@ proof fn drift_is_least(
   }
 }
 
-// What `Event.seen_by` gives, for a device that's in just the table `only`, or else in both.
-spec fn timed_for(only: Band?, event: Event) -> Event {
-  Event { ..event, from: only else event.from, to: only else event.to }
-}
+// What `Event.seen_by` gives for this role's device.
+spec fn Role.sees(self, event: Event) -> Event { Event { ..event, from: @from, to: @to } }
 
 spec fn effect_of(edge: Edge, event: Event) -> Int {
-  timed_for(edge.only, event).lands(edge.planned, edge.delay)
+  position(if edge.before < event.at { edge.before } else { edge.after }, edge.delay, event.speed)
 }
 
 proof fn least_gap_is_reached(first: Edge, second: Edge, change: Change, at: Place) {
@@ -149,16 +151,17 @@ spec fn place_from(first: Int, angle: Int) -> Int { first + (angle - first).floo
 
 // Lost pulses and closed pauses.
 
-spec fn keeps_order(first: Edge, second: Edge, band: Band, speed: Speed) -> Bool {
-  lands(first.planned, first.delay, first.only else band, speed)
-    < lands(second.planned, second.delay, second.only else band, speed)
+// Whether `first` takes effect before `second` in each table by itself.
+spec fn keeps_order(first: Edge, second: Edge, speed: Speed) -> Bool {
+  first.before < second.before
+    and position(first.before, first.delay, speed) < position(second.before, second.delay, speed)
+    and position(first.after, first.delay, speed) < position(second.after, second.delay, speed)
 }
 
 proof fn found_disorder_is_real(first: Edge, second: Edge, change: Change, angle: Angle) {
   require change.finds_disorder(first, second, angle)
 
-  spec event =
-    change.event(place_from(first.signal(change.from) + 1, angle), change.tightest(first, second))
+  spec event = change.event(place_from(first.before + 1, angle), change.tightest(first, second))
   claim change.includes(event), event.at.floor_mod(3600) == angle
   claim effect_of(second, event) <= effect_of(first, event)
 
@@ -167,74 +170,58 @@ proof fn found_disorder_is_real(first: Edge, second: Edge, change: Change, angle
 
 proof fn real_disorder_is_found(first: Edge, second: Edge, change: Change, event: Event) {
   require change.includes(event), effect_of(second, event) <= effect_of(first, event)
-  require keeps_order(first, second, change.from, at_rpm(0))
-  require keeps_order(first, second, change.from, event.speed)
-  require keeps_order(first, second, change.to, event.speed)
+  require keeps_order(first, second, event.speed)
 
   claim change.finds_disorder(first, second, event.at.floor_mod(3600))
-  claim second.signal(change.from) != second.signal(change.to)
+  claim second.before != second.after
 
-  prove first.signal(change.from) < event.at <= second.signal(change.from)
+  prove first.before < event.at <= second.before
 
-  drift_is_least(
-    first.signal(change.from),
-    first,
-    second.signal(change.to),
-    second,
-    change,
-    event.speed,
-  )
+  drift_is_least(first.before, first, second.after, second, change, event.speed)
 }
 
-proof fn table_keeps_order(role: Role, pulse: Pulse, next: Pulse, band: Band, speed: Speed) {
-  require keeps_its_pulses(role.device, role.only else band),
-    role.device.pulses.has(pulse),
-    role.device.pulses.has(next)
-  require is_in_band_or_still(speed, role.only else band)
+proof fn tables_keep_order(role: Role, pulse: Pulse, next: Pulse, speed: Speed) {
+  require keeps_its_pulses(role.device, role.from), keeps_its_pulses(role.device, role.to)
+  require role.device.pulses.has(pulse), role.device.pulses.has(next)
+  require is_in_band(speed, role.from), is_in_band(speed, role.to)
 
-  spec stop = stop_of(pulse, 0, role)
-  claim keeps_order(start_of(pulse, 0, role), stop, band, speed)
-  claim keeps_order(
-    stop,
-    start_of(next, if next.on <= pulse.on { 1 } else { 0 }, role),
-    band,
-    speed,
-  )
+  spec stop = role.stop(pulse, 0)
+  claim keeps_order(role.start(pulse, 0), stop, speed)
+  claim keeps_order(stop, role.start(next, if next.on <= pulse.on { 1 } else { 0 }), speed)
 
-  prove not is_lost(pulse, role.device.delays, role.only else band)
-    and not runs_into(pulse, next, role.device.delays, role.only else band)
+  delays = role.device.delays
+  prove is_in_band_or_still(at_rpm(0), role.from)
+  prove not is_lost(pulse, delays, role.from) and not runs_into(pulse, next, delays, role.from)
+  prove not is_lost(pulse, delays, role.to) and not runs_into(pulse, next, delays, role.to)
 }
 
 proof fn real_break_is_found(role: Role, change: Change, event: Event) {
-  require keeps_its_pulses(role.device, role.only else change.from),
-    keeps_its_pulses(role.device, role.only else change.to)
-  require role.only is none or role.only == change.from or role.only == change.to
-  require change.includes(event), timed_for(role.only, event).breaks_a_pulse(role.device)
+  require keeps_its_pulses(role.device, role.from), keeps_its_pulses(role.device, role.to)
+  require is_in_band(event.speed, role.from), is_in_band(event.speed, role.to)
+  require change.includes(event), role.sees(event).breaks_a_pulse(role.device)
 
   spec angle = event.at.floor_mod(3600)
-  claim change.moves(role)
+  claim role.is_moved()
     and any pulse in role.device.pulses { change.finds_break(role, pulse, angle) }
 
-  seen = timed_for(role.only, event)
+  seen = role.sees(event)
   prove every pulse in role.device.pulses {
     every next in role.device.pulses {
       if seen.ends(role.device, pulse, 0) <= seen.begins(role.device, pulse, 0)
           or seen.begins(role.device, next, if next.on <= pulse.on { 1 } else { 0 })
             <= seen.ends(role.device, pulse, 0) {
-        change.moves(role) and change.finds_break(role, pulse, angle)
+        role.is_moved() and change.finds_break(role, pulse, angle)
       }
     }
   } by {
-    table_keeps_order(role, pulse, next, change.from, at_rpm(0))
-    table_keeps_order(role, pulse, next, change.from, event.speed)
-    table_keeps_order(role, pulse, next, change.to, event.speed)
-    stop = stop_of(pulse, 0, role)
+    tables_keep_order(role, pulse, next, event.speed)
+    stop = role.stop(pulse, 0)
     if seen.ends(role.device, pulse, 0) <= seen.begins(role.device, pulse, 0) {
-      real_disorder_is_found(start_of(pulse, 0, role), stop, change, event)
+      real_disorder_is_found(role.start(pulse, 0), stop, change, event)
     } else {
       real_disorder_is_found(
         stop,
-        start_of(next, if next.on <= pulse.on { 1 } else { 0 }, role),
+        role.start(next, if next.on <= pulse.on { 1 } else { 0 }),
         change,
         event,
       )
@@ -250,24 +237,22 @@ proof fn harm_is_shown(plan: Plan, change: Change, angle: Int, event: Event) {
 }
 
 proof fn found_break_is_real(plan: Plan, role: Role, pulse: Pulse, change: Change, angle: Angle) {
-  require role.is_in(plan, change.from, change.to),
+  require role.is_in(plan, change),
     role.device.pulses.has(pulse),
     change.finds_break(role, pulse, angle)
 
   claim change.can_harm(plan, angle)
 
-  (start, stop) = (start_of(pulse, 0, role), stop_of(pulse, 0, role))
+  (start, stop) = (role.start(pulse, 0), role.stop(pulse, 0))
   if change.finds_disorder(start, stop, angle) {
     found_disorder_is_real(start, stop, change, angle)
-    event =
-      change.event(place_from(start.signal(change.from) + 1, angle), change.tightest(start, stop))
+    event = change.event(place_from(start.before + 1, angle), change.tightest(start, stop))
     prove event.seen_by(plan, role.device).breaks_a_pulse(role.device)
   } else if role.device.pulses.first_where(next => change.finds_join(role, pulse, next, angle))
       is some(next) {
-    later = start_of(next, if next.on <= pulse.on { 1 } else { 0 }, role)
+    later = role.start(next, if next.on <= pulse.on { 1 } else { 0 })
     found_disorder_is_real(stop, later, change, angle)
-    event =
-      change.event(place_from(stop.signal(change.from) + 1, angle), change.tightest(stop, later))
+    event = change.event(place_from(stop.before + 1, angle), change.tightest(stop, later))
     prove event.seen_by(plan, role.device).breaks_a_pulse(role.device)
   }
 }
@@ -275,16 +260,30 @@ proof fn found_break_is_real(plan: Plan, role: Role, pulse: Pulse, change: Chang
 // Conflicts.
 
 spec fn is_played(span: Span, event: Event) -> Bool {
-  only = span.start.only else return true
-  only == if span.start.signal(only) < event.at { event.from } else { event.to }
+  match span.presence {
+    :both => true
+    :old_only => span.start.before < event.at
+    :new_only => span.start.before >= event.at
+    :neither => false
+  }
 }
 
 // A role's pulses are timed and played as the rules say.
-proof fn role_is_true(plan: Plan, role: Role, pulse: Pulse, lap: Lap, event: Event) {
-  require role.is_in(plan, event.from, event.to)
+proof fn role_is_true(
+  plan: Plan,
+  role: Role,
+  pulse: Pulse,
+  lap: Lap,
+  change: Change,
+  event: Event,
+) {
+  require role.is_in(plan, change), change.includes(event)
 
-  claim event.seen_by(plan, role.device) == timed_for(role.only, event)
-  claim event.plays(plan, role.device, pulse, lap) == is_played(span_of(pulse, lap, role), event)
+  spec (span, seen) = (role.span(pulse, lap), event.seen_by(plan, role.device))
+  claim seen == role.sees(event)
+  claim effect_of(span.start, event) == seen.begins(role.device, pulse, lap)
+  claim effect_of(span.stop, event) == seen.ends(role.device, pulse, lap)
+  claim event.plays(plan, role.device, pulse, lap) == is_played(span, event)
 }
 
 // Whether both are played, and they overlap or one of them is lost.
@@ -310,10 +309,8 @@ proof fn meeting_has_a_speed(x: Span, y: Span, change: Change, at: Place) {
   least_gap_is_reached(y.stop, x.start, change, at)
   (one, other) = (change.tightest(x.stop, y.start), change.tightest(y.stop, x.start))
   if not clash(x, y, change.event(at, one)) and not clash(x, y, change.event(at, other)) {
-    at_rest = 100_000 * (
-      change.signal(y.start, at) + change.signal(y.stop, at) - change.signal(x.start, at)
-        - change.signal(x.stop, at)
-    )
+    at_rest =
+      100_000 * (y.start.signal(at) + y.stop.signal(at) - x.start.signal(at) - x.stop.signal(at))
     slope = 6 * (y.start.delay + y.stop.delay - x.start.delay - x.stop.delay)
     middles_are_a_line(x, y, change, at, one)
     middles_are_a_line(x, y, change, at, other)
@@ -330,42 +327,38 @@ proof fn middles_are_a_line(x: Span, y: Span, change: Change, at: Place, speed: 
       + effect_of(y.stop, event)
       - effect_of(x.start, event)
       - effect_of(x.stop, event)
-    == 100_000
-        * (
-          change.signal(y.start, at) + change.signal(y.stop, at) - change.signal(x.start, at)
-            - change.signal(x.stop, at)
-        ) * speed.minutes
+    == 100_000 * (y.start.signal(at) + y.stop.signal(at) - x.start.signal(at) - x.stop.signal(at))
+        * speed.minutes
       + 6 * (y.start.delay + y.stop.delay - x.start.delay - x.stop.delay) * speed.turns
 }
 
-spec fn is_pulse(span: Span, band: Band) -> Bool {
-  span.start.signal(band) < span.stop.signal(band)
-}
+spec fn is_pulse(span: Span) -> Bool { span.start.before < span.stop.before }
 
-proof fn signal_is_a_pulse(role: Role, pulse: Pulse, lap: Lap, band: Band) {
-  require keeps_its_pulses(role.device, role.only else band), role.device.pulses.has(pulse)
+proof fn signal_is_a_pulse(role: Role, pulse: Pulse, lap: Lap) {
+  require keeps_its_pulses(role.device, role.from), role.device.pulses.has(pulse)
 
-  claim is_pulse(span_of(pulse, lap, role), band)
+  claim is_pulse(role.span(pulse, lap))
 
-  table_keeps_order(role, pulse, pulse, band, at_rpm(0))
+  prove is_in_band_or_still(at_rpm(0), role.from)
+    and not is_lost(pulse, role.device.delays, role.from)
 }
 
 // Every place in a stretch is as good as its last.
 proof fn stretches_are_even(x: Span, y: Span, change: Change, i: Int, at: Place) {
-  require is_pulse(x, change.from), is_pulse(y, change.from), 1 <= i < 4
-  require signals_in_order(x, y, change.from)[i - 1] < at <= signals_in_order(x, y, change.from)[i]
+  require is_pulse(x), is_pulse(y), 1 <= i < 4
+  require signals_in_order(x, y)[i - 1] < at <= signals_in_order(x, y)[i]
 
-  claim change.can_meet(x, y, at) == change.can_meet(x, y, signals_in_order(x, y, change.from)[i])
+  claim change.can_meet(x, y, at) == change.can_meet(x, y, signals_in_order(x, y)[i])
 }
 
 proof fn found_meeting_is_real(x: Span, y: Span, change: Change, angle: Angle) {
-  require is_pulse(x, change.from), is_pulse(y, change.from), change.finds_meeting(x, y, angle)
+  require is_pulse(x), is_pulse(y), change.finds_meeting(x, y, angle)
 
   claim any event: Event {
     change.includes(event) and event.at.floor_mod(3600) == angle and clash(x, y, event)
   }
 
-  signals = signals_in_order(x, y, change.from)
+  signals = signals_in_order(x, y)
   prove every i in 1..4 {
     if change.can_meet(x, y, signals[i]) and is_passed(angle, signals[i - 1] + 1, signals[i]) {
       any event: Event {
@@ -381,15 +374,24 @@ proof fn found_meeting_is_real(x: Span, y: Span, change: Change, angle: Angle) {
   }
 }
 
-proof fn clash_is_harm(plan: Plan, a: Role, x: Pulse, b: Role, y: Pulse, lap: Lap, event: Event) {
-  require a.is_in(plan, event.from, event.to), b.is_in(plan, event.from, event.to)
+proof fn clash_is_harm(
+  plan: Plan,
+  a: Role,
+  x: Pulse,
+  b: Role,
+  y: Pulse,
+  lap: Lap,
+  change: Change,
+  event: Event,
+) {
+  require a.is_in(plan, change), b.is_in(plan, change), change.includes(event)
   require plan.forbids(a.device, b.device), a.device.pulses.has(x), b.device.pulses.has(y)
-  require clash(span_of(x, 0, a), span_of(y, lap, b), event)
+  require clash(a.span(x, 0), b.span(y, lap), event)
 
   claim event.does_harm(plan) or seen_from(lap, event).does_harm(plan)
 
-  role_is_true(plan, a, x, 0, event)
-  role_is_true(plan, b, y, lap, event)
+  role_is_true(plan, a, x, 0, change, event)
+  role_is_true(plan, b, y, lap, change, event)
   (for_a, for_b) = (event.seen_by(plan, a.device), event.seen_by(plan, b.device))
   laps_are_alike(plan, b.device, y, lap, lap, event)
 
@@ -432,34 +434,31 @@ proof fn found_collision_is_real(
   change: Change,
   angle: Angle,
 ) {
-  require a.is_in(plan, change.from, change.to),
-    b.is_in(plan, change.from, change.to),
+  require a.is_in(plan, change),
+    b.is_in(plan, change),
     plan.forbids(a.device, b.device),
     a.device.pulses.has(x),
     b.device.pulses.has(y)
-  require keeps_its_pulses(a.device, a.only else change.from),
-    keeps_its_pulses(b.device, b.only else change.from)
+  require keeps_its_pulses(a.device, a.from), keeps_its_pulses(b.device, b.from)
   require change.finds_collision(a, x, b, y, angle)
 
   claim change.can_harm(plan, angle)
 
-  (first, last) = change.search_for(a, b).narrow(change.near_laps(a, x, b, y))
+  (first, last) = search_for(a, b).narrow(change.near_laps(a, x, b, y))
   prove every lap in first..last + 1 {
-    if change.finds_meeting(span_of(x, 0, a), span_of(y, lap, b), angle) {
-      change.can_harm(plan, angle)
-    }
+    if change.finds_meeting(a.span(x, 0), b.span(y, lap), angle) { change.can_harm(plan, angle) }
   } by {
-    signal_is_a_pulse(a, x, 0, change.from)
-    signal_is_a_pulse(b, y, lap, change.from)
-    found_meeting_is_real(span_of(x, 0, a), span_of(y, lap, b), change, angle)
+    signal_is_a_pulse(a, x, 0)
+    signal_is_a_pulse(b, y, lap)
+    found_meeting_is_real(a.span(x, 0), b.span(y, lap), change, angle)
     prove every event: Event {
       if change.includes(event)
           and event.at.floor_mod(3600) == angle
-          and clash(span_of(x, 0, a), span_of(y, lap, b), event) {
+          and clash(a.span(x, 0), b.span(y, lap), event) {
         change.can_harm(plan, angle)
       }
     } by {
-      clash_is_harm(plan, a, x, b, y, lap, event)
+      clash_is_harm(plan, a, x, b, y, lap, change, event)
       harm_is_shown(
         plan,
         change,
@@ -480,19 +479,15 @@ proof fn only_near_laps_meet(
   change: Change,
   event: Event,
 ) {
-  require a.is_in(plan, change.from, change.to), b.is_in(plan, change.from, change.to)
+  require a.is_in(plan, change), b.is_in(plan, change)
   require change.includes(event), event.overlaps(plan, a.device, x, b.device, y, lap)
 
   claim change.near_laps(a, x, b, y).0 <= lap <= change.near_laps(a, x, b, y).1
 
-  (own, other) = (span_of(x, 0, a), span_of(y, 0, b))
+  (own, other) = (a.span(x, 0), b.span(y, 0))
   (for_a, for_b) = (event.seen_by(plan, a.device), event.seen_by(plan, b.device))
-  (x_on, x_off) = (
-    for_a.signal(own.start.planned, a.device.delays.on),
-    for_a.signal(own.stop.planned, a.device.delays.off),
-  )
-  y_on = for_b.signal(other.start.planned + 3600 * lap, b.device.delays.on)
-  y_off = for_b.signal(other.stop.planned + 3600 * lap, b.device.delays.off)
+  (x_on, x_off) = (for_a.goes_on(a.device, x, 0), for_a.goes_off(a.device, x, 0))
+  (y_on, y_off) = (for_b.goes_on(b.device, y, lap), for_b.goes_off(b.device, y, lap))
   drift_is_least(x_off, own.stop, y_on, other.start, change, event.speed)
   drift_is_least(y_off, other.stop, x_on, own.start, change, event.speed)
 
@@ -513,14 +508,14 @@ proof fn overlap_is_mixed(
   event: Event,
 ) {
   require is_safe(plan, change.from), is_safe(plan, change.to), plan.forbids(a.device, b.device)
-  require a.is_in(plan, change.from, change.to), b.is_in(plan, change.from, change.to)
+  require a.is_in(plan, change), b.is_in(plan, change)
   require a.device.pulses.has(x), b.device.pulses.has(y)
-  require is_pulse(span_of(x, 0, a), change.from), is_pulse(span_of(y, lap, b), change.from)
+  require is_pulse(a.span(x, 0)), is_pulse(b.span(y, lap))
   require change.includes(event), event.overlaps(plan, a.device, x, b.device, y, lap)
 
-  spec signals = signals_in_order(span_of(x, 0, a), span_of(y, lap, b), change.from)
+  spec signals = signals_in_order(a.span(x, 0), b.span(y, lap))
   claim signals[0] < event.at <= signals[3]
-  claim change.affects(a) or change.affects(b)
+  claim may_collide(a, b)
 
   table_keeps_apart(plan, a.device, x, b.device, y, lap, change.from, event.speed)
   table_keeps_apart(plan, a.device, x, b.device, y, lap, change.to, event.speed)
@@ -551,40 +546,24 @@ proof fn table_keeps_apart(
 
 proof fn real_meeting_is_possible(x: Span, y: Span, change: Change, event: Event) {
   require change.includes(event), is_played(x, event), is_played(y, event)
-  require signals_in_order(x, y, change.from)[0]
-    < event.at
-    <= signals_in_order(x, y, change.from)[3]
+  require signals_in_order(x, y)[0] < event.at <= signals_in_order(x, y)[3]
   require effect_of(y.start, event) < effect_of(x.stop, event),
     effect_of(x.start, event) < effect_of(y.stop, event)
 
   claim change.can_meet(x, y, event.at)
 
   at = event.at
-  drift_is_least(
-    change.signal(x.stop, at),
-    x.stop,
-    change.signal(y.start, at),
-    y.start,
-    change,
-    event.speed,
-  )
-  drift_is_least(
-    change.signal(y.stop, at),
-    y.stop,
-    change.signal(x.start, at),
-    x.start,
-    change,
-    event.speed,
-  )
+  drift_is_least(x.stop.signal(at), x.stop, y.start.signal(at), y.start, change, event.speed)
+  drift_is_least(y.stop.signal(at), y.stop, x.start.signal(at), x.start, change, event.speed)
 }
 
 proof fn possible_meeting_is_found(x: Span, y: Span, change: Change, at: Place) {
-  require is_pulse(x, change.from), is_pulse(y, change.from), change.can_meet(x, y, at)
-  require signals_in_order(x, y, change.from)[0] < at <= signals_in_order(x, y, change.from)[3]
+  require is_pulse(x), is_pulse(y), change.can_meet(x, y, at)
+  require signals_in_order(x, y)[0] < at <= signals_in_order(x, y)[3]
 
   claim change.finds_meeting(x, y, at.floor_mod(3600))
 
-  signals = signals_in_order(x, y, change.from)
+  signals = signals_in_order(x, y)
   i = if at <= signals[1] { 1 } else if at <= signals[2] { 2 } else { 3 }
 
   // The search tries the last place of this stretch, and gets the same answer.
@@ -601,14 +580,14 @@ proof fn furthest_lap_meets(
   change: Change,
   at: Place,
 ) {
-  require change.search_for(a, b) != :every_lap, change.from != change.to
+  require search_for(a, b) != :every_lap
   require change.near_laps(a, x, b, y).0 <= lap <= change.near_laps(a, x, b, y).1
-  require is_pulse(span_of(x, 0, a), change.from), is_pulse(span_of(y, lap, b), change.from)
-  require change.can_meet(span_of(x, 0, a), span_of(y, lap, b), at)
+  require is_pulse(a.span(x, 0)), is_pulse(b.span(y, lap))
+  require change.can_meet(a.span(x, 0), b.span(y, lap), at)
 
-  spec furthest = span_of(y, change.search_for(a, b).narrow(change.near_laps(a, x, b, y)).0, b)
-  spec signals = signals_in_order(span_of(x, 0, a), furthest, change.from)
-  claim change.can_meet(span_of(x, 0, a), furthest, at)
+  spec furthest = b.span(y, search_for(a, b).narrow(change.near_laps(a, x, b, y)).0)
+  spec signals = signals_in_order(a.span(x, 0), furthest)
+  claim change.can_meet(a.span(x, 0), furthest, at)
   claim signals[0] < at <= signals[3]
 }
 
@@ -622,10 +601,10 @@ proof fn collision_is_shown(
   change: Change,
   angle: Int,
 ) {
-  require change.search_for(a, b).narrow(change.near_laps(a, x, b, y)).0
+  require search_for(a, b).narrow(change.near_laps(a, x, b, y)).0
     <= lap
-    <= change.search_for(a, b).narrow(change.near_laps(a, x, b, y)).1
-  require change.finds_meeting(span_of(x, 0, a), span_of(y, lap, b), angle)
+    <= search_for(a, b).narrow(change.near_laps(a, x, b, y)).1
+  require change.finds_meeting(a.span(x, 0), b.span(y, lap), angle)
 
   claim change.finds_collision(a, x, b, y, angle)
 }
@@ -641,8 +620,8 @@ proof fn real_conflict_is_found(
   event: Event,
 ) {
   require is_safe(plan, change.from), is_safe(plan, change.to)
-  require a.is_in(plan, change.from, change.to),
-    b.is_in(plan, change.from, change.to),
+  require a.is_in(plan, change),
+    b.is_in(plan, change),
     a.device.pulses.has(x),
     b.device.pulses.has(y)
   require plan.conflicts.has((a.device.output, b.device.output)),
@@ -652,17 +631,17 @@ proof fn real_conflict_is_found(
   claim change.finds_conflict(plan, a, b.device, event.at.floor_mod(3600))
 
   only_near_laps_meet(plan, a, x, b, y, lap, change, event)
-  signal_is_a_pulse(a, x, 0, change.from)
-  signal_is_a_pulse(b, y, lap, change.from)
-  role_is_true(plan, a, x, 0, event)
-  role_is_true(plan, b, y, lap, event)
+  signal_is_a_pulse(a, x, 0)
+  signal_is_a_pulse(b, y, lap)
+  role_is_true(plan, a, x, 0, change, event)
+  role_is_true(plan, b, y, lap, change, event)
   overlap_is_mixed(plan, a, x, b, y, lap, change, event)
-  real_meeting_is_possible(span_of(x, 0, a), span_of(y, lap, b), change, event)
-  search = change.search_for(a, b)
+  real_meeting_is_possible(a.span(x, 0), b.span(y, lap), change, event)
+  search = search_for(a, b)
   if search != :every_lap { furthest_lap_meets(a, x, b, y, lap, change, event.at) }
   tried = if search == :every_lap { lap } else { search.narrow(change.near_laps(a, x, b, y)).0 }
-  signal_is_a_pulse(b, y, tried, change.from)
-  possible_meeting_is_found(span_of(x, 0, a), span_of(y, tried, b), change, event.at)
+  signal_is_a_pulse(b, y, tried)
+  possible_meeting_is_found(a.span(x, 0), b.span(y, tried), change, event.at)
   collision_is_shown(a, x, b, y, tried, change, event.at.floor_mod(3600))
 }
 
@@ -675,9 +654,7 @@ proof fn real_conflict_is_found_either_way(
   event: Event,
 ) {
   require is_safe(plan, change.from), is_safe(plan, change.to)
-  require a.is_in(plan, change.from, change.to),
-    b.is_in(plan, change.from, change.to),
-    plan.forbids(a.device, b.device)
+  require a.is_in(plan, change), b.is_in(plan, change), plan.forbids(a.device, b.device)
   require change.includes(event), event.brings_together(plan, a.device, b.device)
 
   spec angle = event.at.floor_mod(3600)
@@ -718,9 +695,7 @@ proof fn real_harm_is_found(plan: Plan, change: Change, event: Event) {
       change.finds_harm(plan, a, angle)
     }
   } by {
-    if role_of(plan, a, change.from, change.to) is some(role) {
-      real_break_is_found(role, change, event)
-    }
+    real_break_is_found(change.role_of(plan, a), change, event)
   }
 
   prove every a in plan.devices {
@@ -730,10 +705,13 @@ proof fn real_harm_is_found(plan: Plan, change: Change, event: Event) {
       }
     }
   } by {
-    if role_of(plan, a, change.from, change.to) is some(role)
-        and role_of(plan, b, change.from, change.to) is some(other) {
-      real_conflict_is_found_either_way(plan, role, other, change, event)
-    }
+    real_conflict_is_found_either_way(
+      plan,
+      change.role_of(plan, a),
+      change.role_of(plan, b),
+      change,
+      event,
+    )
   }
 }
 
@@ -743,25 +721,23 @@ proof fn found_harm_is_real(plan: Plan, device: Device, change: Change, angle: A
 
   claim change.can_harm(plan, angle)
 
-  if role_of(plan, device, change.from, change.to) is some(a) {
-    prove every pulse in device.pulses {
-      if change.finds_break(a, pulse, angle) { change.can_harm(plan, angle) }
-    } by {
-      found_break_is_real(plan, a, pulse, change, angle)
-    }
+  a = change.role_of(plan, device)
+  prove every pulse in device.pulses {
+    if a.is_moved() and change.finds_break(a, pulse, angle) { change.can_harm(plan, angle) }
+  } by {
+    found_break_is_real(plan, a, pulse, change, angle)
+  }
 
-    prove every other in plan.devices {
-      if change.finds_conflict(plan, a, other, angle) { change.can_harm(plan, angle) }
-    } by {
-      if role_of(plan, other, change.from, change.to) is some(b) {
-        prove every x in device.pulses {
-          every y in other.pulses {
-            if change.finds_collision(a, x, b, y, angle) { change.can_harm(plan, angle) }
-          }
-        } by {
-          found_collision_is_real(plan, a, x, b, y, change, angle)
-        }
+  prove every other in plan.devices {
+    if change.finds_conflict(plan, a, other, angle) { change.can_harm(plan, angle) }
+  } by {
+    b = change.role_of(plan, other)
+    prove every x in device.pulses {
+      every y in other.pulses {
+        if change.finds_collision(a, x, b, y, angle) { change.can_harm(plan, angle) }
       }
+    } by {
+      found_collision_is_real(plan, a, x, b, y, change, angle)
     }
   }
 }
