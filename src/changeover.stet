@@ -259,7 +259,6 @@ fn add_collisions(edit unsafe: AngleSet, a: Role, b: Role, change: Change) {
       })
   }
 
-  search = search_for(a, b)
   for x in a.device.pulses {
     own = a.span(x, 0)
     spec before_x = unsafe
@@ -270,7 +269,7 @@ fn add_collisions(edit unsafe: AngleSet, a: Role, b: Role, change: Change) {
             or any done in b.device.pulses[..j] { change.finds_collision(a, x, b, done, angle) })
       }
 
-      (first_lap, last_lap) = search.narrow(change.near_laps(a, x, b, y))
+      (first_lap, last_lap) = change.laps_to_try(a, x, b, y)
       spec before_y = unsafe
       for lap in first_lap..last_lap + 1 {
         invariant every angle in 0..3600 {
@@ -285,33 +284,20 @@ fn add_collisions(edit unsafe: AngleSet, a: Role, b: Role, change: Change) {
   }
 }
 
-// Which of the near laps have to be tried.
-type Search = every_lap | first_lap | last_lap
-
-// If each table has just one of the two, their delays may differ by millions of turns. But then a
-// meeting rules out every change between the two signals, so only the furthest lap matters.
-fn search_for(a: Role, b: Role) -> Search {
-  if a.presence == :old_only and b.presence == :new_only { return :last_lap }
-  if a.presence == :new_only and b.presence == :old_only { return :first_lap }
-  :every_lap
-}
-
-fn Search.narrow(self, near: (Lap, Lap)) -> (Lap, Lap) {
-  (first, last) = near
-  match self {
-    :every_lap => near
-    :first_lap => (first, min(first, last))
-    :last_lap => (max(first, last), last)
-  }
-}
-
-// The first and last laps of `y` in which it could meet `x`. In any other, one is over before the
-// other starts, whichever table each edge is from.
-fn Change.near_laps(self, a: Role, x: Pulse, b: Role, y: Pulse) -> (Lap, Lap) {
+// The first and last laps of `y` in which to look for a meeting with `x`.
+fn Change.laps_to_try(self, a: Role, x: Pulse, b: Role, y: Pulse) -> (Lap, Lap) {
+  // Outside these, one is over before the other starts, whichever table each edge is from.
   (own, other) = (a.span(x, 0), b.span(y, 0))
   first = @worst_gap(other.stop, own.start).floor_div(turn) + 1
   last = -@worst_gap(own.stop, other.start).floor_div(turn) - 1
-  (first, last)
+
+  // If each table has just one of the two, their delays may differ by millions of turns. But then a
+  // meeting rules out every change between the two signals, so only the furthest lap matters.
+  match (a.presence, b.presence) {
+    (:old_only, :new_only) => (max(first, last), last)
+    (:new_only, :old_only) => (first, min(first, last))
+    else => (first, last)
+  }
 }
 
 // The least gap that any mix of the two tables could leave.

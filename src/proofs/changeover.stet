@@ -34,7 +34,7 @@ spec fn Change.finds_meeting(self, x: Span, y: Span, angle: Int) -> Bool {
 spec fn Change.finds_collision(self, a: Role, x: Pulse, b: Role, y: Pulse, angle: Int) -> Bool {
   opaque
 
-  (first, last) = search_for(a, b).narrow(@near_laps(a, x, b, y))
+  (first, last) = @laps_to_try(a, x, b, y)
   any lap in first..last + 1 { @finds_meeting(a.span(x, 0), b.span(y, lap), angle) }
 }
 
@@ -444,7 +444,7 @@ proof fn found_collision_is_real(
 
   claim change.can_harm(plan, angle)
 
-  (first, last) = search_for(a, b).narrow(change.near_laps(a, x, b, y))
+  (first, last) = change.laps_to_try(a, x, b, y)
   prove every lap in first..last + 1 {
     if change.finds_meeting(a.span(x, 0), b.span(y, lap), angle) { change.can_harm(plan, angle) }
   } by {
@@ -469,6 +469,13 @@ proof fn found_collision_is_real(
   }
 }
 
+// Whether each of `x` and the `y` of this lap could start before the other stops.
+spec fn Change.is_near(self, a: Role, x: Pulse, b: Role, y: Pulse, lap: Int) -> Bool {
+  (own, other) = (a.span(x, 0), b.span(y, 0))
+  @worst_gap(own.stop, other.start) + lap * turn < 0
+    and @worst_gap(other.stop, own.start) - lap * turn < 0
+}
+
 proof fn only_near_laps_meet(
   plan: Plan,
   a: Role,
@@ -482,7 +489,7 @@ proof fn only_near_laps_meet(
   require a.is_in(plan, change), b.is_in(plan, change)
   require change.includes(event), event.overlaps(plan, a.device, x, b.device, y, lap)
 
-  claim change.near_laps(a, x, b, y).0 <= lap <= change.near_laps(a, x, b, y).1
+  claim change.is_near(a, x, b, y, lap)
 
   (own, other) = (a.span(x, 0), b.span(y, 0))
   (for_a, for_b) = (event.seen_by(plan, a.device), event.seen_by(plan, b.device))
@@ -490,10 +497,11 @@ proof fn only_near_laps_meet(
   (y_on, y_off) = (for_b.goes_on(b.device, y, lap), for_b.goes_off(b.device, y, lap))
   drift_is_least(x_off, own.stop, y_on, other.start, change, event.speed)
   drift_is_least(y_off, other.stop, x_on, own.start, change, event.speed)
+}
 
-  // Each has to be able to start before the other stops.
-  prove change.worst_gap(own.stop, other.start) + lap * turn < 0
-    and change.worst_gap(other.stop, own.start) - lap * turn < 0
+// Whether a change at `at` comes after one of the four signals, and in time for another.
+spec fn is_among_signals(at: Int, x: Span, y: Span) -> Bool {
+  signals_in_order(x, y)[0] < at <= signals_in_order(x, y)[3]
 }
 
 // An overlap takes an edge from each table.
@@ -513,8 +521,7 @@ proof fn overlap_is_mixed(
   require is_pulse(a.span(x, 0)), is_pulse(b.span(y, lap))
   require change.includes(event), event.overlaps(plan, a.device, x, b.device, y, lap)
 
-  spec signals = signals_in_order(a.span(x, 0), b.span(y, lap))
-  claim signals[0] < event.at <= signals[3]
+  claim is_among_signals(event.at, a.span(x, 0), b.span(y, lap))
   claim may_collide(a, b)
 
   table_keeps_apart(plan, a.device, x, b.device, y, lap, change.from, event.speed)
@@ -546,7 +553,7 @@ proof fn table_keeps_apart(
 
 proof fn real_meeting_is_possible(x: Span, y: Span, change: Change, event: Event) {
   require change.includes(event), is_played(x, event), is_played(y, event)
-  require signals_in_order(x, y)[0] < event.at <= signals_in_order(x, y)[3]
+  require is_among_signals(event.at, x, y)
   require effect_of(y.start, event) < effect_of(x.stop, event),
     effect_of(x.start, event) < effect_of(y.stop, event)
 
@@ -559,7 +566,7 @@ proof fn real_meeting_is_possible(x: Span, y: Span, change: Change, event: Event
 
 proof fn possible_meeting_is_found(x: Span, y: Span, change: Change, at: Place) {
   require is_pulse(x), is_pulse(y), change.can_meet(x, y, at)
-  require signals_in_order(x, y)[0] < at <= signals_in_order(x, y)[3]
+  require is_among_signals(at, x, y)
 
   claim change.finds_meeting(x, y, at.floor_mod(3600))
 
@@ -570,8 +577,9 @@ proof fn possible_meeting_is_found(x: Span, y: Span, change: Change, at: Place) 
   stretches_are_even(x, y, change, i, at)
 }
 
-// A change that plays one pulse from each table also plays the one that's furthest from `x`.
-proof fn furthest_lap_meets(
+// If a near lap isn't tried, each table has one of the two pulses. A change that plays both also
+// plays the `y` that's furthest from `x`, and that lap is tried.
+proof fn a_tried_lap_meets(
   a: Role,
   x: Pulse,
   b: Role,
@@ -580,15 +588,18 @@ proof fn furthest_lap_meets(
   change: Change,
   at: Place,
 ) {
-  require search_for(a, b) != :every_lap
-  require change.near_laps(a, x, b, y).0 <= lap <= change.near_laps(a, x, b, y).1
-  require is_pulse(a.span(x, 0)), is_pulse(b.span(y, lap))
-  require change.can_meet(a.span(x, 0), b.span(y, lap), at)
+  spec own = a.span(x, 0)
 
-  spec furthest = b.span(y, search_for(a, b).narrow(change.near_laps(a, x, b, y)).0)
-  spec signals = signals_in_order(a.span(x, 0), furthest)
-  claim change.can_meet(a.span(x, 0), furthest, at)
-  claim signals[0] < at <= signals[3]
+  require change.is_near(a, x, b, y, lap), is_pulse(own), is_pulse(b.span(y, lap))
+  require change.can_meet(own, b.span(y, lap), at), is_among_signals(at, own, b.span(y, lap))
+
+  claim change.finds_collision(a, x, b, y, at.floor_mod(3600))
+
+  (first, last) = change.laps_to_try(a, x, b, y)
+  tried = if first <= lap <= last { lap } else { first }
+  prove change.can_meet(own, b.span(y, tried), at) and is_among_signals(at, own, b.span(y, tried))
+  possible_meeting_is_found(own, b.span(y, tried), change, at)
+  collision_is_shown(a, x, b, y, tried, change, at.floor_mod(3600))
 }
 
 // It only takes one of the laps that are tried.
@@ -601,9 +612,7 @@ proof fn collision_is_shown(
   change: Change,
   angle: Int,
 ) {
-  require search_for(a, b).narrow(change.near_laps(a, x, b, y)).0
-    <= lap
-    <= search_for(a, b).narrow(change.near_laps(a, x, b, y)).1
+  require change.laps_to_try(a, x, b, y).0 <= lap <= change.laps_to_try(a, x, b, y).1
   require change.finds_meeting(a.span(x, 0), b.span(y, lap), angle)
 
   claim change.finds_collision(a, x, b, y, angle)
@@ -637,12 +646,7 @@ proof fn real_conflict_is_found(
   role_is_true(plan, b, y, lap, change, event)
   overlap_is_mixed(plan, a, x, b, y, lap, change, event)
   real_meeting_is_possible(a.span(x, 0), b.span(y, lap), change, event)
-  search = search_for(a, b)
-  if search != :every_lap { furthest_lap_meets(a, x, b, y, lap, change, event.at) }
-  tried = if search == :every_lap { lap } else { search.narrow(change.near_laps(a, x, b, y)).0 }
-  signal_is_a_pulse(b, y, tried)
-  possible_meeting_is_found(a.span(x, 0), b.span(y, tried), change, event.at)
-  collision_is_shown(a, x, b, y, tried, change, event.at.floor_mod(3600))
+  a_tried_lap_meets(a, x, b, y, lap, change, event.at)
 }
 
 // A conflict is only searched from the side of its lower output.
