@@ -20,18 +20,18 @@ import ./table_rules { row_angles, table_for, turn_for }
 pub data OutputFile { name: Text, bytes: List<u8> }
 
 // `deviation` is the "within" figure, in tenths of a degree. `without` names the devices left out.
-pub data Accepted { band: Band, row_count: Size, deviation: Int, without: List<Text> }
+pub data Accepted { band: Band, row_count: Size, deviation: Size, without: List<Text> }
 
 pub Accepted is Shown {
   fn text(self) -> Text {
     rows = @row_count.with_noun("row", "rows")
-    line = "{@band.file_stem()}.cam: {rows}, devices within {@deviation / 10}.{@deviation % 10}° of the plan"
+    line = "{@band.file_stem()}.cam: {rows}, devices within {degrees(@deviation)}° of the plan"
     if @without.is_empty() { line } else { "{line}, without {@without.join(", ")}" }
   }
 }
 
 // Where to change between two tables. `safe` is none if their bands share no speed.
-pub data Advice { lower: Band, upper: Band, safe: FreeRun? }
+pub data Advice { pair: Pair, safe: FreeRun? }
 
 pub Advice is Shown {
   fn text(self) -> Text {
@@ -42,7 +42,7 @@ pub Advice is Shown {
       some(:between(first, last)) => "safe from {degrees(first)}° to {degrees(last)}°"
     }
 
-    "change between {@lower.file_stem()}.cam and {@upper.file_stem()}.cam: {verdict}"
+    "change between {@pair.earlier.file_stem()}.cam and {@pair.later.file_stem()}.cam: {verdict}"
   }
 }
 
@@ -108,15 +108,15 @@ pub spec fn Advice.is_true_of(self, plan: Plan) -> Bool {
   opaque
 
   match @safe {
-    none => not share_a_speed(@lower, @upper)
-    some(run) =>
-      share_a_speed(@lower, @upper) and run.is_longest_in(safety_by_angle(plan, @lower, @upper))
+    none => not share_a_speed(@pair.earlier, @pair.later)
+    some(run) => share_a_speed(@pair.earlier, @pair.later)
+      and run.is_longest_in(safety_by_angle(plan, @pair.earlier, @pair.later))
   }
 }
 
 // Just the right pairs of `bands` have advice, in order, and it's all true.
 pub spec fn is_advice_for(advice: [Advice], plan: Plan, bands: [Band]) -> Bool {
-  pairs = advice.map(line => Pair { lower: line.lower, upper: line.upper })
+  pairs = advice.map(line => line.pair)
   advice.all(line => line.is_true_of(plan))
     and if plan.speeds is none {
       are_pairs_by_hand(pairs, bands)
@@ -126,7 +126,7 @@ pub spec fn is_advice_for(advice: [Advice], plan: Plan, bands: [Band]) -> Bool {
 }
 
 pub spec fn Advice.is_about(self, a: Band, b: Band) -> Bool {
-  (@lower == a and @upper == b) or (@lower == b and @upper == a)
+  (@pair.earlier == a and @pair.later == b) or (@pair.earlier == b and @pair.later == a)
 }
 
 // Whichever two of `bands` the controller can change between, the fitter has one line for them.
@@ -140,10 +140,10 @@ pub spec fn covers_every_change(advice: [Advice], bands: [Band]) -> Bool {
 
 // Where a line says "no speed in common", none of `bands` has any of the speeds between its two.
 pub spec fn has_only_real_holes(advice: [Advice], bands: [Band]) -> Bool {
-  every pair in advice {
-    if pair.safe is none {
+  every line in advice {
+    if line.safe is none {
       every band in bands {
-        band.fastest <= pair.lower.fastest or band.slowest >= pair.upper.slowest
+        band.fastest <= line.pair.earlier.fastest or band.slowest >= line.pair.later.slowest
       }
     }
   }
@@ -240,11 +240,7 @@ fn advice_for(plan: Plan, bands: [Band]) -> List<Advice> {
   claim is_advice_for(result, plan, bands)
 
   pairs = if plan.speeds is none { pairs_by_hand(bands) } else { picked_pairs(bands) }
-  pairs.map((Pair { lower, upper }) => Advice {
-    lower,
-    upper,
-    safe: safe_angles(plan, lower, upper),
-  })
+  pairs.map(pair => Advice { pair, safe: safe_angles(plan, pair.earlier, pair.later) })
 }
 
 fn Job.add(edit self, schedule: Schedule) {

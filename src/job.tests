@@ -206,15 +206,15 @@ test "tables that are written by hand are paired as README.md says, with the adv
   tables = job.accepted.map(accepted => accepted.band).sorted_by(it => (it.slowest, it.fastest))
   var expected = List<Advice>()
   for i in 1..tables.size {
-    (earlier, upper) = (tables[..i], tables[i])
-    sharing = earlier.filter(it => max(it.slowest, upper.slowest) <= min(it.fastest, upper.fastest))
-    for lower in sharing {
-      expected.extend(job_with([by_band[lower], by_band[upper]]).advice)
+    (before, later) = (tables[..i], tables[i])
+    sharing = before.filter(it => max(it.slowest, later.slowest) <= min(it.fastest, later.fastest))
+    for earlier in sharing {
+      expected.extend(job_with([by_band[earlier], by_band[later]]).advice)
     }
 
     if sharing.is_empty() {
-      lower = earlier.sorted_by(it => it.fastest)[i - 1]
-      expected.push(Advice { lower, upper, safe: none })
+      earlier = before.sorted_by(it => it.fastest)[i - 1]
+      expected.push(Advice { pair: Pair { earlier, later }, safe: none })
     }
   }
 

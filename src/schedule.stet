@@ -201,7 +201,7 @@ fn find_collision(a: Track, b: Track) -> Collision? {
 
 // The furthest that a device starts or stops from its planned angle in this band, in steps. It's
 // rounded up, so that it never promises too much.
-pub fn Schedule.deviation(self) -> Int {
+pub fn Schedule.deviation(self) -> Size {
   claim is_deviation(result, @plan, @band)
 
   devices = devices_for(@plan, @band)

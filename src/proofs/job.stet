@@ -22,14 +22,14 @@ proof fn has_one_line(advice: [Advice], plan: Plan, bands: [Band], a: Band, b: B
 
   claim advice.count(line => line.is_about(a, b)) == 1
 
-  spec pairs = advice.map(line => Pair { lower: line.lower, upper: line.upper })
+  spec pairs = advice.map(line => line.pair)
   spec pair = if comes_before(a, b) {
-    Pair { lower: a, upper: b }
+    Pair { earlier: a, later: b }
   } else {
-    Pair { lower: b, upper: a }
+    Pair { earlier: b, later: a }
   }
 
   // The pair has a line. No line has its two bands the other way round, and no pair comes twice.
   prove pairs.has(pair)
-  prove every line in advice { comes_before(line.lower, line.upper) }
+  prove every line in advice { comes_before(line.pair.earlier, line.pair.later) }
 }

@@ -26,44 +26,44 @@ spec fn is_highest(highest: Band?, bands: [Band]) -> Bool {
 // One pass of the loop in `pairs_by_hand`, which takes its pairs from `before` to `after`.
 proof fn one_more_band(
   done: [Band],
-  upper: Band,
+  later: Band,
   before: [Pair],
   reaching: [Band],
   highest: Band?,
   sharing: [Band],
   after: [Pair],
 ) {
-  require is_ascending(done), every band in done { comes_before(band, upper) }
+  require is_ascending(done), every band in done { comes_before(band, later) }
   require are_reaching(reaching, done),
     are_pairs_by_hand(before, done),
     is_highest(highest, reaching)
-  require sharing == reaching.filter(band => band.fastest >= upper.slowest)
+  require sharing == reaching.filter(band => band.fastest >= later.slowest)
 
-  spec added = if sharing.size == 0 and highest is some(lower) {
-    [Pair { lower, upper }]
+  spec added = if sharing.size == 0 and highest is some(earlier) {
+    [Pair { earlier, later }]
   } else {
-    sharing.map(lower => Pair { lower, upper })
+    sharing.map(earlier => Pair { earlier, later })
   }
 
   require after == before + added
 
-  claim are_reaching(sharing + [upper], done + [upper])
-  claim are_pairs_by_hand(after, done + [upper])
+  claim are_reaching(sharing + [later], done + [later])
+  claim are_pairs_by_hand(after, done + [later])
 
   prove is_ascending(sharing)
   prove every band in done {
-    share_a_speed(band, upper) == (band.fastest >= upper.slowest)
+    share_a_speed(band, later) == (band.fastest >= later.slowest)
   } by {
-    changeover.common_speeds(band, upper)
+    changeover.common_speeds(band, later)
   }
 
   prove every band: Band {
-    sharing.has(band) == (done.has(band) and share_a_speed(band, upper))
+    sharing.has(band) == (done.has(band) and share_a_speed(band, later))
   }
 
   prove is_highest(highest, done)
-  prove every pair in before { done.has(pair.upper) }
+  prove every pair in before { done.has(pair.later) }
   prove every pair: Pair {
-    added.has(pair) == (pair.upper == upper and gets_a_line(pair, done + [upper]))
+    added.has(pair) == (pair.later == later and gets_a_line(pair, done + [later]))
   }
 }
