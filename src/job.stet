@@ -158,28 +158,33 @@ pub spec fn was_verified(plan: Plan, band: Band) -> Bool {
   }
 }
 
-pub fn Job.new(plan: Plan) -> Job {
-  claim if succeeds {
-    bands = result.table_bands()
-    are_table_bands(bands, plan)
-      and are_files_for(result.files, plan, bands)
-      and is_advice_for(result.advice, plan, bands)
-      and result.refused.is_empty() == is_complete(bands, plan)
-  }
+// What holds of any run, however its bands were chosen.
+pub spec fn Job.is_right_for(self, plan: Plan) -> Bool {
+  bands = @table_bands()
+  are_table_bands(bands, plan)
+    and are_files_for(@files, plan, bands)
+    and is_advice_for(@advice, plan, bands)
+    and @refused.is_empty() == is_complete(bands, plan)
+    and every accepted in @accepted { accepted.is_true_of(plan) }
+}
 
-  claim if succeeds {
-    every accepted in result.accepted {
-      accepted.is_true_of(plan) and was_verified(plan, accepted.band)
-    }
-  }
+pub spec fn Job.is_verified(self, plan: Plan) -> Bool {
+  every accepted in @accepted { was_verified(plan, accepted.band) }
+}
+
+pub spec fn Job.stops_at_a_dead_end(self, plan: Plan, speeds: Speeds) -> Bool {
+  @refused.size <= 1
+    and every refused in @refused { is_dead_end(refused, @table_bands().last(), plan, speeds) }
+}
+
+pub fn Job.new(plan: Plan) -> Job {
+  claim if succeeds { result.is_right_for(plan) and result.is_verified(plan) }
 
   // Each band that's written by hand gets an answer. Picking refuses one band at most.
   claim if succeeds {
     match plan.speeds {
       none => result.answers(plan, plan.bands.keys())
-      some(speeds) => result.refused.size <= 1 and every refused in result.refused {
-        is_dead_end(refused, result.table_bands().last(), plan, speeds)
-      }
+      some(speeds) => result.stops_at_a_dead_end(plan, speeds)
     }
   }
 
@@ -193,33 +198,51 @@ pub fn Job.new(plan: Plan) -> Job {
 
   claim if fails { CamTable.write failed _ }
 
-  speeds = plan.speeds else return Job.for_bands(plan, plan.bands.keys())
+  match plan.speeds {
+    none => Job.by_hand(plan)
+    some(speeds) => Job.picked(plan, speeds)
+  }
+}
+
+fn Job.by_hand(plan: Plan) -> Job {
+  proved require plan.speeds is none
+
+  claim if succeeds { result.is_right_for(plan) and result.is_verified(plan) }
+  claim if succeeds { result.answers(plan, plan.bands.keys()) }
+  claim if fails { CamTable.write failed _ }
+
+  var job = Job.for_bands(plan, plan.bands.keys())
+  bands = job.accepted.map(accepted => accepted.band)
+  proof accepted_bands_are_distinct(plan, plan.bands.keys())
+  job.advice = advice_for(plan, pairs_by_hand(bands))
+  job
+}
+
+fn Job.picked(plan: Plan, speeds: Speeds) -> Job {
+  proved require plan.speeds == speeds
+
+  claim if succeeds { result.is_right_for(plan) and result.is_verified(plan) }
+  claim if succeeds { result.stops_at_a_dead_end(plan, speeds) }
+  claim if fails { CamTable.write failed _ }
+
   picked = pick_bands(plan, speeds)
   proof pick_rules.picked_bands_leave_no_gap(picked.bands, plan, speeds)
   prove accepted_bands(plan, picked.bands) == picked.bands
   var job = Job.for_bands(plan, picked.bands)
+  job.advice = advice_for(plan, picked_pairs(picked.bands))
   if picked.refused is some(refused) { job.refused.push(refused) }
   job
 }
 
+// A table or a refusal for each band, with no advice yet.
 fn Job.for_bands(plan: Plan, bands: [Band]) -> Job {
-  proved require if plan.speeds is none { bands.all_distinct(band => band) }
-
-  claim if succeeds { result.answers(plan, bands) }
-  claim if succeeds {
-    every accepted in result.accepted { was_verified(plan, accepted.band) }
-  }
-
-  claim if succeeds {
-    is_advice_for(result.advice, plan, accepted_bands(plan, bands))
-  }
-
+  claim if succeeds { result.answers(plan, bands) and result.is_verified(plan) }
   claim if fails { CamTable.write failed _ }
 
   var job = Job {}
   for i, band in bands {
     invariant job.answers(plan, bands[..i])
-    invariant every accepted in job.accepted { was_verified(plan, accepted.band) }
+    invariant job.is_verified(plan)
 
     schedule = Schedule.new(plan, band) catch reason {
       job.refused.push(Refused { band, reason })
@@ -229,17 +252,15 @@ fn Job.for_bands(plan: Plan, bands: [Band]) -> Job {
     job.add(schedule)
   }
 
-  job.advice = advice_for(plan, job.accepted.map(accepted => accepted.band))
   job
 }
 
-fn advice_for(plan: Plan, bands: [Band]) -> List<Advice> {
-  proved require every band in bands { is_safe(plan, band) }
-  proved require if plan.speeds is none { bands.all_distinct(band => band) }
+fn advice_for(plan: Plan, pairs: [Pair]) -> List<Advice> {
+  proved require every pair in pairs { is_safe(plan, pair.earlier) and is_safe(plan, pair.later) }
 
-  claim is_advice_for(result, plan, bands)
+  claim result.map(line => line.pair) == pairs
+  claim every line in result { line.is_true_of(plan) }
 
-  pairs = if plan.speeds is none { pairs_by_hand(bands) } else { picked_pairs(bands) }
   pairs.map(pair => Advice { pair, safe: safe_angles(plan, pair.earlier, pair.later) })
 }
 

@@ -13,6 +13,7 @@ fn in_order(bands: [Band]) -> List<Band> { bands.sorted_by(band => (band.slowest
 
 pub fn picked_pairs(bands: [Band]) -> List<Pair> {
   claim are_picked_pairs(result, bands)
+  claim every pair in result { bands.has(pair.earlier) and bands.has(pair.later) }
 
   sorted = in_order(bands)
   List.filled_by(max(sorted.size - 1, 0), i => Pair { earlier: sorted[i], later: sorted[i + 1] })

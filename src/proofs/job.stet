@@ -1,5 +1,11 @@
 part of job
 
+proof fn accepted_bands_are_distinct(plan: Plan, bands: [Band]) {
+  require bands.all_distinct(band => band)
+
+  claim accepted_bands(plan, bands).all_distinct(band => band)
+}
+
 proof fn no_change_is_missed(advice: [Advice], plan: Plan, bands: [Band]) {
   claim if plan.speeds is none and is_advice_for(advice, plan, bands) {
     covers_every_change(advice, bands) and has_only_real_holes(advice, bands)
