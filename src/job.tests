@@ -1,4 +1,5 @@
 import glue
+import ./legacy { Legacy }
 
 // In the first band, the glue drifts into the gripper.
 const sealer = """
@@ -19,7 +20,7 @@ test "each band gets a refusal, or a table and a chart under its own name" {
     == ["11-12rpm.cam", "11-12rpm.svg", "1-11rpm.cam", "1-11rpm.svg"]
   expect job.files[1].bytes.contains("Cam timing for 11-12 rpm")
   expect job.files[3].bytes.contains("Cam timing for 1-11 rpm")
-  expect job.summary() == """
+  expect report.summary(job.accepted, job.advice) == """
     11-12rpm.cam: 5 rows, devices within 0.1° of the plan
     1-11rpm.cam: 5 rows, devices within 0.4° of the plan
     change between 1-11rpm.cam and 11-12rpm.cam: safe from 19.7° to 349.2°

@@ -8,9 +8,11 @@ import io
 import system
 import unix { Process }
 import ./cam_table { Misread }
-import ./job { Job, OutputFile, are_files_for, are_table_bands, is_complete, was_verified }
+import ./job { Job, OutputFile }
+import ./job_rules { are_files_for, are_table_bands, is_complete, table_bands, was_verified }
 import ./legacy { Legacy, max_table_bytes }
 import ./plan { Plan }
+import ./report { summary }
 
 // There's one way to change the disk, and `write` says what's saved by it.
 claim never uses files except [files.read, save]
@@ -120,7 +122,7 @@ fn write(plan_file: cli.File, folder: cli.File) -> u8 {
     to == folder and any read_plan(from) returned plan {
       from == plan_file
         and any Job.new(_) returned job {
-          bands = job.table_bands()
+          bands = table_bands(job)
           are_table_bands(bands, plan)
             and are_files_for(files, plan, bands)
             and every band in bands { was_verified(plan, band) }
@@ -132,8 +134,8 @@ fn write(plan_file: cli.File, folder: cli.File) -> u8 {
   claim if succeeds {
     save returned _ and any read_plan(_) returned plan {
       any Job.new(_) returned job {
-        are_table_bands(job.table_bands(), plan)
-          and result == if is_complete(job.table_bands(), plan) { 0 } else { 1 }
+        are_table_bands(table_bands(job), plan)
+          and result == if is_complete(table_bands(job), plan) { 0 } else { 1 }
       }
     }
   }
@@ -144,7 +146,7 @@ fn write(plan_file: cli.File, folder: cli.File) -> u8 {
 
   for refused in job.refused { complain(refused.text()) }
   save(folder, job.files)
-  print(job.summary())
+  print(summary(job.accepted, job.advice))
   if job.refused.is_empty() { 0 } else { Trouble.band_refused.exit_code }
 }
 

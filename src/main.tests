@@ -66,7 +66,7 @@ test "each file is saved under its name, with its own bytes" with scenarios {
   with_tool(() => {
     write_file("four", text)
     result = run_command("write four out")
-    expect result.exit_code == 1 and result.stdout == job.summary()
+    expect result.exit_code == 1 and result.stdout == summary(job.accepted, job.advice)
     for file in job.files { expect read_file_bytes("out/{file.name}") == file.bytes }
   })
 }

@@ -3,6 +3,7 @@ import ./change_rules { has_safe_angle }
 import ./overlap { Speed, at_rpm, is_in_band }
 import ./plan { Plan }
 import ./rules { gets_a_table }
+import ./schedule { Refusal, Refused }
 import ./shaft { Band, Speeds }
 
 // `previous` is none for the first band.
@@ -34,6 +35,17 @@ pub spec fn is_widest(band: Band, previous: Band?, plan: Plan, speeds: Speeds) -
 pub spec fn are_picked(bands: [Band], plan: Plan, speeds: Speeds) -> Bool {
   (every i, band in bands { is_widest(band, bands[..i].last(), plan, speeds) })
     and every other: Band { not qualifies(other, bands.last(), plan, speeds) }
+}
+
+// Whether the band is the narrowest that could follow `previous`, and has the fault that's named.
+pub spec fn is_dead_end(refused: Refused, previous: Band?, plan: Plan, speeds: Speeds) -> Bool {
+  is_candidate(refused.band, previous, speeds)
+    and refused.band.fastest - refused.band.slowest == speeds.overlap + 1
+    and is_reason(refused.reason, refused.band, previous, plan)
+}
+
+pub spec fn is_reason(reason: Refusal, band: Band, previous: Band?, plan: Plan) -> Bool {
+  reason.is_true_of(plan, band) and if reason is :no_safe_angle(from) { previous == from }
 }
 
 // Whether each speed from `lowest` to `highest` has a band, including fractions of an rpm.

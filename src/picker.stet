@@ -1,7 +1,9 @@
 // Picks the bands for a range of speeds, each as wide as it can be.
 import ./change_rules { has_safe_angle }
 import ./changeover { safe_angles }
-import ./pick_rules { are_picked, can_follow, is_candidate, is_widest, qualifies, start_after }
+import ./pick_rules {
+  are_picked, can_follow, is_dead_end, is_reason, is_widest, qualifies, start_after,
+}
 import ./plan { Plan }
 import ./rules { gets_a_table }
 import ./schedule { Refusal, Refused, Schedule }
@@ -10,17 +12,6 @@ import ./width_limit { width_limit }
 
 // If the bands stop short of the highest speed, `refused` is the narrowest that could come next.
 pub data Picked { bands: List<Band>, refused: Refused? }
-
-// Whether the band is the narrowest that could follow `previous`, and has the fault that's named.
-pub spec fn is_dead_end(refused: Refused, previous: Band?, plan: Plan, speeds: Speeds) -> Bool {
-  is_candidate(refused.band, previous, speeds)
-    and refused.band.fastest - refused.band.slowest == speeds.overlap + 1
-    and is_reason(refused.reason, refused.band, previous, plan)
-}
-
-spec fn is_reason(reason: Refusal, band: Band, previous: Band?, plan: Plan) -> Bool {
-  reason.is_true_of(plan, band) and if reason is :no_safe_angle(from) { previous == from }
-}
 
 pub fn pick_bands(plan: Plan, speeds: Speeds) -> Picked {
   // Picked bands have every device.
