@@ -1,13 +1,12 @@
 // These tests call the real C code.
 import glue
 import ./legacy { Cam }
-import ./plan { Plan }
+import ./samples { with_first_schedule }
 import ./schedule { Refusal }
 import ./shaft { Pulse }
 
 fn table_of(text: Str) -> CamTable {
-  plan = Plan.parse(text)
-  CamTable.write(Schedule.new(plan, plan.bands.keys()[0]))
+  with_first_schedule(text, schedule => CamTable.write(schedule))
 }
 
 // The glue's signal is moved across zero, and goes off just as the gripper's goes on.

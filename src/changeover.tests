@@ -1,4 +1,5 @@
 import ./cam_table { CamTable }
+import ./samples { lone_glue }
 import ./schedule { Schedule }
 
 // The answer for a plan's two bands. Both have to be accepted, and their order mustn't matter.
@@ -12,36 +13,34 @@ fn safe_run(text: Str) -> FreeRun? {
   run
 }
 
-fn glue_with(delays: Str) -> Text { "device glue output 0 {delays}\npulse glue 20 30\n" }
-
 test "bands need a speed in common, and one is enough" {
-  expect safe_run(glue_with("delay 0") + "band 0 60\nband 61 150") is none
-  expect safe_run(glue_with("delay 0") + "band 0 60\nband 60 150") == :whole_turn
-  expect safe_run(glue_with("delay 0") + "band 0 0\nband 0 150") == :whole_turn
+  expect safe_run(lone_glue("delay 0") + "band 0 60\nband 61 150") is none
+  expect safe_run(lone_glue("delay 0") + "band 0 60\nband 60 150") == :whole_turn
+  expect safe_run(lone_glue("delay 0") + "band 0 0\nband 0 150") == :whole_turn
 }
 
 test "a signal rules out the angles that it moves over, with both ends, also through zero" {
   // The start moves from 11° back to 348.5°, and the stop from 21° to 358.5°.
-  expect safe_run(glue_with("delay 50") + "band 0 60\nband 60 150") == :between(211, 3484)
+  expect safe_run(lone_glue() + "band 0 60\nband 60 150") == :between(211, 3484)
 }
 
 test "a signal that doesn't move rules out nothing" {
-  expect safe_run(glue_with("on-delay 20 off-delay 0") + "band 0 60\nband 60 150")
+  expect safe_run(lone_glue("on-delay 20 off-delay 0") + "band 0 60\nband 60 150")
     == :between(165, 73)
 
   // These bands have the same middle.
-  expect safe_run(glue_with("delay 50") + "band 0 100\nband 40 60") == :whole_turn
+  expect safe_run(lone_glue() + "band 0 100\nband 40 60") == :whole_turn
 }
 
 test "it's the rounded advance that has to differ" {
   // 0.018° and 0.045° both round to nothing, but 0.063° doesn't.
-  expect safe_run(glue_with("delay 0.1") + "band 0 60\nband 60 90") == :whole_turn
-  expect safe_run(glue_with("delay 0.1") + "band 0 60\nband 60 150") == :between(301, 198)
+  expect safe_run(lone_glue("delay 0.1") + "band 0 60\nband 60 90") == :whole_turn
+  expect safe_run(lone_glue("delay 0.1") + "band 0 60\nband 60 150") == :between(301, 198)
 }
 
 test "a move of a full turn or more rules out every angle" {
   // A second is 6° for each rpm, so the tables of the first pair are the same.
-  expect safe_run(glue_with("delay 1000") + "band 0 60\nband 60 {each(120, 130, 65_535)}")
+  expect safe_run(lone_glue("delay 1000") + "band 0 60\nband 60 {each(120, 130, 65_535)}")
     == :nothing
 }
 
@@ -74,13 +73,14 @@ test "a change may not join two pulses" {
   expect safe_run(cooler + "pulse heater 180 344.9\npulse heater 0 165") == :between(2130, 3209)
 }
 
-fn sealer(glue: Str, grip: Str, bands: Str = "band 50 60\nband 60 70") -> Text {
+// A glue and a gripper that conflict, with these delays and no pulses yet.
+fn conflicting(glue: Str, grip: Str, bands: Str = "band 50 60\nband 60 70") -> Text {
   "device glue output 0 {glue}\ndevice grip output 1 {grip}\nforbid glue grip\n{bands}\n"
 }
 
 test "a change may not bring conflicting devices together, but one may start as the other stops" {
   // Going up, the old glue stops 15° late and the new gripper starts 3° early.
-  plan = sealer("delay 500", "delay 100") + "pulse glue 150 200\n"
+  plan = conflicting("delay 500", "delay 100") + "pulse glue 150 200\n"
   expect safe_run(plan + "pulse grip 217.9 260") == :between(2271, 3149)
   expect safe_run(plan + "pulse grip 218 260") == :between(351, 1789)
   expect safe_run(plan.replace("forbid glue grip", "") + "pulse grip 217 260")
@@ -95,7 +95,7 @@ test "a change has to be safe going down too, and at the slowest common speed" {
     pulse grip 200 340
     pulse press 240 310
     """
-  plan = sealer("delay 100", "delay 500", "band 50 62\nband 58 70") + pulses
+  plan = conflicting("delay 100", "delay 500", "band 50 62\nband 58 70") + pulses
   expect safe_run(plan) == :between(2334, 3022)
   expect safe_run(plan.replace("glue 40 183", "glue 40 180")) == :between(321, 1415)
 }
@@ -103,39 +103,35 @@ test "a change has to be safe going down too, and at the slowest common speed" {
 test "a signal of the old table can meet the new table's, turns later" {
   // The glue is signaled two turns before the gripper. Going up, it stops 9° late, and the gripper
   // starts 3° early.
-  plan = sealer("delay 3000", "delay 1000", "band 59 60\nband 60 61") + "pulse glue 50 100\n"
+  plan = conflicting("delay 3000", "delay 1000", "band 59 60\nband 60 61") + "pulse glue 50 100\n"
   expect safe_run(plan + "pulse grip 111.9 150") == :nothing
   expect safe_run(plan + "pulse grip 112 150") == :between(1531, 409)
 }
 
 test "a pulse that passes right over another does no harm" {
   // Going up, the old glue acts from 171° to 172°, and the new gripper from 166° to 167°.
-  plan = sealer("delay 700", "delay 100") + "pulse glue 150 151\n"
+  plan = conflicting("delay 700", "delay 100") + "pulse glue 150 151\n"
   expect safe_run(plan + "pulse grip 169 170") == :between(2801, 1299)
   expect safe_run(plan + "pulse grip 169 174.1") == :between(1412, 2369)
 }
 
 test "a meeting is found between two whole rpm" {
   // Going up, the glue comes first at 59 rpm, and the gripper at 60 and 61.
-  plan = sealer("delay 700", "delay 100", "band 50 61\nband 59 70")
+  plan = conflicting("delay 700", "delay 100", "band 50 61\nband 59 70")
   expect safe_run(plan + "pulse glue 150 150.5\npulse grip 170.5 171") == :between(1378, 2390)
 }
 
 test "a device that both tables leave out rules out nothing" {
-  expect safe_run(glue_with("delay 50") + "band 0 60 without glue\nband 60 150 without glue")
-    == :whole_turn
+  expect safe_run(lone_glue() + "band 0 60 without glue\nband 60 150 without glue") == :whole_turn
 }
 
 test "a signal that only one table has is played whole or not at all" {
   // The signal is from 348.5° to 358.5° in the faster table, and from 11° to 21° in the slower.
-  expect safe_run(glue_with("delay 50") + "band 0 60 without glue\nband 60 150")
-    == :between(3585, 3485)
-  expect safe_run(glue_with("delay 50") + "band 0 60\nband 60 150 without glue")
-    == :between(210, 110)
+  expect safe_run(lone_glue() + "band 0 60 without glue\nband 60 150") == :between(3585, 3485)
+  expect safe_run(lone_glue() + "band 0 60\nband 60 150 without glue") == :between(210, 110)
 
   // Here it's from 355° to 5°, in bands that have the same middle.
-  expect safe_run(glue_with("delay 50") + "band 0 167 without glue\nband 80 87")
-    == :between(49, 3549)
+  expect safe_run(lone_glue() + "band 0 167 without glue\nband 80 87") == :between(49, 3549)
 }
 
 test "a signal of one step can't be cut" {
@@ -146,8 +142,8 @@ test "a signal of one step can't be cut" {
 test "a device that only one table has may not meet the other table's" {
   // Going up, the old glue stops 15° late and the new gripper starts 3° early. The glue's signal
   // ends at 35°, and the gripper's begins at about 179°.
-  plan =
-    sealer("delay 500", "delay 100", "band 50 60\nband 60 70 without glue") + "pulse glue 150 200\n"
+  plan = conflicting("delay 500", "delay 100", "band 50 60\nband 60 70 without glue")
+    + "pulse glue 150 200\n"
   expect safe_run(plan + "pulse grip 217.9 260") == :between(2271, 3450)
   expect safe_run(plan + "pulse grip 218 260") == :between(350, 1789)
 }
@@ -155,7 +151,7 @@ test "a device that only one table has may not meet the other table's" {
 test "conflicting devices can meet in a change, although no table has both" {
   // Each is planned from 100° to 110°. Going up, a change between their signals plays both.
   bands = "band 60 60 without grip\nband 60 61 without glue"
-  plan = sealer("delay 750", "delay 0", bands) + "pulse glue 100 110\npulse grip 100 110"
+  plan = conflicting("delay 750", "delay 0", bands) + "pulse glue 100 110\npulse grip 100 110"
   expect safe_run(plan) == :between(1100, 1900)
   expect safe_run(plan.replace("forbid glue grip", "")) == :between(2000, 1000)
 }

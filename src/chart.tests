@@ -1,15 +1,14 @@
 import ./cam_table { CamTable }
+import ./samples { with_first_schedule }
 import ./shaft { Band, Pulse }
 import ./timing { advance }
 
 fn chart_for(text: Str) -> Text {
-  plan = Plan.parse(text)
-  schedule = Schedule.new(plan, plan.bands.keys()[0])
-  draw(schedule, CamTable.write(schedule).playback)
+  with_first_schedule(text, schedule => draw(schedule, CamTable.write(schedule).playback))
 }
 
 // 10 ms are 3 degrees at the slowest speed, 6 in the middle and 9 at the fastest.
-const sealer = """
+const two_lanes = """
   device glue output 9 delay 10
   device grip output 1 on-delay 0 off-delay 0.25
   pulse glue 1 20
@@ -19,7 +18,7 @@ const sealer = """
   """
 
 test "a lane shows the signal, the plan, and the device at both ends of the band" {
-  expect chart_for(sealer).contains(
+  expect chart_for(two_lanes).contains(
     each(
       `class="signal" d="M0 90H140V155H3550V90H3600"`,
       `class="planned" d="M10 178H200v38H10z"`,
@@ -31,7 +30,7 @@ test "a lane shows the signal, the plan, and the device at both ends of the band
 }
 
 test "a chart names its band, the delays and the conflicts" {
-  expect chart_for(sealer).contains(
+  expect chart_for(two_lanes).contains(
     each(
       ">Cam timing for 50-150 rpm<",
       ">output 1, on after 0 ms, off after 0.25 ms<",
@@ -58,7 +57,7 @@ test "conflicts are listed in order of declaration, each with its lower output f
 }
 
 test "a name can't break the chart" {
-  svg = chart_for(sealer.replace("glue", "<Düse&Co>"))
+  svg = chart_for(two_lanes.replace("glue", "<Düse&Co>"))
   expect svg.contains("&lt;Düse&amp;Co&gt;") and not svg.contains("<Düse")
 }
 
@@ -79,9 +78,9 @@ fn bars_in(svg: Str, class: Str) -> List<List<(Int, Int)>> {
 
 test "a device that's left out keeps its lane, with no pulses, and only that is marked" {
   idle = "device idle output 2 delay 0\n"
-  svg = chart_for(idle + sealer + " without glue")
+  svg = chart_for(idle + two_lanes + " without glue")
   expect svg.contains(">output 9, on after 10 ms, off after 10 ms, left out<")
-  expect svg.replace(", left out", "") == chart_for(idle + sealer.replace("pulse glue 1 20", ""))
+  expect svg.replace(", left out", "") == chart_for(idle + two_lanes.replace("pulse glue 1 20", ""))
   expect svg.count("left out") == 1
   expect bars_in(svg, each("planned", "slowest", "fastest")).map(bars => bars.size) == [0, 0, 1]
 }

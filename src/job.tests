@@ -1,20 +1,12 @@
 import glue
 import ./legacy { Legacy }
+import ./samples { close_pulses }
 
 // In the first band, the glue drifts into the gripper.
-const sealer = """
-  device glue output 0 delay 10
-  device grip output 1 delay 0
-  pulse glue 350 20
-  pulse grip 23 90
-  forbid glue grip
-  band 0 400
-  band 11 12
-  band 1 11
-  """
+const three_bands = close_pulses + "forbid glue grip\nband 0 400\nband 11 12\nband 1 11"
 
 test "each band gets a refusal, or a table and a chart under its own name" {
-  job = Job.new(Plan.parse(sealer))
+  job = Job.new(Plan.parse(three_bands))
   expect job.refused.map(refused => refused.band) == [Band { slowest: 0, fastest: 400 }]
   expect job.files.map(file => file.name)
     == ["11-12rpm.cam", "11-12rpm.svg", "1-11rpm.cam", "1-11rpm.svg"]
@@ -29,16 +21,16 @@ test "each band gets a refusal, or a table and a chart under its own name" {
 }
 
 test "there's no job if the old reader refuses a later band's table" {
-  plan = Plan.parse(sealer)
+  plan = Plan.parse(three_bands)
   Legacy.play.answer_next(Legacy.play(Job.new(plan).files[0].bytes))
   Legacy.play.answer_next(glue.LibraryError { message: "its checksum is wrong" })
   expect Job.new(plan) fails cam_table.Misread { reason: "its checksum is wrong" }
 }
 
 test "picked bands get the tables, charts and lines that they would if written by hand" {
-  devices = sealer.replace("band", "#")
-  picked = Job.new(Plan.parse(devices + "\nspeeds 20 250 overlap 10"))
-  by_hand = Job.new(Plan.parse(devices + "\nband 20 120\nband 110 210\nband 200 250"))
+  devices = close_pulses + "forbid glue grip\n"
+  picked = Job.new(Plan.parse(devices + "speeds 20 250 overlap 10"))
+  by_hand = Job.new(Plan.parse(devices + "band 20 120\nband 110 210\nband 200 250"))
   expect picked.files.size == 6 and picked == by_hand
 }
 

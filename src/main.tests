@@ -6,18 +6,10 @@ import server/scenarios {
 }
 import unix { Metadata }
 import ./legacy { Cam }
+import ./samples { close_pulses, distant_pulses, lone_glue }
 import ./shaft { Band, Pulse }
 
-const safe_plan = """
-  device glue output 0 delay 10
-  device grip output 1 delay 0
-  device unused output 2 delay 500
-  pulse glue 350 20
-  pulse grip 23 90
-  forbid glue grip
-  band 0 100
-
-  """
+const safe_plan = close_pulses + "device unused output 2 delay 500\nforbid glue grip\nband 0 100\n"
 
 // In this plan's first band, the glue drifts into the gripper.
 const partly_safe_plan = safe_plan.replace("band 0 100", "band 0 400\nband 0 60")
@@ -575,17 +567,8 @@ test "the plan in README.md gets the bands that it shows" with scenarios {
   )
 }
 
-const crawler = """
-  device glue output 0 delay 20
-  device grip output 1 delay 50
-  pulse glue 345 25
-  pulse grip 100 210
-  forbid glue grip
-
-  """
-
 test "a band can leave out a device" with scenarios {
-  expect_write(crawler + "band 0 20 without glue\nband 30 60\n", """
+  expect_write(distant_pulses + "band 0 20 without glue\nband 30 60\n", """
     0-20rpm.cam: 3 rows, devices within 3.0° of the plan, without glue
     30-60rpm.cam: 5 rows, devices within 4.5° of the plan
     change between 0-20rpm.cam and 30-60rpm.cam: no speed in common
@@ -595,7 +578,7 @@ test "a band can leave out a device" with scenarios {
 
 test "a band can leave out every device, and they're named in order of declaration" with scenarios {
   expect_write(
-    crawler + "band 0 10 without grip glue\n",
+    distant_pulses + "band 0 10 without grip glue\n",
     "0-10rpm.cam: 1 row, devices within 0.0° of the plan, without glue, grip\n",
   )
 }
@@ -642,7 +625,12 @@ test "a mistake after without makes a bad plan" with scenarios {
     ("band 0 20\nband 0 20 without glue", "7: there's already a band 0-20 rpm"),
   )
 
-  expect_write("{crawler}{bands}\n", "", exit_code: 2, stderr: "camtab: line.plan:{message}\n")
+  expect_write(
+    "{distant_pulses}{bands}\n",
+    "",
+    exit_code: 2,
+    stderr: "camtab: line.plan:{message}\n",
+  )
 }
 
 test "devices that two tables both leave out don't limit the change between them" with scenarios {
@@ -668,7 +656,7 @@ test "devices that two tables both leave out don't limit the change between them
 
 test "a change out of a crawl isn't offered in the middle of the glue's pulse" with scenarios {
   // In the faster table, the glue's signal is on from 340.5° to 20.5°.
-  expect_write(crawler + "band 0 20 without glue\nband 15 60\n", """
+  expect_write(distant_pulses + "band 0 20 without glue\nband 15 60\n", """
     0-20rpm.cam: 3 rows, devices within 3.0° of the plan, without glue
     15-60rpm.cam: 5 rows, devices within 6.8° of the plan
     change between 0-20rpm.cam and 15-60rpm.cam: safe from 207.1° to 340.5°
@@ -677,7 +665,7 @@ test "a change out of a crawl isn't offered in the middle of the glue's pulse" w
 }
 
 test "a crawl band inside another doesn't take away the advice for the next change" with scenarios {
-  expect_write(crawler + "band 0 60\nband 60 150\nband 5 20 without glue\n", """
+  expect_write(distant_pulses + "band 0 60\nband 60 150\nband 5 20 without glue\n", """
     0-60rpm.cam: 5 rows, devices within 9.0° of the plan
     60-150rpm.cam: 5 rows, devices within 13.5° of the plan
     5-20rpm.cam: 3 rows, devices within 2.3° of the plan, without glue
@@ -688,24 +676,25 @@ test "a crawl band inside another doesn't take away the advice for the next chan
 }
 
 test "a band for a dry run gets advice with every other, and they keep their own" with scenarios {
-  expect_write(crawler + "band 0 60\nband 60 150\nband 150 200\nband 0 200 without glue\n", """
-    0-60rpm.cam: 5 rows, devices within 9.0° of the plan
-    60-150rpm.cam: 5 rows, devices within 13.5° of the plan
-    150-200rpm.cam: 5 rows, devices within 7.5° of the plan
-    0-200rpm.cam: 3 rows, devices within 30.0° of the plan, without glue
-    change between 0-60rpm.cam and 0-200rpm.cam: safe from 201.1° to 341.4°
-    change between 0-60rpm.cam and 60-150rpm.cam: safe from 201.1° to 332.3°
-    change between 0-200rpm.cam and 60-150rpm.cam: safe from 180.1° to 332.4°
-    change between 0-200rpm.cam and 150-200rpm.cam: safe from 180.1° to 324.0°
-    change between 60-150rpm.cam and 150-200rpm.cam: safe from 178.6° to 323.9°
+  expect_write(
+    distant_pulses + "band 0 60\nband 60 150\nband 150 200\nband 0 200 without glue\n",
+    """
+      0-60rpm.cam: 5 rows, devices within 9.0° of the plan
+      60-150rpm.cam: 5 rows, devices within 13.5° of the plan
+      150-200rpm.cam: 5 rows, devices within 7.5° of the plan
+      0-200rpm.cam: 3 rows, devices within 30.0° of the plan, without glue
+      change between 0-60rpm.cam and 0-200rpm.cam: safe from 201.1° to 341.4°
+      change between 0-60rpm.cam and 60-150rpm.cam: safe from 201.1° to 332.3°
+      change between 0-200rpm.cam and 60-150rpm.cam: safe from 180.1° to 332.4°
+      change between 0-200rpm.cam and 150-200rpm.cam: safe from 180.1° to 324.0°
+      change between 60-150rpm.cam and 150-200rpm.cam: safe from 178.6° to 323.9°
 
-    """)
+      """,
+  )
 }
 
-const gluer = "device glue output 0 delay 50\npulse glue 20 30\n"
-
 test "a hole is reported from the last of the tables that reach highest" with scenarios {
-  expect_write(gluer + "band 70 100\nband 20 30\nband 10 60\nband 0 60\n", """
+  expect_write(lone_glue() + "band 70 100\nband 20 30\nband 10 60\nband 0 60\n", """
     70-100rpm.cam: 3 rows, devices within 4.5° of the plan
     20-30rpm.cam: 3 rows, devices within 1.5° of the plan
     10-60rpm.cam: 3 rows, devices within 7.5° of the plan
@@ -720,7 +709,7 @@ test "a hole is reported from the last of the tables that reach highest" with sc
 
 test "three tables that share a speed get three lines, and a refused band none" with scenarios {
   expect_write(
-    gluer + "tolerance glue 6\nband 50 60\nband 55 65\nband 60 70\nband 10 100\n",
+    lone_glue() + "tolerance glue 6\nband 50 60\nband 55 65\nband 60 70\nband 10 100\n",
     """
       50-60rpm.cam: 3 rows, devices within 1.5° of the plan
       55-65rpm.cam: 3 rows, devices within 1.5° of the plan
@@ -736,7 +725,7 @@ test "three tables that share a speed get three lines, and a refused band none" 
 }
 
 test "a picked band is paired only with the next, even if others share a speed" with scenarios {
-  expect_write(gluer + "tolerance glue 1.5\nspeeds 0 18 overlap 6\n", """
+  expect_write(lone_glue() + "tolerance glue 1.5\nspeeds 0 18 overlap 6\n", """
     0-10rpm.cam: 3 rows, devices within 1.5° of the plan
     4-14rpm.cam: 3 rows, devices within 1.5° of the plan
     8-18rpm.cam: 3 rows, devices within 1.5° of the plan

@@ -1,27 +1,26 @@
+import ./samples { lone_glue, plan_of_devices }
+
 // The bands that are picked for these devices, and then any refusal.
 fn picks(devices: Str, lowest: Rpm, highest: Rpm, overlap: Rpm) -> Text {
-  picked = pick_bands(Plan.parse(devices + "\nband 0 0"), Speeds { lowest, highest, overlap })
+  picked = pick_bands(plan_of_devices(devices), Speeds { lowest, highest, overlap })
   bands = picked.bands.map(band => "{band.slowest}-{band.fastest}").join(" ")
   if picked.refused is some(refused) { "{bands}; {refused}" } else { bands }
 }
 
-// The glue drifts 0.15° each way for each rpm of a band's width.
-const glue = "device glue output 0 delay 50\npulse glue 20 30\n"
-
 test "with nothing to limit it, one band takes the whole range" {
-  expect picks(glue, 0, 65_535, each(0, 65_534)) == "0-65535"
-  expect picks(glue, 65_534, 65_535, 0) == "65534-65535"
+  expect picks(lone_glue(), 0, 65_535, each(0, 65_534)) == "0-65535"
+  expect picks(lone_glue(), 65_534, 65_535, 0) == "65534-65535"
 }
 
 test "each band starts at the top of the one before, minus the overlap" {
-  expect picks(glue + "tolerance glue 6", 10, 100, 0) == "10-50 50-90 90-100"
-  expect picks(glue + "tolerance glue 6", 10, 90, 0) == "10-50 50-90"
-  expect picks(glue + "tolerance glue 6", 10, 86, 5) == "10-50 45-85 80-86"
-  expect picks(glue + "tolerance glue 6", 10, 52, 39) == "10-50 11-51 12-52"
+  expect picks(lone_glue() + "tolerance glue 6", 10, 100, 0) == "10-50 50-90 90-100"
+  expect picks(lone_glue() + "tolerance glue 6", 10, 90, 0) == "10-50 50-90"
+  expect picks(lone_glue() + "tolerance glue 6", 10, 86, 5) == "10-50 45-85 80-86"
+  expect picks(lone_glue() + "tolerance glue 6", 10, 52, 39) == "10-50 11-51 12-52"
 }
 
 test "a band has to be wider than the overlap" {
-  expect picks(glue + "tolerance glue 6", 10, 52, 40)
+  expect picks(lone_glue() + "tolerance glue 6", 10, 52, 40)
     == "; no table for 10-51 rpm: glue would be 6.2° off, and its tolerance is 6.0°"
 }
 
@@ -59,7 +58,7 @@ data Sample { delay: Amount, more_on: Amount?, more_off: Amount?, tolerance: Amo
 data Slot { owner: Three, part: Amount, is_short: Bool }
 
 fn plan_of(samples: [Sample; 3], slots: [Slot; 4], offset: Int, is_forbidden: [Bool; 3]) -> Plan {
-  var text = "band 0 0\n"
+  var text = ""
   for d, sample in samples {
     on = 10 * sample.delay.value() + (sample.more_on?.value() else 0)
     off = 10 * sample.delay.value() + (sample.more_off?.value() else 0)
@@ -78,7 +77,7 @@ fn plan_of(samples: [Sample; 3], slots: [Slot; 4], offset: Int, is_forbidden: [B
     if is_forbidden[d] { text.add("forbid d{d} d{(d + 1) % 3}\n") }
   }
 
-  Plan.parse(text)
+  plan_of_devices(text)
 }
 
 fn reason_by_hand(plan: Plan, band: Band) -> Refusal? {

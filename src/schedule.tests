@@ -1,3 +1,5 @@
+import ./samples { with_first_schedule }
+
 fn verdicts(text: Str) -> List<Text> {
   plan = Plan.parse(text)
   plan.bands.keys().map(band => {
@@ -6,7 +8,7 @@ fn verdicts(text: Str) -> List<Text> {
   })
 }
 
-const sealer = """
+const two_bands = """
   device glue output 3 delay 10
   device grip output 0 delay 0
   pulse grip 200 210
@@ -20,13 +22,13 @@ const sealer = """
 
 test "each band is judged by itself" {
   // The glue drifts by 3 degrees in the first band, and by 3.06 in the second.
-  expect verdicts(sealer + each("forbid glue grip", "forbid grip glue")) == [
+  expect verdicts(two_bands + each("forbid glue grip", "forbid grip glue")) == [
     "safe",
     "grip (23.0-90.0) and glue (350.0-20.0) would be active together at about 201.7 rpm",
   ]
 }
 
-test "devices that don't conflict may overlap" { expect verdicts(sealer) == ["safe", "safe"] }
+test "devices that don't conflict may overlap" { expect verdicts(two_bands) == ["safe", "safe"] }
 
 test "of several collisions, the one that the chart would list first is reported" {
   devices = """
@@ -69,29 +71,26 @@ test "a band with a pulse that would be lost is refused" {
     == ["the pulse 5.0-6.0 of glue is too short for its delays, and would be lost"]
 }
 
-fn deviation_of(text: Str) -> Int {
-  plan = Plan.parse(text)
-  Schedule.new(plan, plan.bands.keys()[0]).deviation()
-}
+fn deviation_of(text: Str) -> Int { with_first_schedule(text, schedule => schedule.deviation()) }
 
 test "the deviation is that of the worst edge, rounded up" {
   // The glue drifts by 3 degrees in 0-100 rpm, and by 3.06 in 100-202.
-  expect deviation_of(sealer) == 30
-  expect deviation_of(sealer.replace("band 0 100\n", "")) == 31
-  expect deviation_of(sealer.replace("delay 10", "delay 0")) == 0
+  expect deviation_of(two_bands) == 30
+  expect deviation_of(two_bands.replace("band 0 100\n", "")) == 31
+  expect deviation_of(two_bands.replace("delay 10", "delay 0")) == 0
 
   uneven = each("on-delay 10 off-delay 1", "on-delay 1 off-delay 10")
-  expect deviation_of(sealer.replace("delay 10", uneven)) == 30
+  expect deviation_of(two_bands.replace("delay 10", uneven)) == 30
 }
 
 test "a device with no pulses doesn't widen the deviation" {
-  expect deviation_of(sealer + "device idle output 9 delay 500") == 30
+  expect deviation_of(two_bands + "device idle output 9 delay 500") == 30
 }
 
 test "a device may be off by just its tolerance, and no more" {
   // The glue drifts by 3 degrees in the first band, and by 3.06 in the second.
   uneven = each("delay 10", "on-delay 10 off-delay 1", "on-delay 1 off-delay 10")
-  expect verdicts(sealer.replace("delay 10", uneven) + "tolerance glue 3")
+  expect verdicts(two_bands.replace("delay 10", uneven) + "tolerance glue 3")
     == ["safe", "glue would be 3.1° off, and its tolerance is 3.0°"]
 }
 
@@ -108,13 +107,13 @@ test "a device can be off by more than a turn" {
 }
 
 test "a tolerance limits only its own device, and only if that has pulses" {
-  expect verdicts(sealer + "tolerance grip 0\ndevice idle output 9 delay 500\ntolerance idle 0")
+  expect verdicts(two_bands + "tolerance grip 0\ndevice idle output 9 delay 500\ntolerance idle 0")
     == ["safe", "safe"]
 }
 
 test "the first device to be declared is blamed, with its own figure" {
   press = "device press output 1 delay 50\npulse press 0 10\ntolerance press 1\n"
-  expect verdicts(sealer + press + "tolerance glue 3") == [
+  expect verdicts(two_bands + press + "tolerance glue 3") == [
     "press would be 15.0° off, and its tolerance is 1.0°",
     "glue would be 3.1° off, and its tolerance is 3.0°",
   ]
@@ -123,8 +122,8 @@ test "the first device to be declared is blamed, with its own figure" {
 test "any other fault is reported in place of a broken tolerance" {
   knife = "device knife output 5 on-delay 0 off-delay 10\npulse knife 5 6"
   fault = each("forbid glue grip", knife)
-  expect verdicts(sealer + "tolerance glue 1\n" + fault)[1] == verdicts(sealer + fault)[1]
-  expect verdicts(sealer + fault)[1] != "safe"
+  expect verdicts(two_bands + "tolerance glue 1\n" + fault)[1] == verdicts(two_bands + fault)[1]
+  expect verdicts(two_bands + fault)[1] != "safe"
 }
 
 // A model of the machine, which looks at every tenth of a degree, at every whole rpm. Delays are
