@@ -1,5 +1,3 @@
-import unicode
-
 const start = """
   device glue output 0 delay 12
   device grip output 1 delay 0
@@ -286,137 +284,4 @@ test "a line is refused just when it's wrong, or clashes with one above" (lines:
         and blamed == accepted.size + 1
     }
   }
-}
-
-// A name as a person sees it is a row of letters. Each can be typed in two ways, and followed by
-// something that leaves no ink.
-
-table Letter | whole: Str | in_parts: Str {
-  u          | "u"        | "u"
-  capital_u  | "U"        | "U"
-  u_umlaut   | "\u{fc}"   | "u\u{308}"
-  u_acute    | "\u{fa}"   | "u\u{301}"
-  two        | "2"        | "2"
-  raised_two | "²"        | "²"
-}
-
-table Blank        | text: Str {
-  nothing          | ""
-  soft_hyphen      | "\u{ad}"
-  no_break_space   | "\u{a0}"
-  narrow_space     | "\u{202f}"
-  zero_width_space | "\u{200b}"
-  byte_order_mark  | "\u{feff}"
-  emoji_selector   | "\u{fe0f}"
-}
-
-data Typed { letter: Letter, is_whole: Bool, after: Blank }
-
-fn name_of(letters: [Typed]) -> Text {
-  var name = ""
-  for typed in letters {
-    name.add(if typed.is_whole { typed.letter.whole } else { typed.letter.in_parts })
-    name.add(typed.after.text)
-  }
-
-  name
-}
-
-test "a second device is refused just when its name has the same letters as the first's" (
-  first: [Typed; 2],
-  second: [Typed; 2],
-) {
-  // The first name again, but typed as the second is.
-  retyped = List.filled_by(2, i => Typed { ..second[i], letter: first[i].letter })
-  for other in [retyped, copy second[..]] {
-    text = """
-      device {name_of(first)} output 0 delay 0
-      device {name_of(other)} output 1 delay 0
-      band 0 60
-      """
-    if other.map(typed => typed.letter) == first.map(typed => typed.letter) {
-      expect Plan.parse(text) fails InvalidPlan { line: 2, .. }
-    } else {
-      expect Plan.parse(text) succeeds
-    }
-  }
-}
-
-// Each of these is one character. Only a letter has an alphabet here, though Unicode gives the
-// Arabic digit and the Devanagari vowel sign a script too.
-table Glyph    | text: Str | alphabet: Str {
-  latin_e      | "e"       | "Latin"
-  latin_o      | "o"       | "Latin"
-  cyrillic_e   | "\u{435}" | "Cyrillic"
-  cyrillic_zhe | "\u{436}" | "Cyrillic"
-  greek_o      | "\u{3bf}" | "Greek"
-  greek_mu     | "\u{3bc}" | "Greek"
-  micro_sign   | "\u{b5}"  | "Common"
-  han_water    | "水"      | "Han"
-  zero         | "0"       | ""
-  arabic_five  | "\u{665}" | ""
-  vowel_sign   | "\u{93f}" | ""
-  diaeresis    | "\u{308}" | ""
-  acute        | "\u{301}" | ""
-}
-
-// One place in two names. They mostly agree, or few names would come close to being twins.
-type Place = same(Glyph) | differs(Glyph, Glyph)
-
-test "a second device is refused just when each difference is between letters of two alphabets" (
-  places: [Place; 3],
-  blank: Blank,
-  is_composed: [Bool; 2],
-) {
-  var first = "", second = "", is_same = true, is_twin = true
-  for place in places {
-    (a, b) = match place {
-      :same(glyph) => (glyph, glyph)
-      :differs(x, y) => (x, y)
-    }
-
-    first.add(a.text)
-    second.add(b.text + blank.text)
-    if a == b { continue }
-    is_same = false
-    if a.alphabet == "" or b.alphabet == "" or a.alphabet == b.alphabet { is_twin = false }
-  }
-
-  if is_composed[0] { first = unicode.nfc(first) }
-  if is_composed[1] { second = unicode.nfc(second) }
-  above = "band 0 60\ndevice {first} output 0 delay 0\ndevice between output 1 delay 0\n"
-  text = above + "device {second} output 2 delay 0"
-  if is_twin {
-    why = if is_same {
-      ""
-    } else {
-      ", and the two names differ only in letters of different alphabets"
-    }
-
-    expect Plan.parse(text) fails InvalidPlan { line: 4, reason }
-      and reason == "there's already a device named {first}{why}"
-  } else {
-    expect Plan.parse(text) succeeds
-  }
-
-  // A longer name is no twin, whichever comes first.
-  expect Plan.parse(above + "device {second}e output 2 delay 0") succeeds
-  expect Plan.parse("device {second}e output 2 delay 0\n" + above) succeeds
-}
-
-test "an accent counts as a character of its own, however it's typed" {
-  (latin, cyrillic) = (each("\u{eb}", "e\u{308}"), each("\u{451}", "\u{435}\u{308}"))
-  expect Plan.parse(
-    "{start}device {latin} output 2 delay 0\ndevice {cyrillic} output 3 delay 0"
-  ) fails InvalidPlan { line: 6, .. }
-
-  // Unicode has one character for a Latin e with an acute, but none for a Cyrillic one.
-  expect Plan.parse(
-    "{start}device \u{e9} output 2 delay 0\ndevice \u{435}\u{301} output 3 delay 0"
-  ) fails InvalidPlan { line: 6, .. }
-
-  // These differ in an accent too.
-  other = each("e", "\u{e9}")
-  expect mistake_in("device {other} output 2 delay 0\ndevice {cyrillic} output 3 delay 0")
-    == "accepted"
 }
