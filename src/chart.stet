@@ -137,14 +137,7 @@ fn bars(stretches: [Stretch], top: Int) -> Text {
 fn bar(left: Int, right: Int, top: Int) -> Text { "M{left} {top}H{right}v38H{left}z" }
 
 fn conflict_notes(plan: Plan) -> List<Text> {
-  var notes = List<Text>()
-  for a in plan.devices {
-    for b in plan.devices {
-      if plan.conflicts.has((a.output, b.output)) {
-        notes.push("{a.name} and {b.name} are never active together.")
-      }
-    }
-  }
-
-  notes
+  plan.conflict_pairs().map(((i, j)) => {
+    "{plan.devices[i].name} and {plan.devices[j].name} are never active together."
+  })
 }

@@ -17,7 +17,7 @@ pub data Device {
 
 pub type Plan {
   pub readonly devices: List<Device> = [],
-  pub readonly conflicts: Set<(Output, Output)> = Set(),
+  conflicts: Set<(Output, Output)> = Set(),
   pub readonly bands: Set<Band> = Set(),
   pub readonly left_out: Set<(Band, Output)> = Set(),
   pub readonly speeds: Speeds? = none,
@@ -63,6 +63,48 @@ pub spec fn has_separate_pulses(device: Device) -> Bool {
 // Whether the two are never to be active together.
 pub spec fn Plan.forbids(self, a: Device, b: Device) -> Bool {
   @conflicts.has((a.output, b.output)) or @conflicts.has((b.output, a.output))
+}
+
+// Each conflict once, as the indexes of its two devices. Users see this order, in charts and in
+// which collision is reported: the device on the lower output is named first, and conflicts go by
+// where that one was declared, and then the other.
+pub fn Plan.conflict_pairs(self) -> List<(Size, Size)> {
+  claim @are_conflict_pairs(result)
+
+  var pairs = List<(Size, Size)>()
+  for i, a in @devices {
+    invariant every pair: (Size, Size) { pairs.has(pair) == (pair.0 < i and @is_stored(pair)) }
+
+    for j, b in @devices {
+      invariant every pair: (Size, Size) {
+        pairs.has(pair) == ((pair.0 < i or (pair.0 == i and pair.1 < j)) and @is_stored(pair))
+      }
+
+      if a.output < b.output and @conflicts.has((a.output, b.output)) { pairs.push((i, j)) }
+    }
+  }
+
+  pairs
+}
+
+// Every pair is a conflict, and every conflict is among them, one way round or the other.
+pub spec fn Plan.are_conflict_pairs(self, pairs: [(Size, Size)]) -> Bool {
+  (every pair in pairs {
+    pair.0 < @devices.size
+      and pair.1 < @devices.size
+      and @forbids(@devices[pair.0], @devices[pair.1])
+  })
+    and every i, a in @devices {
+      every j, b in @devices {
+        if @forbids(a, b) { pairs.has((i, j)) or pairs.has((j, i)) }
+      }
+    }
+}
+
+spec fn Plan.is_stored(self, pair: (Size, Size)) -> Bool {
+  @devices.get(pair.0) is some(a)
+    and @devices.get(pair.1) is some(b)
+    and @conflicts.has((a.output, b.output))
 }
 
 pub fn Plan.leaves_out(self, device: Device, band: Band) -> Bool {

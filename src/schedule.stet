@@ -127,20 +127,14 @@ pub fn Schedule.new(plan: Plan, band: Band) -> Schedule {
     tracks.push(Track.new(device, band) catch pulse { fail Refusal.unfit(pulse) })
   }
 
-  for i, a in tracks {
-    invariant every done in tracks[..i] { is_clear_of(plan, done, tracks, band) }
+  conflicts = plan.conflict_pairs()
+  for k, (i, j) in conflicts {
+    invariant every done in conflicts[..k] { are_apart(tracks[done.0], tracks[done.1], band) }
 
-    for j, b in tracks {
-      invariant is_clear_of(plan, a, tracks[..j], band)
-
-      if plan.conflicts.has((a.device.output, b.device.output))
-          and find_collision(a, b) is some(found) {
-        fail Refusal.collision(found)
-      }
-    }
+    if find_collision(tracks[i], tracks[j]) is some(found) { fail Refusal.collision(found) }
   }
 
-  proof checked_tracks_are_safe(plan, band, tracks)
+  proof checked_tracks_are_safe(plan, band, tracks, conflicts)
 
   // This comes last, since any other fault is reported in its place.
   for i, device in devices {

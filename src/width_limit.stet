@@ -25,19 +25,23 @@ pub fn width_limit(plan: Plan) -> Rpm {
   }
 
   var limit: Rpm = no_limit
-  for a in plan.devices {
+  for device in plan.devices {
     // The limit never drops below a band that gets a table.
     invariant every band: Band {
       if gets_a_table(plan, band) { width(band) <= limit }
     }
 
-    limit = min(limit, device_limit(a))
-    for b in plan.devices {
-      if plan.conflicts.has((a.output, b.output)) {
-        proof conflict_needs_room(plan, a, b)
-        limit = min(limit, min(pause_limit(a, b), pause_limit(b, a)))
-      }
+    limit = min(limit, device_limit(device))
+  }
+
+  for (i, j) in plan.conflict_pairs() {
+    invariant every band: Band {
+      if gets_a_table(plan, band) { width(band) <= limit }
     }
+
+    (a, b) = (plan.devices[i], plan.devices[j])
+    proof conflict_needs_room(plan, a, b)
+    limit = min(limit, min(pause_limit(a, b), pause_limit(b, a)))
   }
 
   limit

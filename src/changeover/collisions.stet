@@ -38,30 +38,20 @@ pub fn add_collisions(edit unsafe: AngleSet, plan: Plan, change: Change) {
     if unsafe.has(angle) { (old unsafe).has(angle) or change.can_harm(plan, angle) }
   }
 
-  for i, a in plan.devices {
+  conflicts = plan.conflict_pairs()
+  for k, (i, j) in conflicts {
     invariant every angle in 0..3600 {
       unsafe.has(angle)
-        == ((old unsafe).has(angle) or any done in plan.devices[..i] {
-          any b in plan.devices { finds_conflict(change, plan, done, b, angle) }
+        == ((old unsafe).has(angle) or any done in conflicts[..k] {
+          finds_conflict(change, plan, plan.devices[done.0], plan.devices[done.1], angle)
         })
     }
 
-    spec before = unsafe
-    for j, b in plan.devices {
-      invariant every angle in 0..3600 {
-        unsafe.has(angle)
-          == (before.has(angle)
-            or any done in plan.devices[..j] { finds_conflict(change, plan, a, done, angle) })
-      }
-
-      if plan.conflicts.has((a.output, b.output)) {
-        (first, second) = (change.role_of(plan, a), change.role_of(plan, b))
-        if may_collide(first, second) { add_collisions_of(edit unsafe, first, second, change) }
-      }
-    }
+    (a, b) = (change.role_of(plan, plan.devices[i]), change.role_of(plan, plan.devices[j]))
+    if may_collide(a, b) { add_collisions_of(edit unsafe, a, b, change) }
   }
 
-  proof every_collision_is_found(plan, change)
+  proof every_collision_is_found(plan, change, conflicts)
   proof only_harm_is_found(plan, change)
 }
 

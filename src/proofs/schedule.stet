@@ -114,17 +114,10 @@ proof fn apart_as_planned(a: Track, b: Track) {
   }
 }
 
-// A conflict is only checked from the side of its lower output.
-spec fn is_clear_of(plan: Plan, a: Track, others: [Track], band: Band) -> Bool {
-  every b in others {
-    if plan.conflicts.has((a.device.output, b.device.output)) { are_apart(a, b, band) }
-  }
-}
-
+// A conflict is only checked one way round.
 proof fn checked_pair_is_safe(plan: Plan, a: Track, b: Track) {
   require a.band == b.band
-  require if plan.conflicts.has((a.device.output, b.device.output)) { are_apart(a, b, a.band) }
-  require if plan.conflicts.has((b.device.output, a.device.output)) { are_apart(b, a, a.band) }
+  require if plan.forbids(a.device, b.device) { are_apart(a, b, a.band) or are_apart(b, a, a.band) }
 
   claim obeys_conflicts(plan, a, b, a.band)
   claim if plan.forbids(a.device, b.device) { never_meet(a.device, b.device, a.band) }
@@ -133,14 +126,20 @@ proof fn checked_pair_is_safe(plan: Plan, a: Track, b: Track) {
   apart_as_planned(a, b)
 }
 
-proof fn checked_tracks_are_safe(plan: Plan, band: Band, tracks: [Track]) {
+proof fn checked_tracks_are_safe(
+  plan: Plan,
+  band: Band,
+  tracks: [Track],
+  conflicts: [(Size, Size)],
+) {
   require tracks.size == plan.devices.size
   require every i, track in tracks {
     track.device == devices_in(plan, band)[i] and track.band == band
   }
 
   require every track in tracks { keeps_its_pulses(track.device, band) }
-  require every track in tracks { is_clear_of(plan, track, tracks, band) }
+  require plan.are_conflict_pairs(conflicts)
+  require every pair in conflicts { are_apart(tracks[pair.0], tracks[pair.1], band) }
 
   claim every a in tracks {
     every b in tracks { obeys_conflicts(plan, a, b, band) }

@@ -22,7 +22,7 @@ spec fn finds_collision(change: Change, a: Role, x: Pulse, b: Role, y: Pulse, an
 
 spec fn finds_conflict(change: Change, plan: Plan, a: Device, b: Device, angle: Int) -> Bool {
   (first, second) = (change.role_of(plan, a), change.role_of(plan, b))
-  plan.conflicts.has((a.output, b.output)) and may_collide(first, second) and any x in a.pulses {
+  may_collide(first, second) and any x in a.pulses {
     any y in b.pulses { finds_collision(change, first, x, second, y, angle) }
   }
 }
@@ -405,7 +405,7 @@ proof fn real_conflict_is_found(
     b.is_in(plan, change),
     a.device.pulses.has(x),
     b.device.pulses.has(y)
-  require plan.conflicts.has((a.device.output, b.device.output)),
+  require plan.forbids(a.device, b.device),
     change.includes(event),
     event.overlaps(plan, a.device, x, b.device, y, lap)
 
@@ -421,7 +421,7 @@ proof fn real_conflict_is_found(
   a_tried_lap_meets(a, x, b, y, lap, change, event.at)
 }
 
-// A conflict is only searched from the side of its lower output.
+// A conflict is only searched one way round, and either will do.
 proof fn real_conflict_is_found_either_way(
   plan: Plan,
   a: Role,
@@ -435,35 +435,32 @@ proof fn real_conflict_is_found_either_way(
 
   spec angle = event.at.floor_mod(3600)
   claim finds_conflict(change, plan, a.device, b.device, angle)
-    or finds_conflict(change, plan, b.device, a.device, angle)
+    and finds_conflict(change, plan, b.device, a.device, angle)
 
   prove every x in a.device.pulses {
     every y in b.device.pulses {
       every lap: Int {
         if event.overlaps(plan, a.device, x, b.device, y, lap) {
           finds_conflict(change, plan, a.device, b.device, angle)
-            or finds_conflict(change, plan, b.device, a.device, angle)
+            and finds_conflict(change, plan, b.device, a.device, angle)
         }
       }
     }
   } by {
-    if plan.conflicts.has((a.device.output, b.device.output)) {
-      real_conflict_is_found(plan, a, x, b, y, lap, change, event)
-    } else {
-      laps_are_alike(plan, a.device, x, 0, lap, event)
-      laps_are_alike(plan, b.device, y, lap, lap, event)
-      real_conflict_is_found(plan, b, y, a, x, -lap, change, seen_from(lap, event))
-    }
+    real_conflict_is_found(plan, a, x, b, y, lap, change, event)
+    laps_are_alike(plan, a.device, x, 0, lap, event)
+    laps_are_alike(plan, b.device, y, lap, lap, event)
+    real_conflict_is_found(plan, b, y, a, x, -lap, change, seen_from(lap, event))
   }
 }
 
-proof fn every_collision_is_found(plan: Plan, change: Change) {
-  require is_safe(plan, change.from), is_safe(plan, change.to)
+proof fn every_collision_is_found(plan: Plan, change: Change, conflicts: [(Size, Size)]) {
+  require is_safe(plan, change.from), is_safe(plan, change.to), plan.are_conflict_pairs(conflicts)
 
   claim every angle in 0..3600 {
     if can_collide(change, plan, angle) {
-      any a in plan.devices {
-        any b in plan.devices { finds_conflict(change, plan, a, b, angle) }
+      any pair in conflicts {
+        finds_conflict(change, plan, plan.devices[pair.0], plan.devices[pair.1], angle)
       }
     }
   }
@@ -473,7 +470,7 @@ proof fn every_collision_is_found(plan: Plan, change: Change) {
       every b in plan.devices {
         angle = event.at.floor_mod(3600)
         if change.includes(event) and plan.forbids(a, b) and event.brings_together(plan, a, b) {
-          finds_conflict(change, plan, a, b, angle) or finds_conflict(change, plan, b, a, angle)
+          finds_conflict(change, plan, a, b, angle) and finds_conflict(change, plan, b, a, angle)
         }
       }
     }
@@ -494,7 +491,9 @@ proof fn only_harm_is_found(plan: Plan, change: Change) {
   claim every angle in 0..3600 {
     every a in plan.devices {
       every b in plan.devices {
-        if finds_conflict(change, plan, a, b, angle) { change.can_harm(plan, angle) }
+        if plan.forbids(a, b) and finds_conflict(change, plan, a, b, angle) {
+          change.can_harm(plan, angle)
+        }
       }
     }
   } by {
