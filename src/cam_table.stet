@@ -3,7 +3,7 @@
 part proofs/cam_table
 
 import ./legacy { Legacy, Playback }
-import ./overlap { at_rpm, is_in_band }
+import ./motion { at_rpm, is_in_band }
 import ./rules { devices_in, is_inside }
 import ./schedule { Schedule }
 import ./shaft { Angle, Band, Output, Pulse, degrees, distance, output_count, steps_per_turn }

@@ -2,7 +2,7 @@
 // alone, and looks at no signal that the code made.
 part proofs/change_rules
 
-import ./overlap { Speed, at_rpm, is_in_band, position }
+import ./motion { Speed, at_rpm, is_in_band, position }
 import ./plan { Device, Plan }
 import ./rules {
   devices_in, gets_a_table, is_in_band_or_still, is_lost, is_safe, keeps_its_pulses, runs_into,

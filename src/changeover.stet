@@ -2,12 +2,11 @@
 part proofs/changeover
 
 import ./angle_set { AngleSet, FreeRun }
-import ./change_rules { Event, is_safe_angle, safety_by_angle, share_a_speed }
+import ./change_rules { Event, common_speeds, is_safe_angle, safety_by_angle, share_a_speed }
 import ./changeover/broken_pulses { add_broken_pulses, can_break }
 import ./changeover/change { Change }
 import ./changeover/collisions { add_collisions, can_collide }
 import ./changeover/upsets { add_upsets }
-import ./overlap { at_rpm, is_in_band }
 import ./plan { Plan }
 import ./rules { is_safe }
 import ./shaft { Band }

@@ -5,32 +5,14 @@
 // when the *same* two gaps, on either side, are open at both ends.
 part proofs/overlap
 
+import ./motion { Speed, at_rpm, is_in_band, line_stays_up, position }
 import ./shaft { Band, Pulse, Rpm }
 import ./timing { Action, turn }
-
-// A speed as an exact fraction, since an overlap can hide between two whole rpm.
-pub data Speed { turns: Int, minutes: Int } where minutes >= 1
-
-pub Speed is Shown {
-  fn text(self) -> Text { "{(F64(@turns) / F64(@minutes)).to_fixed(1)} rpm" }
-}
 
 // A number of whole turns. The longest delay at the highest speed is under four million of them.
 pub type Lap = Int where -4_000_000 <= it <= 4_000_000
 
-// The spec functions say what the machine does, and call none of the code that they judge. Their
-// positions are in microdegrees times `speed.minutes`, which keeps them whole.
-
-pub spec fn at_rpm(rpm: Rpm) -> Speed { Speed { turns: rpm, minutes: 1 } }
-
-pub spec fn is_in_band(speed: Speed, band: Band) -> Bool {
-  band.slowest * speed.minutes <= speed.turns <= band.fastest * speed.minutes
-}
-
-// Where the shaft is, `micros` after it passed the angle `tenths`.
-pub spec fn position(tenths: Int, micros: Int, speed: Speed) -> Int {
-  tenths * 100_000 * speed.minutes + 6 * micros * speed.turns
-}
+// The spec functions say what the machine does, and call none of the code that they judge.
 
 pub spec fn starts(action: Action, lap: Int, speed: Speed) -> Int {
   position(action.signal.on + 3600 * lap, action.delays.on, speed)

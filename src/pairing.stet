@@ -1,8 +1,7 @@
 // Finds the pairs of tables that get a line on changing between them.
 part proofs/pairing
 
-import ./change_rules { share_a_speed }
-import ./changeover
+import ./change_rules { common_speeds, share_a_speed }
 import ./pair_rules { are_in_order, are_pairs_by_hand, are_picked_pairs, comes_before, gets_a_line }
 import ./shaft { Band }
 

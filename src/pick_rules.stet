@@ -1,6 +1,6 @@
 // Which bands have to be picked for a range of speeds. Only claims use this.
 import ./change_rules { has_safe_angle }
-import ./overlap { Speed, at_rpm, is_in_band }
+import ./motion { Speed, at_rpm, is_in_band }
 import ./plan { Plan }
 import ./rules { gets_a_table }
 import ./schedule { Refusal, Refused }

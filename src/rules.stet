@@ -2,10 +2,10 @@
 // It's worked out from the plan alone, and looks at no signal that the code made.
 part proofs/rules
 
-import ./overlap { Speed, at_rpm, is_in_band, position, starts, stops }
+import ./motion { Speed, at_rpm, is_in_band, position }
 import ./plan { Device, Plan, has_separate_pulses }
 import ./shaft { Band, Pulse }
-import ./timing { Action, Delay, Delays, advance, is_timed_for, worst_error }
+import ./timing { Delay, Delays, advance, worst_error }
 
 // Where the shaft is when a device reacts to the signal that's timed for the angle `tenths`.
 pub spec fn lands(tenths: Int, delay: Delay, band: Band, speed: Speed) -> Int {

@@ -1,9 +1,8 @@
 // One device's signals for one speed band.
 part proofs/track
 
-import ./overlap {
-  Speed, always_acts, always_pauses, at_rpm, is_in_band, does_act, does_pause, starts, stops,
-}
+import ./motion { Speed, at_rpm, is_in_band }
+import ./overlap { always_acts, always_pauses, does_act, does_pause, starts, stops }
 import ./plan { Device, has_separate_pulses }
 import ./rules {
   begins, ends, is_in_band_or_still, is_joined, is_lost, keeps_its_pulses, runs_into,

@@ -5,7 +5,7 @@
 // than a step of that.
 part proofs/width_limit
 
-import ./overlap { Speed, at_rpm, is_in_band }
+import ./motion { Speed, at_rpm, is_in_band }
 import ./plan { Device, Plan }
 import ./rules {
   begins, ends, gets_a_table, is_in_band_or_still, is_lost, keeps_its_pulses, keeps_its_tolerance,

@@ -3,7 +3,7 @@ part proofs/broken_pulses
 
 import ../angle_set { AngleSet, is_passed }
 import ../change_rules { Event, is_in_either }
-import ../overlap { Speed, at_rpm, is_in_band, position }
+import ../motion { Speed, at_rpm, is_in_band, position }
 import ../plan { Device, Plan }
 import ../rules { is_in_band_or_still, is_lost, is_safe, keeps_its_pulses, runs_into }
 import ../shaft { Angle, Pulse }

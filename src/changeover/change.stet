@@ -3,7 +3,7 @@ part proofs/change
 
 import ../angle_set { Place }
 import ../change_rules { Event, is_in_either }
-import ../overlap { Speed, at_rpm, is_in_band, position }
+import ../motion { Speed, at_rpm, is_in_band, position }
 import ../plan { Device, Plan }
 import ../shaft { Band, Pulse, steps_per_turn }
 import ../timing { Delay, advance, step }

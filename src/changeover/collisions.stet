@@ -6,7 +6,7 @@ part proofs/collisions
 
 import ../angle_set { AngleSet, Place, is_passed }
 import ../change_rules { Event }
-import ../overlap { Speed, at_rpm, is_in_band, position }
+import ../motion { Speed, at_rpm, is_in_band, position }
 import ../plan { Device, Plan }
 import ../rules { is_in_band_or_still, is_lost, is_safe, keeps_its_pulses, meet_at }
 import ../shaft { Angle, Band, Pulse }

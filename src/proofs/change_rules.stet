@@ -1,5 +1,14 @@
 part of change_rules
 
+pub proof fn common_speeds(a: Band, b: Band) {
+  claim share_a_speed(a, b) == (max(a.slowest, b.slowest) <= min(a.fastest, b.fastest))
+
+  slowest = at_rpm(max(a.slowest, b.slowest))
+  prove if slowest.turns <= min(a.fastest, b.fastest) {
+    is_in_band(slowest, a) and is_in_band(slowest, b)
+  }
+}
+
 // A signal that doesn't move over the change is on the same side of it in both tables.
 proof fn stays_on_its_side(tenths: Int, lap: Int, delay: Delay, event: Event) {
   require not moves_over(tenths, delay, event.from, event.to, event.at.floor_mod(3600))

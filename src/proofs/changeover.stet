@@ -1,14 +1,5 @@
 part of changeover
 
-pub proof fn common_speeds(a: Band, b: Band) {
-  claim share_a_speed(a, b) == (max(a.slowest, b.slowest) <= min(a.fastest, b.fastest))
-
-  slowest = at_rpm(max(a.slowest, b.slowest))
-  prove if slowest.turns <= min(a.fastest, b.fastest) {
-    is_in_band(slowest, a) and is_in_band(slowest, b)
-  }
-}
-
 proof fn harm_is_in_one_direction(plan: Plan, a: Band, b: Band, speeds: Band, angle: Int) {
   require speeds.slowest == max(a.slowest, b.slowest), speeds.fastest == min(a.fastest, b.fastest)
 

@@ -54,7 +54,7 @@ proof fn one_more_band(
   prove every band in done {
     share_a_speed(band, later) == (band.fastest >= later.slowest)
   } by {
-    changeover.common_speeds(band, later)
+    common_speeds(band, later)
   }
 
   prove every band: Band {

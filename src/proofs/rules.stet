@@ -1,21 +1,5 @@
 part of rules
 
-// How many times an advance takes a pulse's start back across zero.
-pub spec fn laps_back(pulse: Pulse, delays: Delays, band: Band) -> Int {
-  claim 0 <= result <= 4_000_000
-
-  -(pulse.on - advance(delays.on, band)).floor_div(3600)
-}
-
-// A signal does what the plan's pulse does, but counts its laps from another turn.
-pub proof fn acts_as_planned(action: Action, pulse: Pulse, lap: Int, band: Band, speed: Speed) {
-  require is_timed_for(action, pulse, band)
-
-  spec planned_lap = lap + laps_back(pulse, action.delays, band)
-  claim starts(action, lap, speed) == begins(pulse, planned_lap, action.delays, band, speed)
-  claim stops(action, lap, speed) == ends(pulse, planned_lap, action.delays, band, speed)
-}
-
 proof fn prompt_device_keeps_its_pulses(device: Device, band: Band) {
   require is_prompt(device), has_separate_pulses(device)
 
@@ -98,10 +82,10 @@ proof fn error_is_bounded(delay: Delay, band: Band, speed: Speed, limit: Int) {
   ahead = advance(delay, band) * 100_000
 
   // It's never too late.
-  overlap.line_stays_up(limit + ahead, -6 * delay, band, speed)
+  motion.line_stays_up(limit + ahead, -6 * delay, band, speed)
 
   // And never too early.
-  overlap.line_stays_up(limit - ahead, 6 * delay, band, speed)
+  motion.line_stays_up(limit - ahead, 6 * delay, band, speed)
 }
 
 pub proof fn worst_error_is_the_limit(device: Device, band: Band, limit: Int) {

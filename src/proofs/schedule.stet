@@ -37,6 +37,22 @@ proof fn apart_either_way(a: Track, b: Track) {
   }
 }
 
+// How many times an advance takes a pulse's start back across zero.
+spec fn laps_back(pulse: Pulse, delays: Delays, band: Band) -> Int {
+  claim 0 <= result <= 4_000_000
+
+  -(pulse.on - advance(delays.on, band)).floor_div(3600)
+}
+
+// A signal does what the plan's pulse does, but counts its laps from another turn.
+proof fn acts_as_planned(action: Action, pulse: Pulse, lap: Int, band: Band, speed: Speed) {
+  require is_timed_for(action, pulse, band)
+
+  spec planned_lap = lap + laps_back(pulse, action.delays, band)
+  claim starts(action, lap, speed) == begins(pulse, planned_lap, action.delays, band, speed)
+  claim stops(action, lap, speed) == ends(pulse, planned_lap, action.delays, band, speed)
+}
+
 // Two signals bring their devices together just when the plan's two pulses do.
 proof fn together_as_planned(
   x: Action,
@@ -55,8 +71,8 @@ proof fn together_as_planned(
       < min(ends(p, 0, x.delays, band, speed), ends(q, planned_lap, y.delays, band, speed)))
 
   back = laps_back(p, x.delays, band)
-  rules.acts_as_planned(x, p, -back, band, speed)
-  rules.acts_as_planned(y, q, lap - back, band, speed)
+  acts_as_planned(x, p, -back, band, speed)
+  acts_as_planned(y, q, lap - back, band, speed)
 }
 
 proof fn overlap_is_planned(a: Track, i: Int, b: Track, j: Int, lap: Lap, speed: Speed) {

@@ -96,7 +96,7 @@ proof fn pulse_lasts(device: Device, pulse: Pulse, lap: Int, band: Band, speed: 
 
   pulse_needs_room(device, pulse, band)
   at_rest = gap_left(pulse.length(), device.delays.on, device.delays.off, band, 0)
-  overlap.line_stays_up(at_rest - 1, 6 * (device.delays.off - device.delays.on), band, speed)
+  motion.line_stays_up(at_rest - 1, 6 * (device.delays.off - device.delays.on), band, speed)
 }
 
 // Whether the two are active together at some speed in the band.
@@ -126,7 +126,7 @@ proof fn meet_on_closing(a: Device, x: Pulse, b: Device, y: Pulse, band: Band) {
 
   at_rest = gap_left(distance(x.off, y.on), a.delays.off, b.delays.on, band, 0)
   slope = 6 * (b.delays.on - a.delays.off)
-  overlap.line_crosses_zero(at_rest + 1, slope, band)
+  motion.line_crosses_zero(at_rest + 1, slope, band)
   speed = Speed { turns: (at_rest + 1).abs(), minutes: slope.abs() }
   pause_is_a_line(a, x, b, y, band, speed)
   pulse_lasts(a, x, 0, band, speed)

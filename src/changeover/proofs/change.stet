@@ -42,11 +42,11 @@ pub proof fn drift_is_least(
 
   slope = 6 * (second.delay - first.delay)
   if least >= 0 {
-    overlap.line_stays_up((there - here) * 100_000, slope, change.speeds, speed)
+    motion.line_stays_up((there - here) * 100_000, slope, change.speeds, speed)
   }
 
   if least > 0 {
-    overlap.line_stays_up((there - here) * 100_000 - 1, slope, change.speeds, speed)
+    motion.line_stays_up((there - here) * 100_000 - 1, slope, change.speeds, speed)
   }
 }
 

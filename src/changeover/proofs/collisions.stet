@@ -83,7 +83,7 @@ proof fn meeting_has_a_speed(x: Span, y: Span, change: Change, at: Place) {
     middles_are_a_line(x, y, change, at, one)
     middles_are_a_line(x, y, change, at, other)
     prove at_rest + slope * one.turns < 0 and at_rest + slope * other.turns > 0
-    overlap.line_crosses_zero(at_rest, slope, change.speeds)
+    motion.line_crosses_zero(at_rest, slope, change.speeds)
     speed = Speed { turns: at_rest.abs(), minutes: slope.abs() }
     middles_are_a_line(x, y, change, at, speed)
   }
