@@ -5,8 +5,7 @@ part proofs/change_rules
 import ./motion { Speed, at_rpm, is_in_band, position }
 import ./plan { Device, Plan }
 import ./rules {
-  devices_in, gets_a_table, is_in_band_or_still, is_lost, is_safe, keeps_its_pulses, runs_into,
-  stays_within,
+  gets_a_table, is_in_band_or_still, is_lost, is_safe, keeps_its_pulses, runs_into, stays_within,
 }
 import ./shaft { Band, Pulse }
 import ./table_rules { is_signaled_at }

@@ -7,10 +7,7 @@ part proofs/overlap
 
 import ./motion { Speed, at_rpm, is_in_band, line_stays_up, position }
 import ./shaft { Band, Pulse, Rpm }
-import ./timing { Action, turn }
-
-// A number of whole turns. The longest delay at the highest speed is under four million of them.
-pub type Lap = Int where -4_000_000 <= it <= 4_000_000
+import ./timing { Action, Lap, turn }
 
 // The spec functions say what the machine does, and call none of the code that they judge.
 
@@ -108,13 +105,13 @@ pub fn find_overlap(a: Action, b: Action, band: Band) -> Overlap? {
 
   if gap(b, a, -previous, band.fastest) < 0 {
     speed = closing_speed(b, a, -previous)
-    proof meet_on_closing(b, previous, a, -previous, band, speed)
+    proof meet_at_closing_speed(b, previous, a, -previous, band, speed)
     return Overlap { speed, lap: previous }
   }
 
   if gap(a, b, next, band.fastest) < 0 {
     speed = closing_speed(a, b, next)
-    proof meet_on_closing(a, 0, b, next, band, speed)
+    proof meet_at_closing_speed(a, 0, b, next, band, speed)
     return Overlap { speed, lap: next }
   }
 

@@ -2,7 +2,7 @@
 part proofs/pairing
 
 import ./change_rules { common_speeds, share_a_speed }
-import ./pair_rules { are_in_order, are_pairs_by_hand, are_picked_pairs, comes_before, gets_a_line }
+import ./pair_rules { are_pairs_by_hand, are_picked_pairs, comes_before, gets_a_line }
 import ./shaft { Band }
 
 // Two tables, in the order that `comes_before` gives. The earlier may have the higher top speed.

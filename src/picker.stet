@@ -1,9 +1,6 @@
 // Picks the bands for a range of speeds, each as wide as it can be.
-import ./change_rules { has_safe_angle }
 import ./changeover { safe_angles }
-import ./pick_rules {
-  are_picked, can_follow, is_dead_end, is_reason, is_widest, qualifies, start_after,
-}
+import ./pick_rules { are_picked, can_follow, is_dead_end, is_reason, is_widest, start_after }
 import ./plan { Plan }
 import ./rules { gets_a_table }
 import ./schedule { Refusal, Refused, Schedule }

@@ -3,14 +3,14 @@ part proofs/schedule
 
 import ./change_rules { has_safe_angle }
 import ./motion { Speed, is_in_band }
-import ./overlap { Lap, are_together, find_overlap, starts, stay_apart, stops }
+import ./overlap { are_together, find_overlap, starts, stay_apart, stops }
 import ./plan { Device, Plan }
 import ./rules {
   begins, devices_in, ends, gets_a_table, keeps_its_tolerance, is_safe, is_deviation,
   keeps_its_pulses, meet_at, never_meet, stays_within,
 }
 import ./shaft { Band, Pulse, Tolerance, degrees }
-import ./timing { Action, Delays, advance, is_timed_for, step, worst_error }
+import ./timing { Action, Delays, Lap, advance, is_timed_for, step, worst_error }
 import ./track { Track, UnfitPulse }
 
 pub type Schedule {

@@ -10,6 +10,10 @@ pub const turn = 360_000_000
 // In microseconds. The limit of an hour keeps every position far inside 64 bits.
 pub type Delay = Int where 0 <= it <= 3_600_000_000
 
+// A number of whole turns. The longest delay at the highest speed is under four million of them,
+// and so is an advance. A change of tables can add the two.
+pub type Lap = Int where -10_000_000 <= it <= 10_000_000
+
 // How late a device starts after its signal goes on, and stops after it goes off.
 pub data Delays { on: Delay, off: Delay }
 

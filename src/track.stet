@@ -1,7 +1,7 @@
 // One device's signals for one speed band.
 part proofs/track
 
-import ./motion { Speed, at_rpm, is_in_band }
+import ./motion { Speed, at_rpm }
 import ./overlap { always_acts, always_pauses, does_act, does_pause, starts, stops }
 import ./plan { Device, has_separate_pulses }
 import ./rules {

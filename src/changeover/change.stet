@@ -2,11 +2,11 @@
 part proofs/change
 
 import ../angle_set { Place }
-import ../change_rules { Event, is_in_either }
+import ../change_rules { Event }
 import ../motion { Speed, at_rpm, is_in_band, position }
 import ../plan { Device, Plan }
 import ../shaft { Band, Pulse, steps_per_turn }
-import ../timing { Delay, advance, step }
+import ../timing { Delay, Lap, advance, step }
 
 // A change in one direction, at any of the speeds that both bands include.
 pub data Change { from: Band, to: Band, speeds: Band }
@@ -49,9 +49,6 @@ pub fn Role.is_moved(self) -> Bool {
   advance(delays.on, @from) != advance(delays.on, @to)
     or advance(delays.off, @from) != advance(delays.off, @to)
 }
-
-// The longest delay at the highest speed is under four million turns, and so is an advance.
-pub type Lap = Int where -10_000_000 <= it <= 10_000_000
 
 // Where a signal is due, in steps from the zero of some turn.
 pub type Due = Int where -100_000_000_000 <= it <= 100_000_000_000

@@ -10,10 +10,10 @@ import ../motion { Speed, at_rpm, is_in_band, position }
 import ../plan { Device, Plan }
 import ../rules { is_in_band_or_still, is_lost, is_safe, keeps_its_pulses, meet_at }
 import ../shaft { Angle, Band, Pulse }
-import ../timing { step, turn }
+import ../timing { Lap, step, turn }
 import ./change {
-  Change, Due, Edge, Lap, Presence, Role, drift_is_least, effect_of, harm_is_shown,
-  least_gap_is_reached, place_from,
+  Change, Due, Edge, Presence, Role, drift_is_least, effect_of, harm_is_shown, least_gap_is_reached,
+  place_from,
 }
 
 pub spec fn can_collide(change: Change, plan: Plan, angle: Int) -> Bool {

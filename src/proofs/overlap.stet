@@ -97,7 +97,7 @@ proof fn open_gaps_keep_apart(a: Action, b: Action, next: Int, band: Band) {
 }
 
 // At its closing speed, the two have just met, and neither is too brief to be caught.
-proof fn meet_on_closing(
+proof fn meet_at_closing_speed(
   first: Action,
   first_lap: Int,
   second: Action,

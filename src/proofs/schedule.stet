@@ -2,7 +2,7 @@ part of schedule
 
 // No delay is long enough to bring together two pulses that are this many turns apart. So a lap
 // can be negated, or counted from another turn, and still be an Int.
-proof fn only_near_laps_meet(x: Action, y: Action, lap: Int, band: Band, speed: Speed) {
+proof fn meeting_lap_is_bounded(x: Action, y: Action, lap: Int, band: Band, speed: Speed) {
   require is_in_band(speed, band), are_together(x, y, lap, speed)
 
   claim -4_000_000 <= lap <= 4_000_000
@@ -19,7 +19,7 @@ proof fn actions_apart_either_way(x: Action, y: Action, band: Band) {
     }
   } by {
     if are_together(x, y, lap, speed) {
-      only_near_laps_meet(x, y, lap, band, speed)
+      meeting_lap_is_bounded(x, y, lap, band, speed)
       prove are_together(y, x, -lap, speed)
     }
   }
@@ -107,7 +107,7 @@ proof fn pulses_apart_as_planned(a: Track, i: Int, b: Track, j: Int, speed: Spee
   } by {
     together_as_planned(x, p, y, q, lap - shift, band, speed)
     if are_together(x, y, lap - shift, speed) {
-      only_near_laps_meet(x, y, lap - shift, band, speed)
+      meeting_lap_is_bounded(x, y, lap - shift, band, speed)
     }
   }
 }

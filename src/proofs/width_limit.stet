@@ -117,7 +117,7 @@ proof fn meet_in_the_middle(a: Device, x: Pulse, b: Device, y: Pulse, band: Band
 }
 
 // On the way from an open pause to a closed one, the two overlap by one microdegree.
-proof fn meet_on_closing(a: Device, x: Pulse, b: Device, y: Pulse, band: Band) {
+proof fn meet_as_pause_closes(a: Device, x: Pulse, b: Device, y: Pulse, band: Band) {
   require not is_lost(x, a.delays, band), not is_lost(y, b.delays, band)
   require (gap_left(distance(x.off, y.on), a.delays.off, b.delays.on, band, band.slowest) < 0)
     != (gap_left(distance(x.off, y.on), a.delays.off, b.delays.on, band, band.fastest) < 0)
@@ -147,7 +147,7 @@ proof fn pauses_need_room(a: Device, b: Device, band: Band) {
     is_closed_at_slowest = gap_left(gap, a.delays.off, b.delays.on, band, band.slowest) < 0
     is_closed_at_fastest = gap_left(gap, a.delays.off, b.delays.on, band, band.fastest) < 0
     if is_closed_at_slowest != is_closed_at_fastest {
-      meet_on_closing(a, x, b, y, band)
+      meet_as_pause_closes(a, x, b, y, band)
     } else if is_closed_at_slowest {
       // It's closed all through the band.
       meet_in_the_middle(a, x, b, y, band)
