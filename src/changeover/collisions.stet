@@ -118,12 +118,13 @@ fn laps_to_try(change: Change, a: Role, x: Pulse, b: Role, y: Pulse) -> (Lap, La
   (own, other) = (span_of(a, x, 0), span_of(b, y, 0))
   first = worst_gap(change, other.stop, own.start).floor_div(turn) + 1
   last = -worst_gap(change, own.stop, other.start).floor_div(turn) - 1
+  if first >= last { return (first, last) }
 
   // If each table has just one of the two, their delays may differ by millions of turns. But then a
   // meeting rules out every change between the two signals, so only the furthest lap matters.
   match (a.presence, b.presence) {
-    (:old_only, :new_only) => (max(first, last), last)
-    (:new_only, :old_only) => (first, min(first, last))
+    (:old_only, :new_only) => (last, last)
+    (:new_only, :old_only) => (first, first)
     else => (first, last)
   }
 }
