@@ -48,6 +48,8 @@
 - A band is refused if unequal on and off delays would lose a pulse or close a pause, whether in the table or only
   at the device.
 - A refused band gets no chart, and only its first fault is reported.
+- A conflict's device on the lower output is named first. Conflicts are tried, and listed in a chart, in the order
+  in which that device was declared, and then the other.
 - If picking stops short, the next band is blamed on `no safe angle` only if it would get a table when written by hand.
 
 ### Changing tables

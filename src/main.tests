@@ -29,6 +29,42 @@ test "a wrong command line exits with 2" with scenarios {
   with_tool(() => { expect run_command(command).exit_code == 2 })
 }
 
+const example_plan: [u8] = embed "../examples/cartoner.plan"
+
+test "the example in README.md runs as shown" with scenarios {
+  with_tool(() => {
+    write_file("cartoner.plan", example_plan)
+    expect run_command("write cartoner.plan tables") == CommandResult {
+      stdout: """
+        0-60rpm.cam: 10 rows, devices within 6.3° of the plan
+        60-150rpm.cam: 10 rows, devices within 9.5° of the plan
+        150-300rpm.cam: 10 rows, devices within 15.8° of the plan
+        change between 0-60rpm.cam and 60-150rpm.cam: safe from 226.5° to 307.3°
+        change between 60-150rpm.cam and 150-300rpm.cam: safe from 217.5° to 292.9°
+
+        """,
+    }
+
+    expect run_command("show tables/60-150rpm.cam") == CommandResult {
+      stdout: """
+        60-150 rpm
+        angle  outputs 15..0
+          0.0  0000000000000001
+         20.0  0000000000000000
+         42.4  0000000000000001
+         65.0  0000000000000000
+         77.9  0000000000000010
+        107.4  0000000000001010
+        194.2  0000000000001000
+        217.4  0000000000000100
+        307.4  0000000000000000
+        337.4  0000000000000001
+
+        """,
+    }
+  })
+}
+
 test "write makes a table that show can read" with scenarios {
   with_tool(() => {
     expect run_command("write safe out")
