@@ -3,9 +3,9 @@ part proofs/changeover
 
 import ./angle_set { AngleSet, FreeRun }
 import ./change_rules { Event, common_speeds, is_safe_angle, safety_by_angle, share_a_speed }
-import ./changeover/broken_pulses { add_broken_pulses, can_break }
+import ./changeover/broken_pulses { add_broken_pulses }
 import ./changeover/change { Change }
-import ./changeover/collisions { add_collisions, can_collide }
+import ./changeover/collisions { add_collisions }
 import ./changeover/upsets { add_upsets }
 import ./plan { Plan }
 import ./rules { is_safe }
@@ -48,5 +48,4 @@ fn add_harm(edit unsafe: AngleSet, plan: Plan, change: Change) {
 
   add_broken_pulses(edit unsafe, plan, change)
   add_collisions(edit unsafe, plan, change)
-  proof harm_is_a_break_or_a_collision(plan, change)
 }

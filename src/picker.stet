@@ -1,4 +1,6 @@
 // Picks the bands for a range of speeds, each as wide as it can be.
+import ./angle_set
+import ./change_rules { safety_by_angle }
 import ./changeover { safe_angles }
 import ./pick_rules { are_picked, can_follow, is_dead_end, is_reason, is_widest, start_after }
 import ./plan { Plan }
@@ -86,5 +88,9 @@ fn refusal_of(plan: Plan, previous: Band?, band: Band) -> Refusal? {
 
   _ = Schedule.new(plan, band) catch reason { return reason }
   from = try previous
-  if safe_angles(plan, from, band) is none | some(:nothing) { :no_safe_angle(from) } else { none }
+  run = safe_angles(plan, from, band) else return :no_safe_angle(from)
+
+  // This step saves the prover a long search.
+  proof angle_set.nothing_means_no_free_angle(run, safety_by_angle(plan, from, band))
+  if run is :nothing { :no_safe_angle(from) } else { none }
 }

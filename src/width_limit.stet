@@ -35,10 +35,6 @@ pub fn width_limit(plan: Plan) -> Rpm {
   }
 
   for (i, j) in plan.conflict_pairs() {
-    invariant every band: Band {
-      if gets_a_table(plan, band) { width(band) <= limit }
-    }
-
     (a, b) = (plan.devices[i], plan.devices[j])
     proof conflict_needs_room(plan, a, b)
     limit = min(limit, min(pause_limit(a, b), pause_limit(b, a)))

@@ -7,7 +7,7 @@ import ../motion { Speed, at_rpm, is_in_band, position }
 import ../plan { Device, Plan }
 import ../rules { is_in_band_or_still, is_lost, is_safe, keeps_its_pulses, runs_into }
 import ../shaft { Angle, Pulse }
-import ./change { Change, Edge, Role, drift_is_least, effect_of, least_gap_is_reached, place_from }
+import ./change { Change, Edge, Role, drift_is_least, effect_of, place_from }
 
 pub spec fn can_break(change: Change, plan: Plan, angle: Int) -> Bool {
   opaque

@@ -27,3 +27,12 @@ proof fn best_run_is_longest(is_free: [Bool], first: Angle, length: Int) {
     }
   }
 }
+
+pub proof fn nothing_means_no_free_angle(run: FreeRun, is_free: [Bool]) {
+  require is_free.size == 3600, run.is_longest_in(is_free)
+
+  claim (run is not :nothing) == any angle in 0..3600 { is_free[angle] }
+
+  prove if run is :whole_turn { is_free[0] }
+  prove if run is :between(first, _) { is_free[first.floor_mod(3600)] }
+}

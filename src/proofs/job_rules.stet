@@ -35,7 +35,9 @@ proof fn has_one_line(advice: [Advice], plan: Plan, bands: [Band], a: Band, b: B
     Pair { earlier: b, later: a }
   }
 
-  // The pair has a line. No line has its two bands the other way round, and no pair comes twice.
+  // The pair has a line, and no pair comes twice.
   prove pairs.has(pair)
+
+  // No line has its two bands the other way round.
   prove every line in advice { comes_before(line.pair.earlier, line.pair.later) }
 }

@@ -41,8 +41,6 @@ proof fn found_disorder_is_real(first: Edge, second: Edge, change: Change, angle
   spec event = change.event(place_from(first.before + 1, angle), change.tightest(first, second))
   claim change.includes(event), event.at.floor_mod(3600) == angle
   claim effect_of(second, event) <= effect_of(first, event)
-
-  least_gap_is_reached(first, second, change, event.at)
 }
 
 proof fn real_disorder_is_found(first: Edge, second: Edge, change: Change, event: Event) {
@@ -52,6 +50,7 @@ proof fn real_disorder_is_found(first: Edge, second: Edge, change: Change, event
   claim finds_disorder(change, first, second, event.at.floor_mod(3600))
   claim second.before != second.after
 
+  // The first edge has to be the old table's, and the second the new one's.
   prove first.before < event.at <= second.before
 
   drift_is_least(first.before, first, second.after, second, change, event.speed)

@@ -61,9 +61,6 @@ pub proof fn least_gap_is_reached(first: Edge, second: Edge, change: Change, at:
   spec event = change.event(at, change.tightest(first, second))
   claim change.includes(event)
   claim effect_of(second, event) - effect_of(first, event) == change.least_gap(first, second, at)
-
-  slope = 6 * (second.delay - first.delay)
-  prove change.least_drift(first, second) == slope * event.speed.turns
 }
 
 // The place at this angle, in the turn from `first` on.

@@ -82,10 +82,10 @@ proof fn meeting_has_a_speed(x: Span, y: Span, change: Change, at: Place) {
     slope = 6 * (y.start.delay + y.stop.delay - x.start.delay - x.stop.delay)
     middles_are_a_line(x, y, change, at, one)
     middles_are_a_line(x, y, change, at, other)
-    prove at_rest + slope * one.turns < 0 and at_rest + slope * other.turns > 0
     motion.line_crosses_zero(at_rest, slope, change.speeds)
-    speed = Speed { turns: at_rest.abs(), minutes: slope.abs() }
-    middles_are_a_line(x, y, change, at, speed)
+
+    // At this speed the two have the same middle, so they overlap.
+    middles_are_a_line(x, y, change, at, Speed { turns: at_rest.abs(), minutes: slope.abs() })
   }
 }
 
@@ -219,7 +219,6 @@ proof fn found_collision_is_real(
     }
   } by {
     signal_is_a_pulse(a, x, 0)
-    signal_is_a_pulse(b, y, lap)
     found_meeting_is_real(span_of(a, x, 0), span_of(b, y, lap), change, angle)
     prove every event: Event {
       if change.includes(event)
@@ -371,23 +370,6 @@ proof fn a_tried_lap_meets(
   prove can_meet(change, own, span_of(b, y, tried), at)
     and is_among_signals(at, own, span_of(b, y, tried))
   possible_meeting_is_found(own, span_of(b, y, tried), change, at)
-  collision_is_shown(a, x, b, y, tried, change, at.floor_mod(3600))
-}
-
-// It only takes one of the laps that are tried.
-proof fn collision_is_shown(
-  a: Role,
-  x: Pulse,
-  b: Role,
-  y: Pulse,
-  lap: Lap,
-  change: Change,
-  angle: Int,
-) {
-  require laps_to_try(change, a, x, b, y).0 <= lap <= laps_to_try(change, a, x, b, y).1
-  require finds_meeting(change, span_of(a, x, 0), span_of(b, y, lap), angle)
-
-  claim finds_collision(change, a, x, b, y, angle)
 }
 
 proof fn real_conflict_is_found(
