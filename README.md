@@ -309,10 +309,10 @@ the rules.
 | src/pick_rules.stet | Which bands are to be picked |
 | src/job_rules.stet | What a whole run has to make of a plan |
 
-Those modules take their angles and speeds from src/shaft.stet and src/motion.stet, and a signal's advance and length from
-src/timing.stet. A few more terms stand beside their types. src/plan.stet says what a plan holds, src/angle_set.stet
-which run of angles is the longest, and src/schedule.stet and src/track.stet when a refusal is true. The folders named
-proofs/ hold only the steps of proofs, so you can skip them.
+Those modules take their angles and speeds from src/shaft.stet and src/motion.stet, and a signal's advance and length
+from src/timing.stet. A few more terms stand beside their types. src/plan.stet says what a plan holds,
+src/angle_set.stet which run of angles is the longest, and src/schedule.stet and src/track.stet when a refusal is true.
+The folders named proofs/ hold only the steps of proofs, so you can skip them.
 
 ### Running the checks
     stet test                        # runs the tests in src/, in seconds
